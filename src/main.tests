@@ -1,0 +1,62 @@
+// These tests run the real server on a simulated network, disk and clock, from 2027-03-01.
+import server/scenarios { Reply, TestClient, anonymous, as_user, kill, start }
+
+fn with_server(scenario: fn()) {
+  scenarios.run(main, settings: ["ADMIN_NAME=ada", "ADMIN_PASSWORD=ada password"], scenario)
+}
+
+fn sign_up(name: Str) -> TestClient {
+  as_user(name).with_login(anonymous().post("/join", "name={name}&password={name}+password", :form))
+}
+
+fn log_in(name: Str) -> TestClient {
+  as_user(name)
+    .with_login(anonymous().post("/login", "name={name}&password={name}+password", :form))
+}
+
+// One row of 100 m cells, with centers at x = 50, 150, 250 and 350. Only the third will accept a
+// photograph.
+const farm = """
+  \{"name": "Hill Farm", "owner": "The Hills", "monitored_from": "2027-01-01",
+   "grid": \{"cell_meters": 100},
+   "revisit_days": \{"boundary": 30, "building": 90, "interior": 50},
+   "sight_meters": \{"open": 100, "woods": 30, "thicket": 10},
+   "cells": [
+    \{"column": 0, "row": 0, "feature": "boundary", "terrain": "open"},
+    \{"column": 1, "row": 0, "feature": "building", "terrain": "open"},
+    \{"column": 2, "row": 0, "feature": "interior", "terrain": "woods", "needs_foot": false},
+    \{"column": 3, "row": 0, "feature": "boundary", "terrain": "thicket"}]}
+  """
+
+// ## Mapping
+
+test "staff map a property, and a retry after a crash gets the same one" with scenarios {
+  with_server(() => {
+    ada = log_in("ada").with_header("idempotency-key", "k")
+    created = ada.post("/properties", farm)
+    expect created.status() == 201 and created.int_at("cell_count") == 4
+    expect sign_up("zed").post("/properties", farm).status() == 403
+
+    kill()
+    start([])
+    expect ada.post("/properties", farm).text_at("id") == created.text_at("id")
+  })
+}
+
+test "a map that makes no sense is refused, with the field at fault" with scenarios {
+  with_server(() => {
+    ada = log_in("ada")
+    for (body, field) in [
+      (farm.replace(`"column": 1`, `"column": 0`), "cells"),
+      (farm.cut_text(`"cells"`).0 + `"cells": []}`, "cells"),
+      (farm.replace(`"column": 1`, `"column": -1`), "cells[1].column"),
+      (farm.replace(`"boundary": 30`, `"boundary": 0`), "revisit_days.boundary"),
+      (farm.replace("2027-01-01", "2027-03-02"), "monitored_from"),
+      (farm.replace("2027-01-01", "1899-12-31"), "monitored_from"),
+      (farm.replace("Hill Farm", " "), "name"),
+    ] {
+      reply = ada.post("/properties", body)
+      expect reply.status() == 400 and reply.text_at("field") == field
+    }
+  })
+}

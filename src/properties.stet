@@ -1,0 +1,75 @@
+// The routes that map a property.
+import error
+import json { Json }
+import time
+import server/http { Created, Reply, Request, Response, Staff }
+import server/verbs { Verbs }
+import ./days
+import ./grid { Grid }
+import ./land { BadMap, Land, MappedCell, RevisitDays, SightMeters, Terms }
+import ./state { database, Name, Property }
+
+pub const max_cells = 20_000
+
+pub fn add_routes(edit router: http.Router<Text>) {
+  router.with(http.Options { max_body: 4_000_000 }, group => {
+    group.write("POST /properties", create)
+  })
+}
+
+data PropertyView is Json {
+  id: Text,
+  name: Text,
+  owner: Text,
+  grid: Grid,
+  monitored_from: time.Date,
+  revisit_days: RevisitDays,
+  sight_meters: SightMeters,
+  cell_count: Int,
+}
+
+fn view(id: Str, property: Property) -> PropertyView {
+  PropertyView {
+    id,
+    name: property.name,
+    owner: property.owner,
+    grid: property.land.grid,
+    monitored_from: days.date_of(property.land.monitored_from),
+    revisit_days: property.land.terms.revisit_days,
+    sight_meters: property.land.terms.sight_meters,
+    cell_count: property.land.cells.size,
+  }
+}
+
+type MappedCells = List<MappedCell> where it.size <= max_cells
+
+data NewProperty is Json {
+  name: Name,
+  owner: Name,
+  grid: Grid,
+  monitored_from: time.Date?,
+  revisit_days: RevisitDays,
+  sight_meters: SightMeters,
+  cells: MappedCells,
+}
+
+fn create(caller: Staff<Text>, request: Request, new: NewProperty) -> Response {
+  database.write(request, caller, (state, tx) => {
+    start = days.past_day("monitored_from", new.monitored_from else time.date(tx.now), tx.now)
+    terms = Terms { revisit_days: new.revisit_days, sight_meters: new.sight_meters }
+    mapped = Land(new.grid, start, terms, new.cells) catch e { fail map_error(e) }
+    id = tx.new_id()
+    property = Property { name: new.name, owner: new.owner, land: mapped }
+    state.properties.insert(id, property)
+    Created(view(id, property)).respond()
+  })
+}
+
+fn map_error(problem: BadMap) -> error.Error {
+  refusal = match problem {
+    :no_cells => error.bad_request("a property needs at least one cell")
+    :repeated(spot) => error.bad_request("column {spot.column}, row {spot.row} is mapped twice")
+  }
+
+  error.with_field(refusal, "cells")
+}
