@@ -1,4 +1,8 @@
 // Who may do what. A server belongs to one land trust, and each role includes those before it.
+import json { Json }
+import server/verbs
+
+const steward_level = 1
 
 // Anyone may join, and sees nothing while they're waiting. The store keeps each member's level, so
 // don't renumber these.
@@ -8,3 +12,12 @@ pub table Role | level: Int {
   staff        | 2
   admin        | 3
 }
+
+pub Role is Json
+
+pub fn role_at(level: Int) -> Role {
+  Role.all.first_where(role => role.level == level) else panic("only a Role's level is ever saved")
+}
+
+// A caller who has been let in, as a steward or anything above.
+pub type Steward = verbs.HasRole<Text, steward_level>

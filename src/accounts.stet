@@ -1,16 +1,24 @@
-// Joining, and logging in and out.
-import server/http { Anyone, NoLimit, Request, Response, SignedIn }
+// Joining, logging in and out, and giving people roles.
+import error
+import json { Json }
+import server/account
+import server/http { Anyone, NoLimit, Request, Response, SignedIn, Staff }
 import server/members
 import server/verbs { Verbs }
+import ./access { Role }
+import ./paging { Paging }
 import ./state { database }
 
 pub fn add_routes(edit router: http.Router<Text>) {
   router.write("POST /logout", log_out)
+  router.read("GET /members", list_members)
+  router.write("PUT /members/:id/role", set_role)
 
   // These hash a password, so they get a longer time limit.
   router.with(members.slow, group => {
     group.write("POST /join", join)
     group.write("POST /login", log_in)
+    group.write("POST /password", change_password)
   })
 }
 
@@ -25,4 +33,43 @@ fn log_in(_: Anyone<NoLimit>, request: Request) -> Response {
 
 fn log_out(caller: SignedIn<Text>, request: Request) -> Response {
   members.log_out(request, caller, database)
+}
+
+data NewPassword is Json { old_password: account.Password, new_password: account.Password }
+
+fn change_password(caller: SignedIn<Text>, request: Request, body: NewPassword) -> Response {
+  members.new_password(
+    request,
+    caller,
+    body.old_password,
+    body.new_password,
+    database,
+    (_, member) => member.to_response(),
+  )
+}
+
+data MemberView is Json { id: Text, name: Text, role: Role }
+
+data MemberList { members: List<MemberView>, next: Text? }
+MemberList is Json { writes_null = true }
+
+fn list_members(_: Staff<Text>, paging: Paging) -> MemberList {
+  page = database.members().list(paging.from, paging.limit)
+  views = page.items.map(member => {
+    MemberView { id: member.id, name: member.name, role: access.role_at(member.role) }
+  })
+
+  MemberList { members: views, next: page.next }
+}
+
+data NewRole is Json { role: Role }
+
+// The library lets a caller change only those below them, and give no role above their own.
+fn set_role(caller: Staff<Text>, request: Request, id: Str, body: NewRole) -> Response {
+  database.write(request, caller, (_, tx) => {
+    member = error.found(tx.members.get(id))
+    members.set_role(edit tx, id, body.role.level, members.as_staff(caller), database)
+    if body.role.level < member.role { tx.withhold_stored_responses(id) }
+    http.json_of(200, MemberView { id, name: member.name, role: body.role })
+  })
 }

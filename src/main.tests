@@ -1,4 +1,5 @@
 // These tests run the real server on a simulated network, disk and clock, from 2027-03-01.
+import json
 import server/scenarios { Reply, TestClient, anonymous, as_user, kill, start }
 
 fn with_server(scenario: fn()) {
@@ -14,6 +15,20 @@ fn log_in(name: Str) -> TestClient {
     .with_login(anonymous().post("/login", "name={name}&password={name}+password", :form))
 }
 
+fn member_id(name: Str) -> Text {
+  anonymous().post("/login", "name={name}&password={name}+password", :form).text_at("id")
+}
+
+fn set_role(by: TestClient, name: Str, role: Str) -> Reply {
+  by.put("/members/{member_id(name)}/role", json.object().put("role", role).finish())
+}
+
+fn let_in(name: Str, role: Str) -> TestClient {
+  client = sign_up(name)
+  expect set_role(log_in("ada"), name, role).status() == 200
+  client
+}
+
 // One row of 100 m cells, with centers at x = 50, 150, 250 and 350. Only the third will accept a
 // photograph.
 const farm = """
@@ -27,6 +42,48 @@ const farm = """
     \{"column": 2, "row": 0, "feature": "interior", "terrain": "woods", "needs_foot": false},
     \{"column": 3, "row": 0, "feature": "boundary", "terrain": "thicket"}]}
   """
+
+// Returns the new property's path.
+fn map_farm(staff: TestClient) -> Text {
+  "/properties/" + staff.post("/properties", farm).text_at("id")
+}
+
+// ## People
+
+test "someone sees a property only while staff let them in" with scenarios {
+  with_server(() => {
+    (sue, zed) = (let_in("sue", "staff"), sign_up("zed"))
+    path = map_farm(sue)
+    expect anonymous().get(path).status() == 401 and zed.get(path).status() == 403
+    expect sue.get("/members").text_at("members.2.role") == "waiting"
+
+    expect set_role(sue, "zed", "steward").status() == 200
+    expect zed.get(path).text_at("name") == "Hill Farm"
+    expect zed.post("/properties", farm).status() == 403
+    expect set_role(zed, "zed", "staff").status() == 403
+
+    expect set_role(sue, "zed", "waiting").status() == 200
+    expect zed.get(path).status() == 403
+  })
+}
+
+test "staff can't promote anyone past themselves, or demote a peer or the admin" with scenarios {
+  with_server(() => {
+    (sue, _, _) = (let_in("sue", "staff"), let_in("sam", "staff"), sign_up("zed"))
+    expect set_role(sue, "zed", "admin").status() == 403
+    expect set_role(sue, each("sam", "ada"), "waiting").status() == 403
+    expect set_role(log_in("ada"), "sam", "waiting").status() == 200
+  })
+}
+
+test "a new password replaces the old one" with scenarios {
+  with_server(() => {
+    change = `{"old_password": "ada password", "new_password": "a better one"}`
+    expect log_in("ada").post("/password", change).status() == 200
+    expect anonymous().post("/login", "name=ada&password=ada+password", :form).status() == 401
+    expect anonymous().post("/login", "name=ada&password=a+better+one", :form).status() == 200
+  })
+}
 
 // ## Mapping
 

@@ -1,9 +1,10 @@
-// The routes that map a property.
+// The routes that map and show a property.
 import error
 import json { Json }
 import time
 import server/http { Created, Reply, Request, Response, Staff }
 import server/verbs { Verbs }
+import ./access { Steward }
 import ./days
 import ./grid { Grid }
 import ./land { BadMap, Land, MappedCell, RevisitDays, SightMeters, Terms }
@@ -12,6 +13,7 @@ import ./state { database, Name, Property }
 pub const max_cells = 20_000
 
 pub fn add_routes(edit router: http.Router<Text>) {
+  router.read("GET /properties/:id", show)
   router.with(http.Options { max_body: 4_000_000 }, group => {
     group.write("POST /properties", create)
   })
@@ -39,6 +41,10 @@ fn view(id: Str, property: Property) -> PropertyView {
     sight_meters: property.land.terms.sight_meters,
     cell_count: property.land.cells.size,
   }
+}
+
+fn show(_: Steward, request: Request, id: Str) -> PropertyView {
+  database.read(request, state => view(id, error.found(state.properties.get(id))))
 }
 
 type MappedCells = List<MappedCell> where it.size <= max_cells
