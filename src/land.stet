@@ -1,5 +1,6 @@
 // A monitoring obligation: some mapped cells, how often each has to be seen, and when it last was.
 import json { Json }
+import time { DayNumber }
 import server/store
 import ./days { Day }
 import ./grid { Grid, Spot }
@@ -58,4 +59,51 @@ pub fn Land.new(grid: Grid, monitored_from: Day, terms: Terms, mapped: [MappedCe
 
   if cells.is_empty() { fail BadMap.no_cells }
   Land { grid, monitored_from, terms, cells }
+}
+
+// ## Deadlines
+
+fn RevisitDays.of(self, feature: Feature) -> Interval {
+  match feature {
+    :boundary => @boundary
+    :building => @building
+    :interior => @interior
+  }
+}
+
+// The last day on which this cell can be seen in time.
+pub fn Land.due(self, cell: Cell) -> DayNumber {
+  claim result == time_runs_out(self, cell)
+
+  (cell.last_seen else @monitored_from) + @terms.revisit_days.of(cell.feature)
+}
+
+// The claims use this, and not `due`, so that a slip in either one fails the proof.
+pub spec fn time_runs_out(land: Land, cell: Cell) -> Int {
+  start = if cell.last_seen is some(day) { day } else { land.monitored_from }
+  match cell.feature {
+    :boundary => start + land.terms.revisit_days.boundary
+    :building => start + land.terms.revisit_days.building
+    :interior => start + land.terms.revisit_days.interior
+  }
+}
+
+// The last day for the next visit.
+pub fn Land.deadline(self) -> DayNumber {
+  claim every _, cell in @cells { result <= time_runs_out(self, cell) }
+  claim any _, cell in @cells { result == time_runs_out(self, cell) }
+
+  @cells.map((_, cell) => @due(cell)).min() else panic("land has at least one cell")
+}
+
+pub fn Land.overdue(self, today: Int) -> Map<Spot, Cell> {
+  claim every spot: Spot {
+    if @cells.get(spot) is some(cell) and time_runs_out(self, cell) < today {
+      result.get(spot) == cell
+    } else {
+      not result.has(spot)
+    }
+  }
+
+  @cells.filter((_, cell) => @due(cell) < today)
 }

@@ -11,12 +11,14 @@ import server/members
 import server/saved_state
 import ./access { Role }
 import ./accounts
+import ./cells
 import ./properties
 import ./state { database }
 
 fn add_routes(edit router: http.Router<Text>) {
   accounts.add_routes(edit router)
   properties.add_routes(edit router)
+  cells.add_routes(edit router)
   router.health("/healthz", () => true)
 }
 

@@ -1,6 +1,6 @@
 // These tests run the real server on a simulated network, disk and clock, from 2027-03-01.
 import json
-import server/scenarios { Reply, TestClient, anonymous, as_user, kill, start }
+import server/scenarios { Reply, TestClient, anonymous, as_user, day, kill, start, wait }
 
 fn with_server(scenario: fn()) {
   scenarios.run(main, settings: ["ADMIN_NAME=ada", "ADMIN_PASSWORD=ada password"], scenario)
@@ -115,5 +115,52 @@ test "a map that makes no sense is refused, with the field at fault" with scenar
       reply = ada.post("/properties", body)
       expect reply.status() == 400 and reply.text_at("field") == field
     }
+  })
+}
+
+// ## Deadlines
+
+// Lists one field of each of a property's cells, with spaces between them.
+fn of_cells(client: TestClient, path: Str, field: Str) -> Text {
+  reply = client.get("{path}/cells")
+  values = List.filled_by(reply.int_at("cells.size"), i => reply.json_at("cells.{i}.{field}"))
+  values.join(" ").replace(`"`, "")
+}
+
+test "each cell is due after its own interval, and the first sets the deadline" with scenarios {
+  with_server(() => {
+    ada = log_in("ada")
+    path = map_farm(ada)
+    expect of_cells(ada, path, "due") == "2027-01-31 2027-04-01 2027-02-20 2027-01-31"
+    expect of_cells(ada, path, "last_seen") == "null null null null"
+    expect of_cells(ada, path, "needs_foot") == "true true false true"
+    expect ada.get(path).text_at("next_visit_by") == "2027-01-31"
+    expect ada.get(path).int_at("overdue_count") == 3
+  })
+}
+
+test "a cell is in time on the day that it's due, and overdue on the next" with scenarios {
+  with_server(() => {
+    ada = log_in("ada")
+    created = ada.post("/properties", farm.replace("2027-01-01", "2027-01-30"))
+    expect created.text_at("next_visit_by") == "2027-03-01" and created.int_at("overdue_count") == 0
+    wait(day)
+    expect ada.get("/properties/{created.text_at("id")}").int_at("overdue_count") == 2
+  })
+}
+
+test "properties are listed by deadline, in pages" with scenarios {
+  with_server(() => {
+    ada = log_in("ada")
+    for date in ["2027-01-10", "2026-01-01", "2027-03-01"] {
+      expect ada.post("/properties", farm.replace("2027-01-01", date)).status() == 201
+    }
+
+    first = ada.get("/properties?limit=2")
+    expect first.text_at("properties.0.next_visit_by") == "2026-01-31"
+    expect first.text_at("properties.1.next_visit_by") == "2027-02-09"
+    second = ada.get("/properties?limit=2&from={first.text_at("next")}")
+    expect second.text_at("properties.0.next_visit_by") == "2027-03-31"
+    expect second.json_at("next") == "null"
   })
 }

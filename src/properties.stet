@@ -5,7 +5,8 @@ import time
 import server/http { Created, Reply, Request, Response, Staff }
 import server/verbs { Verbs }
 import ./access { Steward }
-import ./days
+import ./days { Day }
+import ./paging { Paging }
 import ./grid { Grid }
 import ./land { BadMap, Land, MappedCell, RevisitDays, SightMeters, Terms }
 import ./state { database, Name, Property }
@@ -13,6 +14,7 @@ import ./state { database, Name, Property }
 pub const max_cells = 20_000
 
 pub fn add_routes(edit router: http.Router<Text>) {
+  router.read("GET /properties", list)
   router.read("GET /properties/:id", show)
   router.with(http.Options { max_body: 4_000_000 }, group => {
     group.write("POST /properties", create)
@@ -28,9 +30,11 @@ data PropertyView is Json {
   revisit_days: RevisitDays,
   sight_meters: SightMeters,
   cell_count: Int,
+  overdue_count: Int,
+  next_visit_by: time.Date,
 }
 
-fn view(id: Str, property: Property) -> PropertyView {
+fn view(id: Str, property: Property, today: Day) -> PropertyView {
   PropertyView {
     id,
     name: property.name,
@@ -40,11 +44,27 @@ fn view(id: Str, property: Property) -> PropertyView {
     revisit_days: property.land.terms.revisit_days,
     sight_meters: property.land.terms.sight_meters,
     cell_count: property.land.cells.size,
+    overdue_count: property.land.overdue(today).size,
+    next_visit_by: days.date_of(property.land.deadline()),
   }
 }
 
 fn show(_: Steward, request: Request, id: Str) -> PropertyView {
-  database.read(request, state => view(id, error.found(state.properties.get(id))))
+  today = days.today(Clock.now())
+  database.read(request, state => view(id, error.found(state.properties.get(id)), today))
+}
+
+data PropertyList { properties: List<PropertyView>, next: Text? }
+PropertyList is Json { writes_null = true }
+
+// The most urgent come first.
+fn list(_: Steward, request: Request, paging: Paging) -> PropertyList {
+  today = days.today(Clock.now())
+  database.read(request, state => {
+    rows = state.properties.all_by(it => it.deadline)
+    page = rows.page(paging.from, paging.limit, (id, property) => view(id, property, today))
+    PropertyList { properties: page.items, next: page.next }
+  })
 }
 
 type MappedCells = List<MappedCell> where it.size <= max_cells
@@ -67,7 +87,7 @@ fn create(caller: Staff<Text>, request: Request, new: NewProperty) -> Response {
     id = tx.new_id()
     property = Property { name: new.name, owner: new.owner, land: mapped }
     state.properties.insert(id, property)
-    Created(view(id, property)).respond()
+    Created(view(id, property, days.today(tx.now))).respond()
   })
 }
 

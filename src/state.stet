@@ -8,7 +8,16 @@ pub type Name = Text where not it.is_blank() and it.size <= 400, "must have 1 to
 
 pub data Property { name: Name, owner: Name, land: Land }
 
-pub type State { pub properties: store.Table<Text, Property> = store.Table() }
+pub data PropertyIndexes { deadline: store.Index<Int> }
+
+pub PropertyIndexes is store.Indexes<Text, Property> {
+  fn add_keys(edit self, _id: Text, property: Property) { @deadline.add(property.land.deadline()) }
+}
+
+pub type State {
+  pub properties: store.Table<Text, Property, store.InMemory, PropertyIndexes> = store.Table(),
+}
+
 pub State is store.Tables
 
 pub const database = saved_state.Database<State>.new()
