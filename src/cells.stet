@@ -8,9 +8,13 @@ import ./access { Steward }
 import ./days
 import ./grid { Spot }
 import ./land { Cell, Feature, Land, Terrain }
+import ./patches
 import ./state { database }
 
-pub fn add_routes(edit router: http.Router<Text>) { router.read("GET /properties/:id/cells", list) }
+pub fn add_routes(edit router: http.Router<Text>) {
+  router.read("GET /properties/:id/cells", list)
+  router.read("GET /properties/:id/overdue", overdue)
+}
 
 data CellView {
   column: Int,
@@ -42,5 +46,33 @@ fn list(_: Steward, request: Request, id: Str) -> CellList {
   database.read(request, state => {
     land = error.found(state.properties.get(id)).land
     CellList { cells: land.cells.map((spot, cell) => view(land, spot, cell)) }
+  })
+}
+
+// `on` looks ahead, to what will be overdue by then if nobody visits.
+data LookAhead is http.Query { on: time.Date? }
+
+data PatchView is Json { due: time.Date, days_overdue: Int, needs_foot: Bool, cells: List<Spot> }
+data Overdue is Json { on: time.Date, next_visit_by: time.Date, patches: List<PatchView> }
+
+fn overdue(_: Steward, request: Request, id: Str, query: LookAhead) -> Overdue {
+  today = time.date(Clock.now())
+  on = query.on else today
+
+  // Cells only know their latest visit, so an answer about the past would be wrong.
+  if on < today {
+    fail error.with_field(error.bad_request("that date is in the past"), "on")
+  }
+
+  database.read(request, state => {
+    land = error.found(state.properties.get(id)).land
+    views = patches.overdue_patches(land, on.day_number()).map(patch => PatchView {
+      due: days.date_of(patch.due),
+      days_overdue: on.day_number() - patch.due,
+      needs_foot: patch.needs_foot,
+      cells: patch.spots,
+    })
+
+    Overdue { on, next_visit_by: days.date_of(land.deadline()), patches: views }
   })
 }

@@ -10,6 +10,20 @@ pub data Point is Json { x: Coordinate, y: Coordinate }
 // A cell's place in its grid. Columns run east from the origin, and rows run north.
 pub data Spot is Json { column: u16, row: u16 }
 
+// Corners count, since a boundary that runs across the grid at an angle touches only at those.
+pub fn Spot.neighbors(self) -> List<Spot> {
+  var found = List<Spot>()
+  for east in -1..=1 {
+    for north in -1..=1 {
+      column = u16.of(Int(@column) + east) else continue
+      row = u16.of(Int(@row) + north) else continue
+      if east != 0 or north != 0 { found.push(Spot { column, row }) }
+    }
+  }
+
+  found
+}
+
 pub type CellSize = Int where 1 <= it <= 1_000
 
 // `origin` is the southwest corner of the cell at column 0, row 0.

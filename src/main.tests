@@ -164,3 +164,20 @@ test "properties are listed by deadline, in pages" with scenarios {
     expect second.json_at("next") == "null"
   })
 }
+
+test "overdue cells come in patches, today or on a later day" with scenarios {
+  with_server(() => {
+    ada = log_in("ada")
+    path = map_farm(ada)
+    now = ada.get("{path}/overdue")
+    expect now.int_at("patches.size") == 2 and now.text_at("next_visit_by") == "2027-01-31"
+    expect now.json_at("patches.1.cells") == `[{"column":2,"row":0},{"column":3,"row":0}]`
+    expect now.text_at("patches.1.due") == "2027-01-31"
+      and now.int_at("patches.1.days_overdue") == 29
+
+    expect ada.get("{path}/overdue?on=2027-04-01").int_at("patches.size") == 2
+    expect ada.get("{path}/overdue?on=2027-04-02").int_at("patches.0.cells.size") == 4
+    expect ada.get("{path}/overdue?on=9999-12-31").int_at("patches.size") == 1
+    expect ada.get("{path}/overdue?on=2027-02-28").status() == 400
+  })
+}
