@@ -4,6 +4,7 @@ import time { DayNumber }
 import server/store
 import ./days { Day }
 import ./grid { Grid, Spot }
+import ./sight { Sight }
 
 // What a cell has on it, which sets how often it has to be seen.
 pub type Feature = boundary | building | interior
@@ -14,7 +15,6 @@ pub type Terrain = open | woods | thicket
 pub type Interval = Int where 1 <= it <= days.longest_interval
 pub data RevisitDays is Json { boundary: Interval, building: Interval, interior: Interval }
 
-pub type Sight = Int where 0 <= it <= 10_000
 pub data SightMeters is Json { open: Sight, woods: Sight, thicket: Sight }
 
 pub data Terms { revisit_days: RevisitDays, sight_meters: SightMeters }
