@@ -4,7 +4,7 @@ import time { DayNumber }
 import server/store
 import ./days { Day }
 import ./grid { Grid, Spot }
-import ./sight { Sight }
+import ./sight { Route, Sight }
 
 // What a cell has on it, which sets how often it has to be seen.
 pub type Feature = boundary | building | interior
@@ -61,6 +61,13 @@ pub fn Land.new(grid: Grid, monitored_from: Day, terms: Terms, mapped: [MappedCe
   Land { grid, monitored_from, terms, cells }
 }
 
+// The same obligation, as if nobody had ever visited.
+pub fn Land.unvisited(self) -> Land {
+  var land = copy self
+  for _, edit cell in land.cells { cell.last_seen = none }
+  land
+}
+
 // ## Deadlines
 
 fn RevisitDays.of(self, feature: Feature) -> Interval {
@@ -106,4 +113,81 @@ pub fn Land.overdue(self, today: Int) -> Map<Spot, Cell> {
   }
 
   @cells.filter((_, cell) => @due(cell) < today)
+}
+
+// ## Visits
+
+pub type Evidence = walk(List<Route>)
+
+// The cells that one visit is credited with. Only `Land.sighting` makes one.
+pub type Sighting { pub readonly day: Day, pub readonly spots: Set<Spot> }
+pub Sighting is store.Row
+pub Sighting is Equal
+
+fn SightMeters.of(self, terrain: Terrain) -> Sight {
+  match terrain {
+    :open => @open
+    :woods => @woods
+    :thicket => @thicket
+  }
+}
+
+pub fn Land.sighting(self, day: Day, evidence: Evidence) -> Sighting {
+  claim result.day == day
+  claim every spot: Spot {
+    result.spots.has(spot) == (@cells.get(spot) is some(cell) and shows(self, evidence, spot, cell))
+  }
+
+  seen = @cells.filter((spot, cell) => @is_shown(evidence, spot, cell))
+  Sighting { day, spots: Set.of(seen.keys()) }
+}
+
+fn Land.is_shown(self, evidence: Evidence, spot: Spot, cell: Cell) -> Bool {
+  claim result == shows(self, evidence, spot, cell)
+
+  match evidence {
+    :walk(routes) => {
+      reach = @terms.sight_meters.of(cell.terrain)
+      routes.any(route => sight.is_in_sight(@grid, spot, reach, route))
+    }
+  }
+}
+
+pub spec fn shows(land: Land, evidence: Evidence, spot: Spot, cell: Cell) -> Bool {
+  reach = match cell.terrain {
+    :open => land.terms.sight_meters.open
+    :woods => land.terms.sight_meters.woods
+    :thicket => land.terms.sight_meters.thicket
+  }
+
+  match evidence {
+    :walk(routes) => any route in routes { sight.passes_in_sight(land.grid, spot, reach, route) }
+  }
+}
+
+// Visits may be reported in any order, so a cell keeps the later of its two days.
+pub fn Land.record(edit self, sighting: Sighting) {
+  claim identical(self, Land { ..old self, cells: @cells })
+  claim every spot: Spot {
+    if (old @cells).get(spot) is some(cell) and sighting.spots.has(spot) {
+      @cells.get(spot)
+        == Cell { ..cell, last_seen: max(sighting.day, cell.last_seen else sighting.day) }
+    } else {
+      @cells.get(spot) == (old @cells).get(spot)
+    }
+  }
+
+  // A visit buys no time for a cell that it missed, and never brings a deadline forward.
+  claim every spot, cell in old @cells {
+    @cells.get(spot) is some(now)
+      and (sighting.spots.has(spot) or time_runs_out(self, now) == time_runs_out(old self, cell))
+      and (sighting.day < @monitored_from
+        or time_runs_out(self, now) >= time_runs_out(old self, cell))
+  }
+
+  for spot in sighting.spots {
+    if edit @cells.get(spot) is some(cell) {
+      if (cell.last_seen else sighting.day) <= sighting.day { cell.last_seen = sighting.day }
+    }
+  }
 }

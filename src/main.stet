@@ -14,11 +14,13 @@ import ./accounts
 import ./cells
 import ./properties
 import ./state { database }
+import ./visits
 
 fn add_routes(edit router: http.Router<Text>) {
   accounts.add_routes(edit router)
   properties.add_routes(edit router)
   cells.add_routes(edit router)
+  visits.add_routes(edit router)
   router.health("/healthz", () => true)
 }
 

@@ -1,5 +1,6 @@
 // These tests run the real server on a simulated network, disk and clock, from 2027-03-01.
 import json
+import tasks
 import server/scenarios { Reply, TestClient, anonymous, as_user, day, kill, start, wait }
 
 fn with_server(scenario: fn()) {
@@ -179,5 +180,88 @@ test "overdue cells come in patches, today or on a later day" with scenarios {
     expect ada.get("{path}/overdue?on=2027-04-02").int_at("patches.0.cells.size") == 4
     expect ada.get("{path}/overdue?on=9999-12-31").int_at("patches.size") == 1
     expect ada.get("{path}/overdue?on=2027-02-28").status() == 400
+  })
+}
+
+// ## Walks
+
+// Each route runs due east or west, from one x to another, at the given y.
+fn walk_body(date: Str, y: Int, routes: [(Int, Int)]) -> Text {
+  lines = routes.map(((from, to)) => "[\{\"x\": {from}, \"y\": {y}}, \{\"x\": {to}, \"y\": {y}}]")
+  "\{\"date\": \"{date}\", \"routes\": [{lines.join(", ")}]}"
+}
+
+// Stands 5 m from one cell's center, which is just out of sight of its neighbors.
+fn walk_to(client: TestClient, path: Str, date: Str, column: Int) -> Reply {
+  x = 100 * column + 50
+  client.post("{path}/walks", walk_body(date, 45, [(x, x)]))
+}
+
+test "the easy path refreshes only what can be seen from it" with scenarios {
+  with_server(() => {
+    (sue, wes) = (let_in("sue", "staff"), let_in("wes", "steward"))
+    path = map_farm(sue)
+
+    // The road is 30 m from each center, which is too far only in the thicket.
+    road = wes.post("{path}/walks", walk_body("2027-02-25", 20, [(0, 400)]))
+    expect road.status() == 201 and road.int_at("visit.credited_count") == 3
+    expect road.text_at("next_visit_by") == "2027-01-31" and road.int_at("overdue_count") == 1
+    expect of_cells(wes, path, "last_seen") == "2027-02-25 2027-02-25 2027-02-25 null"
+    expect wes.get("{path}/overdue").json_at("patches.0.cells") == `[{"column":3,"row":0}]`
+
+    expect walk_to(wes, path, "2027-03-01", 3).text_at("next_visit_by") == "2027-03-27"
+    expect wes.get("{path}/overdue").int_at("patches.size") == 0
+
+    saved = sue.get("/visits/{road.text_at("visit.id")}")
+    expect saved.text_at("visit.steward") == "wes" and saved.int_at("credited.size") == 3
+    expect saved.json_at("routes") == `[[{"x":0,"y":20},{"x":400,"y":20}]]`
+  })
+}
+
+test "the gap between two routes isn't credited" with scenarios {
+  with_server(() => {
+    ada = log_in("ada")
+    path = map_farm(ada)
+    _ = ada.post("{path}/walks", walk_body("2027-03-01", 50, [(0, 10), (350, 400)]))
+    expect of_cells(ada, path, "last_seen") == "2027-03-01 null null 2027-03-01"
+  })
+}
+
+test "a late report doesn't hide a newer visit" with scenarios {
+  with_server(() => {
+    ada = log_in("ada")
+    path = map_farm(ada)
+    _ = walk_to(ada, path, "2027-02-20", 0)
+    _ = ada.post("{path}/walks", walk_body("2027-01-01", 50, [(0, 400)]))
+    expect of_cells(ada, path, "last_seen") == "2027-02-20 2027-01-01 2027-01-01 2027-01-01"
+  })
+}
+
+test "a walk needs a route, and a date from the start of monitoring to today" with scenarios {
+  with_server(() => {
+    ada = log_in("ada")
+    path = map_farm(ada)
+    for body in [
+      walk_body("2027-03-02", 50, [(0, 400)]),
+      walk_body("2026-12-31", 50, [(0, 400)]),
+      walk_body("2027-03-01", 50, []),
+      walk_body("2027-03-01", 50, [(0, 20_000_001)]),
+      `{"date": "2027-03-01", "routes": [[]]}`,
+    ] {
+      expect ada.post("{path}/walks", body).status() == 400
+    }
+
+    expect walk_to(ada, "/properties/none", "2027-03-01", 0).status() == 404
+    expect walk_to(sign_up("zed"), path, "2027-03-01", 0).status() == 403
+    expect of_cells(ada, path, "last_seen") == "null null null null"
+  })
+}
+
+test "walks that arrive together are all credited" with scenarios {
+  with_server(() => {
+    ada = log_in("ada")
+    path = map_farm(ada)
+    _ = simulate(only: [], () => tasks.map_index(4, i => walk_to(ada, path, "2027-02-1{i}", i)))
+    expect of_cells(ada, path, "last_seen") == "2027-02-10 2027-02-11 2027-02-12 2027-02-13"
   })
 }

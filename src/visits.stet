@@ -1,0 +1,113 @@
+// The routes that record and show visits.
+import error
+import json { Json }
+import time
+import server/http { Created, Reply, Request, Response }
+import server/verbs { Verbs }
+import ./access { Steward }
+import ./days
+import ./grid { Spot }
+import ./land { Evidence }
+import ./sight { Route }
+import ./state { database, Visit }
+
+pub const max_points = 20_000
+
+pub fn add_routes(edit router: http.Router<Text>) {
+  router.read("GET /visits/:id", show)
+  router.with(http.Options { max_body: 2_000_000 }, group => {
+    group.write("POST /properties/:id/walks", add_walk)
+  })
+}
+
+data VisitView is Json {
+  id: Text,
+  property: Text,
+  date: time.Date,
+  steward: Text,
+  reported_at: Moment,
+  notes: Text,
+  credited_count: Int,
+}
+
+fn view(id: Str, visit: Visit) -> VisitView {
+  VisitView {
+    id,
+    property: visit.property,
+    date: days.date_of(visit.sighting.day),
+    steward: visit.steward,
+    reported_at: visit.reported_at,
+    notes: visit.notes,
+    credited_count: visit.sighting.spots.size,
+  }
+}
+
+data VisitDetails is Json { visit: VisitView, routes: List<Route>, credited: List<Spot> }
+
+fn show(_: Steward, request: Request, id: Str) -> VisitDetails {
+  database.read(request, state => {
+    visit = error.found(state.visits.get(id))
+    :walk(routes) = visit.evidence
+    VisitDetails { visit: view(id, visit), routes, credited: visit.sighting.spots.keys() }
+  })
+}
+
+type Notes = Text where it.size <= 10_000
+
+// Nothing is credited for the way from the end of one route to the start of the next.
+type Routes = List<Route>
+  where not it.is_empty() and it.flat_map(route => route).size <= max_points,
+    "must have 1 to 20,000 points in all"
+
+data NewWalk is Json { date: time.Date, routes: Routes, notes: Notes = "" }
+
+fn add_walk(steward: Steward, request: Request, id: Str, new: NewWalk) -> Response {
+  add_visit(steward, request, id, new.date, new.notes, :walk(new.routes))
+}
+
+data Recorded is Json { visit: VisitView, next_visit_by: time.Date, overdue_count: Int }
+
+fn add_visit(
+  steward: Steward,
+  request: Request,
+  id: Str,
+  date: time.Date,
+  notes: Str,
+  evidence: Evidence,
+) -> Response {
+  // A long walk on a large map takes too long to work out while other writers wait. A property's
+  // grid and cells stay as they were mapped, so the answer still holds when it's saved.
+  day = days.past_day("date", date, Clock.now())
+  sighting = database.read(request, state => {
+    error.found(state.properties.get(id)).land.sighting(day, evidence)
+  })
+
+  database.write(request, steward.caller, (state, tx) => {
+    var property = error.found(state.properties.get(id))
+    if day < property.land.monitored_from {
+      fail error.with_field(error.bad_request("that date is before monitoring began"), "date")
+    }
+
+    property.land.record(sighting)
+    reporter = tx.members.get(tx.user_id) else panic("a signed-in caller is a member")
+    visit_id = tx.new_id()
+    visit = Visit {
+      property: id,
+      steward: reporter.name,
+      reported_at: tx.now,
+      notes,
+      evidence,
+      sighting,
+    }
+
+    reply = Recorded {
+      visit: view(visit_id, visit),
+      next_visit_by: days.date_of(property.land.deadline()),
+      overdue_count: property.land.overdue(days.today(tx.now)).size,
+    }
+
+    state.properties.put(id, property)
+    state.visits.insert(visit_id, visit)
+    Created(reply).respond()
+  })
+}
