@@ -28,3 +28,24 @@ pub type CellSize = Int where 1 <= it <= 1_000
 
 // `origin` is the southwest corner of the cell at column 0, row 0.
 pub data Grid is Json { origin: Point = Point { x: 0, y: 0 }, cell_meters: CellSize }
+
+// The ground that a photograph shows.
+pub data Footprint { west: Coordinate, south: Coordinate, east: Coordinate, north: Coordinate }
+  where @west < @east and @south < @north, "must have west below east, and south below north"
+
+pub Footprint is Json
+
+pub fn Footprint.shows_all_of(self, grid: Grid, spot: Spot) -> Bool {
+  claim result == is_inside(self, grid, spot)
+
+  x = grid.origin.x + spot.column * grid.cell_meters
+  y = grid.origin.y + spot.row * grid.cell_meters
+  @west <= x <= @east - grid.cell_meters and @south <= y <= @north - grid.cell_meters
+}
+
+pub spec fn is_inside(photo: Footprint, grid: Grid, spot: Spot) -> Bool {
+  photo.west - grid.origin.x <= spot.column * grid.cell_meters
+    and photo.east - grid.origin.x >= (spot.column + 1) * grid.cell_meters
+    and photo.south - grid.origin.y <= spot.row * grid.cell_meters
+    and photo.north - grid.origin.y >= (spot.row + 1) * grid.cell_meters
+}

@@ -3,7 +3,7 @@ import json { Json }
 import time { DayNumber }
 import server/store
 import ./days { Day }
-import ./grid { Grid, Spot }
+import ./grid { Footprint, Grid, Spot, is_inside }
 import ./sight { Route, Sight }
 
 // What a cell has on it, which sets how often it has to be seen.
@@ -117,7 +117,7 @@ pub fn Land.overdue(self, today: Int) -> Map<Spot, Cell> {
 
 // ## Visits
 
-pub type Evidence = walk(List<Route>)
+pub type Evidence = walk(List<Route>) | aerial(List<Footprint>)
 
 // The cells that one visit is credited with. Only `Land.sighting` makes one.
 pub type Sighting { pub readonly day: Day, pub readonly spots: Set<Spot> }
@@ -138,6 +138,11 @@ pub fn Land.sighting(self, day: Day, evidence: Evidence) -> Sighting {
     result.spots.has(spot) == (@cells.get(spot) is some(cell) and shows(self, evidence, spot, cell))
   }
 
+  // A photograph never satisfies a cell that needs a visit on foot.
+  claim every spot, cell in @cells {
+    if cell.needs_foot and result.spots.has(spot) { evidence is :walk(_) }
+  }
+
   seen = @cells.filter((spot, cell) => @is_shown(evidence, spot, cell))
   Sighting { day, spots: Set.of(seen.keys()) }
 }
@@ -150,6 +155,7 @@ fn Land.is_shown(self, evidence: Evidence, spot: Spot, cell: Cell) -> Bool {
       reach = @terms.sight_meters.of(cell.terrain)
       routes.any(route => sight.is_in_sight(@grid, spot, reach, route))
     }
+    :aerial(photos) => not cell.needs_foot and photos.any(photo => photo.shows_all_of(@grid, spot))
   }
 }
 
@@ -162,6 +168,8 @@ pub spec fn shows(land: Land, evidence: Evidence, spot: Spot, cell: Cell) -> Boo
 
   match evidence {
     :walk(routes) => any route in routes { sight.passes_in_sight(land.grid, spot, reach, route) }
+    :aerial(photos) => not cell.needs_foot
+      and any photo in photos { is_inside(photo, land.grid, spot) }
   }
 }
 

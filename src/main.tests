@@ -265,3 +265,35 @@ test "walks that arrive together are all credited" with scenarios {
     expect of_cells(ada, path, "last_seen") == "2027-02-10 2027-02-11 2027-02-12 2027-02-13"
   })
 }
+
+// ## Photographs
+
+fn photograph(client: TestClient, path: Str, date: Str, west: Int, east: Int) -> Reply {
+  photo = "\{\"west\": {west}, \"south\": 0, \"east\": {east}, \"north\": 100}"
+  client.post("{path}/flights", "\{\"date\": \"{date}\", \"photographs\": [{photo}]}")
+}
+
+test "a photograph of everything leaves the cells that need a visit on foot" with scenarios {
+  with_server(() => {
+    ada = log_in("ada")
+    path = map_farm(ada)
+    flight = photograph(ada, path, "2027-03-01", -1000, 1000)
+    expect flight.text_at("visit.method") == "aerial" and flight.int_at("overdue_count") == 2
+    expect flight.text_at("next_visit_by") == "2027-01-31"
+    expect of_cells(ada, path, "last_seen") == "null null 2027-03-01 null"
+    expect ada.get("/visits/{flight.text_at("visit.id")}").int_at("photographs.0.west") == -1000
+  })
+}
+
+test "a photograph has to show the whole of a cell" with scenarios {
+  with_server(() => {
+    ada = log_in("ada")
+    path = map_farm(ada)
+    for (west, east, credited) in [(201, 300, 0), (200, 299, 0), (200, 300, 1)] {
+      flight = photograph(ada, path, "2027-03-01", west, east)
+      expect flight.int_at("visit.credited_count") == credited
+    }
+
+    expect photograph(ada, path, "2027-03-01", 300, 200).status() == 400
+  })
+}

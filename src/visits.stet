@@ -6,24 +6,29 @@ import server/http { Created, Reply, Request, Response }
 import server/verbs { Verbs }
 import ./access { Steward }
 import ./days
-import ./grid { Spot }
+import ./grid { Footprint, Spot }
 import ./land { Evidence }
 import ./sight { Route }
 import ./state { database, Visit }
 
 pub const max_points = 20_000
+pub const max_photographs = 5_000
 
 pub fn add_routes(edit router: http.Router<Text>) {
   router.read("GET /visits/:id", show)
   router.with(http.Options { max_body: 2_000_000 }, group => {
     group.write("POST /properties/:id/walks", add_walk)
+    group.write("POST /properties/:id/flights", add_flight)
   })
 }
+
+type Method = walk | aerial
 
 data VisitView is Json {
   id: Text,
   property: Text,
   date: time.Date,
+  method: Method,
   steward: Text,
   reported_at: Moment,
   notes: Text,
@@ -35,6 +40,10 @@ fn view(id: Str, visit: Visit) -> VisitView {
     id,
     property: visit.property,
     date: days.date_of(visit.sighting.day),
+    method: match visit.evidence {
+      :walk(_) => :walk
+      :aerial(_) => :aerial
+    },
     steward: visit.steward,
     reported_at: visit.reported_at,
     notes: visit.notes,
@@ -42,13 +51,21 @@ fn view(id: Str, visit: Visit) -> VisitView {
   }
 }
 
-data VisitDetails is Json { visit: VisitView, routes: List<Route>, credited: List<Spot> }
+data VisitDetails is Json {
+  visit: VisitView,
+  credited: List<Spot>,
+  routes: List<Route>? = none,
+  photographs: List<Footprint>? = none,
+}
 
 fn show(_: Steward, request: Request, id: Str) -> VisitDetails {
   database.read(request, state => {
     visit = error.found(state.visits.get(id))
-    :walk(routes) = visit.evidence
-    VisitDetails { visit: view(id, visit), routes, credited: visit.sighting.spots.keys() }
+    details = VisitDetails { visit: view(id, visit), credited: visit.sighting.spots.keys() }
+    match visit.evidence {
+      :walk(routes) => VisitDetails { ..details, routes }
+      :aerial(photographs) => VisitDetails { ..details, photographs }
+    }
   })
 }
 
@@ -63,6 +80,13 @@ data NewWalk is Json { date: time.Date, routes: Routes, notes: Notes = "" }
 
 fn add_walk(steward: Steward, request: Request, id: Str, new: NewWalk) -> Response {
   add_visit(steward, request, id, new.date, new.notes, :walk(new.routes))
+}
+
+type Photographs = List<Footprint> where 1 <= it.size <= max_photographs
+data NewFlight is Json { date: time.Date, photographs: Photographs, notes: Notes = "" }
+
+fn add_flight(steward: Steward, request: Request, id: Str, new: NewFlight) -> Response {
+  add_visit(steward, request, id, new.date, new.notes, :aerial(new.photographs))
 }
 
 data Recorded is Json { visit: VisitView, next_visit_by: time.Date, overdue_count: Int }
