@@ -1,0 +1,35 @@
+import ./grid { Point }
+import ./samples { land_of, woods }
+
+fn spot(column: u16) -> Spot { Spot { column, row: 0 } }
+fn share(columns: [u16]) -> Set<Spot> { Set.of(columns.map(column => spot(column))) }
+fn strip() -> Land { land_of([woods(0, 0), woods(2, 0), woods(4, 0)]) }
+
+// Stands at the center of one cell.
+fn Land.walk_to(self, day: Day, column: u16) -> Sighting {
+  @sighting(day, :walk([[Point { x: 10 * Int(column) + 5, y: 5 }]]))
+}
+
+test "each parcel has its own deadline, from its own cells' history" {
+  var whole = strip()
+  whole.record(whole.walk_to(7, 2))
+  parcels = whole.divide([share([0, 4]), share([2])])
+  expect parcels.map(parcel => parcel.deadline()) == [30, 37]
+  expect parcels[1].cells[spot(2)].last_seen == 7
+}
+
+test "a division says what's wrong with it" {
+  whole = strip()
+  expect whole.divide([share([0, 2, 4])]) fails BadDivision.too_few
+  expect whole.divide([share([0, 2, 4]), share([])]) fails BadDivision.empty_parcel
+  expect whole.divide([share([0, 2]), share([3, 4])]) fails BadDivision.not_mapped(Spot {
+    column: 3,
+    ..,
+  })
+
+  expect whole.divide([share([0]), share([4])]) fails BadDivision.left_out(Spot { column: 2, .. })
+  expect whole.divide([share([0, 2]), share([2, 4])]) fails BadDivision.shared(Spot {
+    column: 2,
+    ..,
+  })
+}
