@@ -44,7 +44,7 @@ data CellList is Json { cells: List<CellView> }
 
 fn list(_: Steward, request: Request, id: Str) -> CellList {
   database.read(request, state => {
-    land = error.found(state.properties.get(id)).land
+    land = error.found(state.properties.get(id)).land()
     CellList { cells: land.cells.map((spot, cell) => view(land, spot, cell)) }
   })
 }
@@ -65,7 +65,7 @@ fn overdue(_: Steward, request: Request, id: Str, query: LookAhead) -> Overdue {
   }
 
   database.read(request, state => {
-    land = error.found(state.properties.get(id)).land
+    land = error.found(state.properties.get(id)).land()
     views = patches.overdue_patches(land, on.day_number()).map(patch => PatchView {
       due: days.date_of(patch.due),
       days_overdue: on.day_number() - patch.due,

@@ -12,6 +12,7 @@ import server/saved_state
 import ./access { Role }
 import ./accounts
 import ./cells
+import ./divisions
 import ./properties
 import ./state { database }
 import ./visits
@@ -21,6 +22,7 @@ fn add_routes(edit router: http.Router<Text>) {
   properties.add_routes(edit router)
   cells.add_routes(edit router)
   visits.add_routes(edit router)
+  divisions.add_routes(edit router)
   router.health("/healthz", () => true)
 }
 

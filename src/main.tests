@@ -297,3 +297,85 @@ test "a photograph has to show the whole of a cell" with scenarios {
     expect photograph(ada, path, "2027-03-01", 300, 200).status() == 400
   })
 }
+
+// ## Division
+
+// Each share lists the columns of one parcel.
+fn divide(client: TestClient, path: Str, shares: [List<Int>]) -> Reply {
+  parcels = shares.map(columns => {
+    spots = columns.map(column => "\{\"column\": {column}, \"row\": 0}")
+    "\{\"name\": \"Lot\", \"owner\": \"Heir {columns}\", \"cells\": [{spots.join(", ")}]}"
+  })
+
+  client.post("{path}/division", "\{\"parcels\": [{parcels.join(", ")}]}")
+}
+
+fn parcel_path(division: Reply, i: Int) -> Text {
+  "/properties/" + division.text_at("parcels.{i}.id")
+}
+
+test "parcels keep their cells' dates, and are separate obligations from then on" with scenarios {
+  with_server(() => {
+    ada = log_in("ada")
+    path = map_farm(ada)
+    _ = walk_to(ada, path, "2027-02-20", 0)
+    division = divide(ada, path, [[0, 1], [2, 3]])
+    (west, east) = (parcel_path(division, 0), parcel_path(division, 1))
+    expect of_cells(ada, west, "last_seen") == "2027-02-20 null"
+    expect of_cells(ada, west, "due") == "2027-03-22 2027-04-01"
+    expect of_cells(ada, east, "due") == "2027-02-20 2027-01-31"
+
+    // This passes every cell, but is only a visit to the west.
+    _ = ada.post("{west}/walks", walk_body("2027-03-01", 50, [(0, 400)]))
+    listed = ada.get("/properties")
+    expect listed.int_at("properties.size") == 2
+    expect listed.text_at("properties.0.owner") == "Heir [2, 3]"
+    expect listed.text_at("properties.0.next_visit_by") == "2027-01-31"
+    expect listed.text_at("properties.1.next_visit_by") == "2027-03-31"
+    expect "/properties/" + listed.text_at("properties.0.parent") == path
+  })
+}
+
+test "a divided property points to its parcels, and takes no more visits" with scenarios {
+  with_server(() => {
+    ada = log_in("ada")
+    (path, retrying) = (map_farm(ada), ada.with_header("idempotency-key", "k"))
+    earlier = walk_to(retrying, path, "2027-03-01", 0)
+    division = divide(ada, path, [[0], [1, 2, 3]])
+    expect ada.get(path).text_at("status") == "divided"
+    expect ada.get(path).text_at("parcels.1") == division.text_at("parcels.1.id")
+    expect walk_to(ada, path, "2027-03-01", 0).text_at("error") == "divided"
+    expect ada.get("{path}/overdue").status() == 409
+    expect walk_to(retrying, path, "2027-03-01", 0).body == earlier.body
+  })
+}
+
+test "a division that drops, doubles or invents a cell changes nothing" with scenarios {
+  with_server(() => {
+    ada = log_in("ada")
+    path = map_farm(ada)
+    left_out = divide(ada, path, [[0, 1], [3]])
+    expect left_out.text_at("message") == "parcels: column 2, row 0 isn't in any parcel"
+    expect divide(ada, path, [[0, 1, 2], [2, 3]]).status() == 400
+    expect divide(ada, path, [[0, 1], [2, 3, 4]]).status() == 400
+    expect divide(let_in("wes", "steward"), path, [[0, 1], [2, 3]]).status() == 403
+    expect ada.get("/properties").int_at("properties.size") == 1
+    expect ada.get(path).int_at("cell_count") == 4
+  })
+}
+
+test "of two divisions at once one wins, and a walk at that moment is kept or refused"
+    with scenarios {
+  with_server(() => {
+    ada = log_in("ada")
+    path = map_farm(ada)
+    replies = simulate(only: [], () => tasks.map_index(3, i => {
+      if i == 0 { walk_to(ada, path, "2027-03-01", 0) } else { divide(ada, path, [[0], [1, 2, 3]]) }
+    }))
+
+    expect replies[1..].map(reply => reply.status()).sorted() == [201, 409]
+    west = parcel_path(replies[if replies[1].status() == 201 { 1 } else { 2 }], 0)
+    outcome = (replies[0].status(), of_cells(ada, west, "last_seen"))
+    expect outcome == (201, "2027-03-01") or outcome == (409, "null")
+  })
+}

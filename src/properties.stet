@@ -9,7 +9,7 @@ import ./days { Day }
 import ./paging { Paging }
 import ./grid { Grid }
 import ./land { BadMap, Land, MappedCell, RevisitDays, SightMeters, Terms }
-import ./state { database, Name, Property }
+import ./state { database, Division, Name, Property }
 
 pub const max_cells = 20_000
 
@@ -21,10 +21,14 @@ pub fn add_routes(edit router: http.Router<Text>) {
   })
 }
 
-data PropertyView is Json {
+pub type PropertyView = monitored(MonitoredView) | divided(DividedView)
+pub PropertyView is Json { tag = :member("status") }
+
+pub data MonitoredView {
   id: Text,
   name: Text,
   owner: Text,
+  parent: Text?,
   grid: Grid,
   monitored_from: time.Date,
   revisit_days: RevisitDays,
@@ -34,18 +38,33 @@ data PropertyView is Json {
   next_visit_by: time.Date,
 }
 
-fn view(id: Str, property: Property, today: Day) -> PropertyView {
-  PropertyView {
-    id,
-    name: property.name,
-    owner: property.owner,
-    grid: property.land.grid,
-    monitored_from: days.date_of(property.land.monitored_from),
-    revisit_days: property.land.terms.revisit_days,
-    sight_meters: property.land.terms.sight_meters,
-    cell_count: property.land.cells.size,
-    overdue_count: property.land.overdue(today).size,
-    next_visit_by: days.date_of(property.land.deadline()),
+pub data DividedView {
+  id: Text,
+  name: Text,
+  owner: Text,
+  parent: Text?,
+  divided_at: Moment,
+  parcels: List<Text>,
+}
+
+pub fn view(id: Str, property: Property, today: Day) -> PropertyView {
+  Property { name, owner, parent, standing, .. } = property
+  match standing {
+    :monitored(land) => :monitored(MonitoredView {
+      id,
+      name,
+      owner,
+      parent,
+      grid: land.grid,
+      monitored_from: days.date_of(land.monitored_from),
+      revisit_days: land.terms.revisit_days,
+      sight_meters: land.terms.sight_meters,
+      cell_count: land.cells.size,
+      overdue_count: land.overdue(today).size,
+      next_visit_by: days.date_of(land.deadline()),
+    })
+    :divided(Division { at, parcels }) =>
+      :divided(DividedView { id, name, owner, parent, divided_at: at, parcels })
   }
 }
 
@@ -57,7 +76,7 @@ fn show(_: Steward, request: Request, id: Str) -> PropertyView {
 data PropertyList { properties: List<PropertyView>, next: Text? }
 PropertyList is Json { writes_null = true }
 
-// The most urgent come first.
+// The most urgent come first. A divided property has no deadline, and isn't listed.
 fn list(_: Steward, request: Request, paging: Paging) -> PropertyList {
   today = days.today(Clock.now())
   database.read(request, state => {
@@ -85,7 +104,14 @@ fn create(caller: Staff<Text>, request: Request, new: NewProperty) -> Response {
     terms = Terms { revisit_days: new.revisit_days, sight_meters: new.sight_meters }
     mapped = Land(new.grid, start, terms, new.cells) catch e { fail map_error(e) }
     id = tx.new_id()
-    property = Property { name: new.name, owner: new.owner, land: mapped }
+    property = Property {
+      name: new.name,
+      owner: new.owner,
+      root: id,
+      parent: none,
+      standing: :monitored(mapped),
+    }
+
     state.properties.insert(id, property)
     Created(view(id, property, days.today(tx.now))).respond()
   })

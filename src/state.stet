@@ -1,17 +1,33 @@
 // The stored data, and the rules that every change to it has to follow.
+import error
 import server/saved_state { Tx }
 import server/store
 import ./access { Role }
-import ./land { Evidence, Land, Sighting }
+import ./grid { Spot }
+import ./land { Cell, Evidence, Land, Sighting }
 
 pub type Name = Text where not it.is_blank() and it.size <= 400, "must have 1 to 400 bytes of text"
 
-pub data Property { name: Name, owner: Name, land: Land }
+// A divided property hands all of its cells to its parcels, and stays only as a record.
+pub type Standing = monitored(Land) | divided(Division)
+pub data Division { at: Moment, parcels: List<Text> }
+
+// A parcel is a property too. `parent` is the one that it was divided from, and `root` is the one
+// that was first mapped, which may be itself.
+pub data Property { name: Name, owner: Name, root: Text, parent: Text?, standing: Standing }
+
+pub fn Property.land(self) -> Land {
+  :monitored(land) = @standing
+    else fail error.conflict("this property has been divided, so use its parcels", code: "divided")
+  land
+}
 
 pub data PropertyIndexes { deadline: store.Index<Int> }
 
 pub PropertyIndexes is store.Indexes<Text, Property> {
-  fn add_keys(edit self, _id: Text, property: Property) { @deadline.add(property.land.deadline()) }
+  fn add_keys(edit self, _id: Text, property: Property) {
+    if property.standing is :monitored(land) { @deadline.add(land.deadline()) }
+  }
 }
 
 // `steward` is the name that its reporter had at the time.
@@ -60,22 +76,50 @@ pub State is saved_state.Stored {
     )
 
     only_covered = properties.all_changes(before.properties, (id, was, now) => {
-      (some(earlier), some(later)) = (was, now) else return true
-      later.land.cells.all((spot, cell) => {
-        cell == earlier.land.cells.get(spot)
-          or added.any(
-            visit => visit.property == id
-              and visit.sighting.spots.has(spot)
-              and cell.last_seen == visit.sighting.day
-          )
+      (some(:monitored(earlier)), some(:monitored(later))) =
+        (was?.standing, now?.standing) else return true
+      later.cells.all((spot, cell) => {
+        cell == earlier.cells.get(spot)
+          or added.any(visit => visit.property == id and is_credit(visit, spot, cell))
       })
     })
 
     tx.guard_rule("a visit refreshes only the cells that it covers", only_covered)
+
+    cells_stay = properties.all_changes(before.properties, (_, was, now) => {
+      match (was?.standing, now?.standing) {
+        (none, _) => true
+        (some(:monitored(earlier)), some(:monitored(later))) =>
+          earlier.unvisited().cells == later.unvisited().cells
+        (some(:monitored(whole)), some(:divided(division))) => after.shares_out(whole, division)
+        (some(:divided(_)), _) | (_, none) => false
+      }
+    })
+
+    tx.guard_rule("each cell is in exactly one property, with its history", cells_stay)
   }
 }
 
 // Whether two versions of a property differ only in when their cells were seen.
 fn is_same_obligation(a: Property, b: Property) -> Bool {
-  a.name == b.name and a.owner == b.owner and a.land.unvisited() == b.land.unvisited()
+  (:monitored(earlier), :monitored(later)) = (a.standing, b.standing) else return false
+  a == Property { ..b, standing: a.standing } and earlier.unvisited() == later.unvisited()
+}
+
+fn is_credit(visit: Visit, spot: Spot, cell: Cell) -> Bool {
+  visit.sighting.spots.has(spot) and cell.last_seen == visit.sighting.day
+}
+
+// Whether the saved parcels have each of `whole`'s cells once, unchanged and due on the same day.
+fn State.shares_out(self, whole: Land, division: Division) -> Bool {
+  var placed = Set<Spot>()
+  for id in division.parcels {
+    some(:monitored(parcel)) = @properties.get(id)?.standing else return false
+    for spot, cell in parcel.cells {
+      is_intact = cell == whole.cells.get(spot) and parcel.due(cell) == whole.due(cell)
+      if not is_intact or not placed.add(spot) { return false }
+    }
+  }
+
+  placed.size == whole.cells.size
 }

@@ -9,7 +9,7 @@ import ./days
 import ./grid { Footprint, Spot }
 import ./land { Evidence }
 import ./sight { Route }
-import ./state { database, Visit }
+import ./state { database, Property, Visit }
 
 pub const max_points = 20_000
 pub const max_photographs = 5_000
@@ -102,17 +102,22 @@ fn add_visit(
   // A long walk on a large map takes too long to work out while other writers wait. A property's
   // grid and cells stay as they were mapped, so the answer still holds when it's saved.
   day = days.past_day("date", date, Clock.now())
-  sighting = database.read(request, state => {
-    error.found(state.properties.get(id)).land.sighting(day, evidence)
+  covered = database.read(request, state => {
+    match error.found(state.properties.get(id)).standing {
+      :monitored(land) => some(land.sighting(day, evidence))
+      :divided(_) => none  // The write refuses this, unless it's a retry of one that was saved.
+    }
   })
 
   database.write(request, steward.caller, (state, tx) => {
-    var property = error.found(state.properties.get(id))
-    if day < property.land.monitored_from {
+    property = error.found(state.properties.get(id))
+    var land = property.land()
+    sighting = covered else panic("a division is never undone")
+    if day < land.monitored_from {
       fail error.with_field(error.bad_request("that date is before monitoring began"), "date")
     }
 
-    property.land.record(sighting)
+    land.record(sighting)
     reporter = tx.members.get(tx.user_id) else panic("a signed-in caller is a member")
     visit_id = tx.new_id()
     visit = Visit {
@@ -126,11 +131,11 @@ fn add_visit(
 
     reply = Recorded {
       visit: view(visit_id, visit),
-      next_visit_by: days.date_of(property.land.deadline()),
-      overdue_count: property.land.overdue(days.today(tx.now)).size,
+      next_visit_by: days.date_of(land.deadline()),
+      overdue_count: land.overdue(days.today(tx.now)).size,
     }
 
-    state.properties.put(id, property)
+    state.properties.put(id, Property { ..property, standing: :monitored(land) })
     state.visits.insert(visit_id, visit)
     Created(reply).respond()
   })
