@@ -8,11 +8,14 @@ import ./access { Steward }
 import ./days
 import ./grid { Spot }
 import ./land { Cell, Feature, Land, Terrain }
+import ./paging { Paging }
 import ./patches
 import ./state { database }
+import ./visits { VisitView }
 
 pub fn add_routes(edit router: http.Router<Text>) {
   router.read("GET /properties/:id/cells", list)
+  router.read("GET /properties/:id/cells/:column/:row", history)
   router.read("GET /properties/:id/overdue", overdue)
 }
 
@@ -46,6 +49,29 @@ fn list(_: Steward, request: Request, id: Str) -> CellList {
   database.read(request, state => {
     land = error.found(state.properties.get(id)).land()
     CellList { cells: land.cells.map((spot, cell) => view(land, spot, cell)) }
+  })
+}
+
+data History { cell: CellView, visits: List<VisitView>, next: Text? }
+History is Json { writes_null = true }
+
+fn history(
+  _: Steward,
+  request: Request,
+  id: Str,
+  column: u16,
+  row: u16,
+  paging: Paging,
+) -> History {
+  database.read(request, state => {
+    property = error.found(state.properties.get(id))
+    (land, spot) = (property.land(), Spot { column, row })
+    cell = error.found(land.cells.get(spot))
+    page = state.visits_around(property).page(paging.from, paging.limit, (visit_id, visit) => {
+      if visit.sighting.spots.has(spot) { some(visits.view(visit_id, visit)) } else { none }
+    })
+
+    History { cell: view(land, spot, cell), visits: page.items, next: page.next }
   })
 }
 

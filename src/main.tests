@@ -379,3 +379,72 @@ test "of two divisions at once one wins, and a walk at that moment is kept or re
     expect outcome == (201, "2027-03-01") or outcome == (409, "null")
   })
 }
+
+// ## History
+
+fn visit_dates(client: TestClient, path: Str) -> Text {
+  reply = client.get(path)
+  List.filled_by(reply.int_at("visits.size"), i => reply.text_at("visits.{i}.date")).join(" ")
+}
+
+test "a cell's history follows it through two divisions" with scenarios {
+  with_server(() => {
+    ada = log_in("ada")
+    (path, other_farm) = (map_farm(ada), map_farm(ada))
+    _ = walk_to(ada, other_farm, "2027-02-28", 2)
+    _ = photograph(ada, path, "2027-02-02", 0, 400)
+    _ = walk_to(ada, path, "2027-02-01", 2)
+    _ = walk_to(ada, path, "2027-02-03", 0)
+    before = ada.get("{path}/cells/2/0")
+    expect visit_dates(ada, "{path}/cells/2/0") == "2027-02-02 2027-02-01"
+
+    first = divide(ada, path, [[0], [1, 2, 3]])
+    (west, east) = (parcel_path(first, 0), parcel_path(first, 1))
+    expect ada.get("{east}/cells/2/0").body == before.body
+    expect ada.get("{west}/cells/2/0").status() == 404
+    _ = walk_to(ada, east, "2027-02-04", 2)
+    _ = walk_to(ada, east, "2027-02-05", 3)
+
+    middle = parcel_path(divide(ada, east, [[1, 2], [3]]), 0)
+    expect visit_dates(ada, "{middle}/cells/2/0") == "2027-02-04 2027-02-02 2027-02-01"
+    expect visit_dates(ada, "{middle}/cells/1/0") == ""
+    expect visit_dates(ada, "{middle}/visits") == "2027-02-04 2027-02-02 2027-02-01"
+    expect visit_dates(ada, "{west}/visits") == "2027-02-03"
+    expect visit_dates(ada, "{path}/visits") == "2027-02-03 2027-02-02 2027-02-01"
+
+    next = ada.get("{middle}/visits?limit=2").text_at("next")
+    expect visit_dates(ada, "{middle}/visits?from={next}") == "2027-02-01"
+  })
+}
+
+test "whatever fails, an acknowledged walk is kept and a retry doesn't save it twice"
+    with scenarios {
+  with_server(() => {
+    ada = log_in("ada")
+    path = map_farm(ada)
+    clients = List.filled_by(2, i => ada.with_header("idempotency-key", "key-{i}"))
+    replies = simulate(() => tasks.map_index(2, i => walk_to(clients[i], path, "2027-03-01", i)))
+    for i, reply in replies {
+      cell = ada.get("{path}/cells/{i}/0")
+      expect (cell.json_at("cell.last_seen") != "null") == (cell.int_at("visits.size") == 1)
+      if reply.end is :status(201) { expect cell.contains(reply.text_at("visit.id")) }
+      expect walk_to(clients[i], path, "2027-03-01", i).status() == 201
+    }
+
+    expect visit_dates(ada, "{path}/visits") == "2027-03-01 2027-03-01"
+  })
+}
+
+test "whatever fails, a division is saved whole or not at all" with scenarios {
+  with_server(() => {
+    ada = log_in("ada")
+    path = map_farm(ada)
+    reply = simulate(() => divide(ada, path, [[0], [1, 2, 3]]))
+    listed = ada.get("/properties")
+    sizes = List.filled_by(
+      listed.int_at("properties.size"),
+      i => listed.int_at("properties.{i}.cell_count"),
+    )
+    expect sizes.sorted() == [1, 3] or (sizes == [4] and reply.end is not :status(201))
+  })
+}

@@ -30,9 +30,11 @@ pub PropertyIndexes is store.Indexes<Text, Property> {
   }
 }
 
-// `steward` is the name that its reporter had at the time.
+// `steward` is its reporter's name. `root` is its property's, so a parcel finds the visits from
+// before it was divided off without their being copied.
 pub data Visit {
   property: Text,
+  root: Text,
   steward: Text,
   reported_at: Moment,
   notes: Text,
@@ -40,12 +42,31 @@ pub data Visit {
   sighting: Sighting,
 }
 
+pub data VisitIndexes { root_and_day: store.Index<(Text, Int)> }
+
+pub VisitIndexes is store.Indexes<Text, Visit> {
+  fn add_keys(edit self, _id: Text, visit: Visit) {
+    @root_and_day.add((visit.root, visit.sighting.day))
+  }
+}
+
 pub type State {
   pub properties: store.Table<Text, Property, store.InMemory, PropertyIndexes> = store.Table(),
-  pub visits: store.Table<Text, Visit> = store.Table(),
+  pub visits: store.Table<Text, Visit, store.InMemory, VisitIndexes> = store.Table(),
 }
 
 pub State is store.Tables
+
+// The visits to any of the land that was mapped along with this property, with the newest first.
+pub fn State.visits_around(
+  self,
+  property: Property,
+) -> store.Iter<Text, Visit, store.InMemory, store.ByIndex<(Text, Int)>> {
+  from self
+  claim not result.has_started
+
+  @visits.all_by(it => it.root_and_day).under(property.root).reversed()
+}
 
 pub const database = saved_state.Database<State>.new()
 

@@ -8,6 +8,7 @@ import ./access { Steward }
 import ./days
 import ./grid { Footprint, Spot }
 import ./land { Evidence }
+import ./paging { Paging }
 import ./sight { Route }
 import ./state { database, Property, Visit }
 
@@ -15,6 +16,7 @@ pub const max_points = 20_000
 pub const max_photographs = 5_000
 
 pub fn add_routes(edit router: http.Router<Text>) {
+  router.read("GET /properties/:id/visits", list)
   router.read("GET /visits/:id", show)
   router.with(http.Options { max_body: 2_000_000 }, group => {
     group.write("POST /properties/:id/walks", add_walk)
@@ -22,9 +24,9 @@ pub fn add_routes(edit router: http.Router<Text>) {
   })
 }
 
-type Method = walk | aerial
+pub type Method = walk | aerial
 
-data VisitView is Json {
+pub data VisitView is Json {
   id: Text,
   property: Text,
   date: time.Date,
@@ -35,7 +37,7 @@ data VisitView is Json {
   credited_count: Int,
 }
 
-fn view(id: Str, visit: Visit) -> VisitView {
+pub fn view(id: Str, visit: Visit) -> VisitView {
   VisitView {
     id,
     property: visit.property,
@@ -66,6 +68,24 @@ fn show(_: Steward, request: Request, id: Str) -> VisitDetails {
       :walk(routes) => VisitDetails { ..details, routes }
       :aerial(photographs) => VisitDetails { ..details, photographs }
     }
+  })
+}
+
+data VisitList { visits: List<VisitView>, next: Text? }
+VisitList is Json { writes_null = true }
+
+// A parcel inherits the earlier visits that were credited with any of its cells.
+fn list(_: Steward, request: Request, id: Str, paging: Paging) -> VisitList {
+  database.read(request, state => {
+    property = error.found(state.properties.get(id))
+    page = state.visits_around(property).page(paging.from, paging.limit, (visit_id, visit) => {
+      is_listed = visit.property == id
+        or (property.standing is :monitored(land)
+          and visit.sighting.spots.any(spot => land.cells.has(spot)))
+      if is_listed { some(view(visit_id, visit)) } else { none }
+    })
+
+    VisitList { visits: page.items, next: page.next }
   })
 }
 
@@ -122,6 +142,7 @@ fn add_visit(
     visit_id = tx.new_id()
     visit = Visit {
       property: id,
+      root: property.root,
       steward: reporter.name,
       reported_at: tx.now,
       notes,
