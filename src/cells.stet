@@ -67,7 +67,7 @@ fn history(
     property = error.found(state.properties.get(id))
     (land, spot) = (property.land(), Spot { column, row })
     cell = error.found(land.cells.get(spot))
-    page = state.visits_around(property).page(paging.from, paging.limit, (visit_id, visit) => {
+    page = state.visits_around(property.root).page(paging.from, paging.limit, (visit_id, visit) => {
       if visit.sighting.spots.has(spot) { some(visits.view(visit_id, visit)) } else { none }
     })
 

@@ -120,7 +120,7 @@ pub fn Land.overdue(self, today: Int) -> Map<Spot, Cell> {
 pub type Evidence = walk(List<Route>) | aerial(List<Footprint>)
 
 // The cells that one visit is credited with. Only `Land.sighting` makes one.
-pub type Sighting { pub readonly day: Day, pub readonly spots: Set<Spot> }
+pub type Sighting { pub readonly day: Day, pub readonly spots: Frozen<Set<Spot>> }
 pub Sighting is store.Row
 pub Sighting is Equal
 
@@ -144,7 +144,7 @@ pub fn Land.sighting(self, day: Day, evidence: Evidence) -> Sighting {
   }
 
   seen = @cells.filter((spot, cell) => @is_shown(evidence, spot, cell))
-  Sighting { day, spots: Set.of(seen.keys()) }
+  Sighting { day, spots: Frozen.of(Set.of(seen.keys())) }
 }
 
 fn Land.is_shown(self, evidence: Evidence, spot: Spot, cell: Cell) -> Bool {
@@ -197,6 +197,48 @@ pub fn Land.record(edit self, sighting: Sighting) {
     if edit @cells.get(spot) is some(cell) {
       if (cell.last_seen else sighting.day) <= sighting.day { cell.last_seen = sighting.day }
     }
+  }
+}
+
+// Takes back a visit's credit. `others` is every visit that still stands, and may be in any order,
+// though it's fastest with the newest first.
+pub fn Land.withdraw(edit self, withdrawn: Sighting, others: [Sighting]) {
+  claim identical(self, Land { ..old self, cells: @cells })
+  claim every spot: Spot {
+    if (old @cells).get(spot) is some(was) and withdrawn.spots.has(spot) {
+      @cells.get(spot) is some(now)
+        and now == Cell { ..was, last_seen: now.last_seen }
+        and is_latest(now.last_seen, spot, others)
+    } else {
+      @cells.get(spot) == (old @cells).get(spot)
+    }
+  }
+
+  for spot in withdrawn.spots {
+    if edit @cells.get(spot) is some(cell) { cell.last_seen = latest_day(spot, others) }
+  }
+}
+
+fn latest_day(spot: Spot, sightings: [Sighting]) -> Day? {
+  claim is_latest(result, spot, sightings)
+
+  var latest: Day? = none
+  for i, sighting in sightings {
+    invariant is_latest(latest, spot, sightings[..i])
+
+    if latest is some(day) and day >= sighting.day { continue }
+    if sighting.spots.has(spot) { latest = sighting.day }
+  }
+
+  latest
+}
+
+pub spec fn is_latest(last_seen: Day?, spot: Spot, sightings: [Sighting]) -> Bool {
+  if last_seen is some(day) {
+    (any sighting in sightings { sighting.spots.has(spot) and sighting.day == day })
+      and every sighting in sightings { not sighting.spots.has(spot) or sighting.day <= day }
+  } else {
+    every sighting in sightings { not sighting.spots.has(spot) }
   }
 }
 

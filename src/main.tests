@@ -448,3 +448,34 @@ test "whatever fails, a division is saved whole or not at all" with scenarios {
     expect sizes.sorted() == [1, 3] or (sizes == [4] and reply.end is not :status(201))
   })
 }
+
+// ## Mistakes
+
+fn withdraw(client: TestClient, recorded: Reply) -> Reply {
+  client.post("/visits/{recorded.text_at("visit.id")}/withdrawal", `{"reason": "wrong farm"}`)
+}
+
+test "a withdrawn visit stays on record, but stops counting in every parcel" with scenarios {
+  with_server(() => {
+    (ada, wes) = (log_in("ada"), let_in("wes", "steward"))
+    path = map_farm(ada)
+    early = walk_to(wes, path, "2027-01-15", 0)
+    _ = walk_to(wes, path, "2027-02-20", 2)
+    mistake = wes.post("{path}/walks", walk_body("2027-02-20", 50, [(0, 400)]))
+    first = divide(ada, path, [[0], [1, 2, 3]])
+    second = divide(ada, parcel_path(first, 1), [[1, 2], [3]])
+    parcels = [parcel_path(first, 0), parcel_path(second, 0), parcel_path(second, 1)]
+    _ = walk_to(wes, parcels[2], "2027-03-01", 3)
+
+    expect withdraw(wes, mistake).status() == 403
+    expect withdraw(ada, mistake).text_at("withdrawal.by") == "ada"
+    expect withdraw(ada, mistake).status() == 409
+    expect parcels.map(parcel => of_cells(ada, parcel, "last_seen"))
+      == ["2027-01-15", "null 2027-02-20", "2027-03-01"]
+    expect ada.get("{parcels[0]}/cells/0/0").text_at("visits.0.withdrawal.reason") == "wrong farm"
+
+    // The first withdrawal doesn't come back to fill the gap.
+    expect withdraw(ada, early).status() == 200
+    expect ada.get("/properties").text_at("properties.0.next_visit_by") == "2027-01-31"
+  })
+}

@@ -3,8 +3,9 @@ import error
 import server/saved_state { Tx }
 import server/store
 import ./access { Role }
+import ./days { Day }
 import ./grid { Spot }
-import ./land { Cell, Evidence, Land, Sighting }
+import ./land { Evidence, Land, Sighting }
 
 pub type Name = Text where not it.is_blank() and it.size <= 400, "must have 1 to 400 bytes of text"
 
@@ -40,7 +41,11 @@ pub data Visit {
   notes: Text,
   evidence: Evidence,
   sighting: Sighting,
+  withdrawal: Withdrawal? = none,
 }
+
+// A visit that was reported by mistake stays on record, but no longer counts.
+pub data Withdrawal { by: Text, at: Moment, reason: Text }
 
 pub data VisitIndexes { root_and_day: store.Index<(Text, Int)> }
 
@@ -57,15 +62,29 @@ pub type State {
 
 pub State is store.Tables
 
-// The visits to any of the land that was mapped along with this property, with the newest first.
+// The visits to all of the land that was first mapped as `root`, with the newest first.
 pub fn State.visits_around(
   self,
-  property: Property,
+  root: Str,
 ) -> store.Iter<Text, Visit, store.InMemory, store.ByIndex<(Text, Int)>> {
   from self
   claim not result.has_started
 
-  @visits.all_by(it => it.root_and_day).under(property.root).reversed()
+  @visits.all_by(it => it.root_and_day).under(root).reversed()
+}
+
+// The properties that have this one's cells today. That's itself, unless it has been divided.
+pub fn State.heirs(self, id: Str) -> List<Text> {
+  var heirs = List<Text>(), pending: List<Text> = [id]
+  while pending.pop() is some(next) {
+    property = @properties.get(next) else panic("a parcel or a visited property is never removed")
+    match property.standing {
+      :monitored(_) => heirs.push(next)
+      :divided(division) => pending.extend(division.parcels)
+    }
+  }
+
+  heirs
 }
 
 pub const database = saved_state.Database<State>.new()
@@ -84,24 +103,30 @@ pub State is saved_state.Stored {
 
     tx.guard_rule("only staff set or change an obligation", only_staff)
 
-    var added = List<Visit>()
+    var changed = List<Visit>()
     visits_stand = visits.all_changes(before.visits, (_, was, now) => {
-      if now is some(visit) { added.push(visit) }
-      was is none
+      visit = now else return false
+      changed.push(visit)
+      was is none or was == Visit { ..visit, withdrawal: none }
     })
 
     tx.guard_rule("a visit is never lost or rewritten", visits_stand)
-    tx.guard_rule(
-      "only stewards and staff report visits",
-      added.is_empty() or tx.role >= Role.steward.level,
-    )
 
-    only_covered = properties.all_changes(before.properties, (id, was, now) => {
+    may_report = changed.all(visit => {
+      tx.role >= if visit.withdrawal is none { Role.steward.level } else { Role.staff.level }
+    })
+
+    tx.guard_rule("stewards report visits, and only staff withdraw them", may_report)
+
+    only_covered = properties.all_changes(before.properties, (_, was, now) => {
       (some(:monitored(earlier)), some(:monitored(later))) =
         (was?.standing, now?.standing) else return true
       later.cells.all((spot, cell) => {
-        cell == earlier.cells.get(spot)
-          or added.any(visit => visit.property == id and is_credit(visit, spot, cell))
+        last_seen = earlier.cells.get(spot)?.last_seen
+        cell.last_seen == last_seen
+          or changed.any(
+            visit => visit.root == now?.root and explains(visit, spot, last_seen, cell.last_seen)
+          )
       })
     })
 
@@ -127,8 +152,15 @@ fn is_same_obligation(a: Property, b: Property) -> Bool {
   a == Property { ..b, standing: a.standing } and earlier.unvisited() == later.unvisited()
 }
 
-fn is_credit(visit: Visit, spot: Spot, cell: Cell) -> Bool {
-  visit.sighting.spots.has(spot) and cell.last_seen == visit.sighting.day
+// Whether this visit, which has just been added or withdrawn, can have moved a cell's day.
+fn explains(visit: Visit, spot: Spot, was: Day?, now: Day?) -> Bool {
+  day = visit.sighting.day
+  if not visit.sighting.spots.has(spot) { return false }
+  if visit.withdrawal is none {
+    now == day and (was else day) <= day
+  } else {
+    was == day and (now else day) <= day
+  }
 }
 
 // Whether the saved parcels have each of `whole`'s cells once, unchanged and due on the same day.

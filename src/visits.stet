@@ -1,16 +1,17 @@
-// The routes that record and show visits.
+// The routes that record, show and withdraw visits.
 import error
 import json { Json }
 import time
-import server/http { Created, Reply, Request, Response }
+import server/http { Created, Reply, Request, Response, Staff }
+import server/saved_state { Tx }
 import server/verbs { Verbs }
 import ./access { Steward }
 import ./days
 import ./grid { Footprint, Spot }
-import ./land { Evidence }
+import ./land { Evidence, Sighting }
 import ./paging { Paging }
 import ./sight { Route }
-import ./state { database, Property, Visit }
+import ./state { database, Property, Visit, Withdrawal }
 
 pub const max_points = 20_000
 pub const max_photographs = 5_000
@@ -18,6 +19,7 @@ pub const max_photographs = 5_000
 pub fn add_routes(edit router: http.Router<Text>) {
   router.read("GET /properties/:id/visits", list)
   router.read("GET /visits/:id", show)
+  router.write("POST /visits/:id/withdrawal", withdraw)
   router.with(http.Options { max_body: 2_000_000 }, group => {
     group.write("POST /properties/:id/walks", add_walk)
     group.write("POST /properties/:id/flights", add_flight)
@@ -35,7 +37,10 @@ pub data VisitView is Json {
   reported_at: Moment,
   notes: Text,
   credited_count: Int,
+  withdrawal: WithdrawalView?,
 }
+
+pub data WithdrawalView { by: Text, at: Moment, reason: Text }
 
 pub fn view(id: Str, visit: Visit) -> VisitView {
   VisitView {
@@ -50,6 +55,11 @@ pub fn view(id: Str, visit: Visit) -> VisitView {
     reported_at: visit.reported_at,
     notes: visit.notes,
     credited_count: visit.sighting.spots.size,
+    withdrawal: visit.withdrawal.map((Withdrawal { by, at, reason }) => WithdrawalView {
+      by,
+      at,
+      reason,
+    }),
   }
 }
 
@@ -78,7 +88,7 @@ VisitList is Json { writes_null = true }
 fn list(_: Steward, request: Request, id: Str, paging: Paging) -> VisitList {
   database.read(request, state => {
     property = error.found(state.properties.get(id))
-    page = state.visits_around(property).page(paging.from, paging.limit, (visit_id, visit) => {
+    page = state.visits_around(property.root).page(paging.from, paging.limit, (visit_id, visit) => {
       is_listed = visit.property == id
         or (property.standing is :monitored(land)
           and visit.sighting.spots.any(spot => land.cells.has(spot)))
@@ -138,12 +148,11 @@ fn add_visit(
     }
 
     land.record(sighting)
-    reporter = tx.members.get(tx.user_id) else panic("a signed-in caller is a member")
     visit_id = tx.new_id()
     visit = Visit {
       property: id,
       root: property.root,
-      steward: reporter.name,
+      steward: caller_name(tx),
       reported_at: tx.now,
       notes,
       evidence,
@@ -159,5 +168,39 @@ fn add_visit(
     state.properties.put(id, Property { ..property, standing: :monitored(land) })
     state.visits.insert(visit_id, visit)
     Created(reply).respond()
+  })
+}
+
+fn caller_name(tx: Tx) -> Text {
+  tx.members.get(tx.user_id)?.name else panic("a signed-in caller is a member")
+}
+
+type Reason = Notes where not it.is_blank(), "can't be blank"
+data NewWithdrawal is Json { reason: Reason }
+
+fn withdraw(caller: Staff<Text>, request: Request, id: Str, new: NewWithdrawal) -> Response {
+  database.write(request, caller, (state, tx) => {
+    var visit = error.found(state.visits.get(id))
+    if visit.withdrawal is not none {
+      fail error.conflict("this visit has already been withdrawn", code: "withdrawn")
+    }
+
+    visit.withdrawal = Withdrawal { by: caller_name(tx), at: tx.now, reason: new.reason }
+    state.visits.put(id, visit)
+
+    var others = List<Sighting>()
+    for row in state.visits_around(visit.root) {
+      other = row.value()
+      if other.withdrawal is none { others.push(other.sighting) }
+    }
+
+    for heir_id in state.heirs(visit.property) {
+      heir = state.properties.get(heir_id) else panic("it has just been found")
+      var land = heir.land()
+      land.withdraw(visit.sighting, others)
+      state.properties.put(heir_id, Property { ..heir, standing: :monitored(land) })
+    }
+
+    http.json_of(200, view(id, visit))
   })
 }
