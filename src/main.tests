@@ -479,3 +479,33 @@ test "a withdrawn visit stays on record, but stops counting in every parcel" wit
     expect ada.get("/properties").text_at("properties.0.next_visit_by") == "2027-01-31"
   })
 }
+
+test "staff change one parcel's terms, without changing what has been credited" with scenarios {
+  with_server(() => {
+    ada = log_in("ada")
+    division = divide(ada, map_farm(ada), [[0, 1], [2, 3]])
+    (west, east) = (parcel_path(division, 0), parcel_path(division, 1))
+    road = walk_body("2027-03-01", 20, [(0, 400)])
+    _ = ada.post("{east}/walks", road)
+
+    change = `{"owner": "Kim", "revisit_days": {"boundary": 365}, "sight_meters": {"thicket": 30}}`
+    expect ada.patch(east, change).text_at("owner") == "Kim"
+    expect of_cells(ada, east, "due") == "2027-04-20 2028-01-01"
+    expect of_cells(ada, west, "due") == "2027-01-31 2027-04-01"
+    expect ada.post("{east}/walks", road).int_at("visit.credited_count") == 2
+
+    expect ada.patch(east, `{"revisit_days": {"boundary": 0}}`).status() == 400
+    expect ada.patch(east, `{"monitored_from": "2027-03-01"}`).status() == 400
+  })
+}
+
+test "a property can be deleted only while it has no history" with scenarios {
+  with_server(() => {
+    ada = log_in("ada")
+    (untouched, visited, divided) = (map_farm(ada), map_farm(ada), map_farm(ada))
+    _ = walk_to(ada, visited, "2027-03-01", 0)
+    parcel = parcel_path(divide(ada, divided, [[0], [1, 2, 3]]), 0)
+    for path in [visited, divided, parcel] { expect ada.delete(path).status() == 409 }
+    expect ada.delete(untouched).status() == 204 and ada.get(untouched).status() == 404
+  })
+}

@@ -1,4 +1,4 @@
-// The routes that map and show a property.
+// The routes that map, show and correct a property.
 import error
 import json { Json }
 import time
@@ -16,6 +16,8 @@ pub const max_cells = 20_000
 pub fn add_routes(edit router: http.Router<Text>) {
   router.read("GET /properties", list)
   router.read("GET /properties/:id", show)
+  router.write("PATCH /properties/:id", amend)
+  router.write("DELETE /properties/:id", delete)
   router.with(http.Options { max_body: 4_000_000 }, group => {
     group.write("POST /properties", create)
   })
@@ -124,4 +126,43 @@ fn map_error(problem: BadMap) -> error.Error {
   }
 
   error.with_field(refusal, "cells")
+}
+
+data Amendable is Json {
+  name: Name,
+  owner: Name,
+  revisit_days: RevisitDays,
+  sight_meters: SightMeters,
+}
+
+// New intervals apply at once. New sight distances apply only to walks that are reported later.
+fn amend(caller: Staff<Text>, request: Request, id: Str, patch: http.Patch<Amendable>) -> Response {
+  database.write(request, caller, (state, tx) => {
+    was = error.found(state.properties.get(id))
+    var land = was.land()
+    Amendable { name, owner, revisit_days, sight_meters } = patch.applied_to(Amendable {
+      name: was.name,
+      owner: was.owner,
+      revisit_days: land.terms.revisit_days,
+      sight_meters: land.terms.sight_meters,
+    })
+
+    land.terms = Terms { revisit_days, sight_meters }
+    property = Property { ..was, name, owner, standing: :monitored(land) }
+    state.properties.put(id, property)
+    http.json_of(200, view(id, property, days.today(tx.now)))
+  })
+}
+
+// This is for a map that was drawn wrong.
+fn delete(caller: Staff<Text>, request: Request, id: Str) -> Response {
+  database.write(request, caller, (state, _) => {
+    property = error.found(state.properties.get(id))
+    if property.parent is not none or property.standing is :divided(_) or state.has_visits(id) {
+      fail error.conflict("this property has a history, so it has to be kept", code: "has_history")
+    }
+
+    state.properties.remove(id)
+    http.empty(204)
+  })
 }

@@ -73,6 +73,8 @@ pub fn State.visits_around(
   @visits.all_by(it => it.root_and_day).under(root).reversed()
 }
 
+pub fn State.has_visits(self, root: Str) -> Bool { @visits_around(root).limit(1).count() > 0 }
+
 // The properties that have this one's cells today. That's itself, unless it has been divided.
 pub fn State.heirs(self, id: Str) -> List<Text> {
   var heirs = List<Text>(), pending: List<Text> = [id]
@@ -132,13 +134,14 @@ pub State is saved_state.Stored {
 
     tx.guard_rule("a visit refreshes only the cells that it covers", only_covered)
 
-    cells_stay = properties.all_changes(before.properties, (_, was, now) => {
+    cells_stay = properties.all_changes(before.properties, (id, was, now) => {
       match (was?.standing, now?.standing) {
         (none, _) => true
         (some(:monitored(earlier)), some(:monitored(later))) =>
           earlier.unvisited().cells == later.unvisited().cells
         (some(:monitored(whole)), some(:divided(division))) => after.shares_out(whole, division)
-        (some(:divided(_)), _) | (_, none) => false
+        (some(:monitored(_)), none) => was?.root == id and not after.has_visits(id)
+        (some(:divided(_)), _) => false
       }
     })
 
