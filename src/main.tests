@@ -1,6 +1,8 @@
 // These tests run the real server on a simulated network, disk and clock, from 2027-03-01.
 import json
 import tasks
+import server/access_test { Customer }
+import server/request_search
 import server/scenarios { Reply, TestClient, anonymous, as_user, day, kill, start, wait }
 
 fn with_server(scenario: fn()) {
@@ -507,5 +509,94 @@ test "a property can be deleted only while it has no history" with scenarios {
     parcel = parcel_path(divide(ada, divided, [[0], [1, 2, 3]]), 0)
     for path in [visited, divided, parcel] { expect ada.delete(path).status() == 409 }
     expect ada.delete(untouched).status() == 204 and ada.get(untouched).status() == 404
+  })
+}
+
+// ## Every route
+
+// Everyone who is let in shares everything, so a "customer" here is only a set of roles.
+fn set_up_people(name: Str) -> Customer {
+  (staff, steward) = (let_in("{name}-staff", "staff"), let_in("{name}-steward", "steward"))
+  (admin, waiting) = (let_in("{name}-admin", "admin"), sign_up("{name}-waiting"))
+  passwords =
+    json.object().put("old_password", "{name}-spare password").put("new_password", "a better one")
+  expect sign_up("{name}-spare").post("/password", passwords.finish()).status() == 200
+  path = map_farm(staff)
+  expect withdraw(staff, walk_to(steward, path, "2027-02-01", 0)).status() == 200
+  expect photograph(steward, path, "2027-02-02", 0, 400).status() == 201
+  parcel = parcel_path(divide(staff, path, [[0, 1], [2, 3]]), 0)
+  expect steward.get("{parcel}/cells/0/0").status() == 200
+  expect staff.patch(parcel, `{"owner": "Kim"}`).status() == 200
+  expect staff.delete(map_farm(staff)).status() == 204
+  Customer {
+    people: [admin, staff, steward, waiting],
+    refused: [
+      (waiting, "/* except /join /login /logout /password /healthz"),
+      (steward, "/members/*"),
+      (
+        steward,
+        "POST PUT PATCH DELETE /properties/* except /properties/:id/walks /properties/:id/flights",
+      ),
+      (steward, "POST /visits/*"),
+    ],
+  }
+}
+
+test "each route refuses the roles that it isn't for" with scenarios {
+  set_time_limit(5m)
+  access_test.run(with_server, set_up_people, [:shared("/*")])
+}
+
+test "no sequence of requests breaks a rule" (seed: request_search.Seed) with scenarios {
+  set_time_limit(5m)
+  request_search.run(with_server, seed, set_up_people)
+}
+
+// ## A plain model
+
+type Column = Int where 0 <= it <= 3
+type February = Int where 1 <= it <= 4
+type Step = walk(Column, February) | fly(Column, February) | withdraw(u8) | split_off(Column)
+
+data Reported { reply: Reply, column: Column, date: Text, counts: Bool }
+
+// The model only remembers what was reported. A cell was last seen on the latest date that counts.
+test "after any steps, each cell has the date of its latest visit" (steps: List<Step>)
+    with scenarios {
+  with_server(() => {
+    ada = log_in("ada")
+    var paths = List.filled(4, map_farm(ada)), reports = List<Reported>()
+    for step in steps {
+      match step {
+        :walk(column, n) => {
+          reply = walk_to(ada, paths[column], "2027-02-0{n}", column)
+          reports.push(Reported { reply, column, date: "2027-02-0{n}", counts: true })
+        }
+        :fly(column, n) => {
+          reply = photograph(ada, paths[column], "2027-02-0{n}", 100 * column, 100 * column + 100)
+          reports.push(Reported { reply, column, date: "2027-02-0{n}", counts: column == 2 })
+        }
+        :withdraw(pick) => if not reports.is_empty() {
+          edit report = reports[pick % reports.size]
+          _ = withdraw(ada, report.reply)
+          report.counts = false
+        }
+        :split_off(column) => {
+          rest = [0, 1, 2, 3].filter(other => other != column and paths[other] == paths[column])
+          if rest.is_empty() { continue }
+          division = divide(ada, paths[column], [[column], rest])
+          paths[column] = parcel_path(division, 0)
+          for other in rest { paths[other] = parcel_path(division, 1) }
+        }
+      }
+    }
+
+    for column, path in paths {
+      dates = reports
+        .filter(report => report.column == column and report.counts)
+        .map(report => report.date)
+      expected = if dates.max() is some(date) { json.quote(date) } else { "null" }
+      expect ada.get("{path}/cells/{column}/0").json_at("cell.last_seen") == expected
+    }
   })
 }

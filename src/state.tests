@@ -1,0 +1,115 @@
+// These break each rule in `State.rules` on purpose. The routes never do, so nothing else would
+// notice if one were weakened.
+import ./grid { Point }
+import ./samples { land_of, woods }
+
+fn whole() -> Land { land_of([woods(0, 0), woods(2, 0), woods(4, 0)]) }
+
+fn State.put_land(edit self, id: Str, land: Land) { @put_standing(id, :monitored(land)) }
+
+fn State.put_standing(edit self, id: Str, standing: Standing) {
+  @properties.put(id, Property { name: "Farm", owner: "Kim", root: "farm", parent: none, standing })
+}
+
+// A visit to the center of one cell.
+fn visit_to(column: u16, day: Day) -> Visit {
+  evidence = Evidence.walk([[Point { x: 10 * Int(column) + 5, y: 5 }]])
+  Visit {
+    property: "farm",
+    root: "farm",
+    steward: "wes",
+    reported_at: Moment.epoch(),
+    notes: "",
+    evidence,
+    sighting: whole().sighting(day, evidence),
+  }
+}
+
+fn after_visits(visits: [Visit]) -> Land {
+  var land = whole()
+  for visit in visits { land.record(visit.sighting) }
+  land
+}
+
+fn first_visit() -> Visit { visit_to(0, 5) }
+fn visited() -> Land { after_visits([first_visit()]) }
+
+// Returns the name of the rule that this edit breaks, or "", starting from a farm with one visit.
+fn broken_by(role: Role, make_edit: fn(edit State)) -> Text {
+  var before = State {}
+  before.put_land("farm", visited())
+  before.visits.put("first", first_visit())
+  var after = copy before, tx = saved_state.fake_tx("someone", Moment.epoch(), role.level)
+  make_edit(edit after)
+  saved_state.run_rules(before, after, edit tx)
+  if tx.broken_rule is some(rule) { "{rule.text()}" } else { "" }
+}
+
+test "only staff set or change an obligation" {
+  var relaxed = visited()
+  relaxed.terms.revisit_days.interior = 999
+  id = each("farm", "new")
+  expect broken_by(:staff, state => state.put_land(id, relaxed)) == ""
+  expect broken_by(:steward, state => state.put_land(id, relaxed)).contains("only staff set")
+}
+
+test "a visit is never lost or rewritten" {
+  expect broken_by(:admin, state => state.visits.remove("first")).contains("never lost")
+  expect broken_by(:admin, state => state.visits.put("first", visit_to(0, 6)))
+    .contains("never lost")
+}
+
+test "stewards report visits, and only staff withdraw them" {
+  expect broken_by(:steward, state => state.visits.put("next", first_visit())) == ""
+  expect broken_by(:waiting, state => state.visits.put("next", first_visit()))
+    .contains("stewards report")
+
+  withdrawn = Visit {
+    ..first_visit(),
+    withdrawal: Withdrawal { by: "x", at: Moment.epoch(), reason: "y" },
+  }
+
+  expect broken_by(:staff, state => state.visits.put("first", withdrawn)) == ""
+  expect broken_by(:steward, state => state.visits.put("first", withdrawn))
+    .contains("stewards report")
+}
+
+// Saves a visit to column 2 on day 9, but gives the land the credit for another.
+fn broken_by_crediting(credited: Visit) -> Text {
+  broken_by(:steward, state => {
+    state.visits.put("next", visit_to(2, 9))
+    state.put_land("farm", after_visits([first_visit(), credited]))
+  })
+}
+
+test "a visit refreshes only the cells that it covers" {
+  expect broken_by_crediting(visit_to(2, 9)) == ""
+  expect broken_by_crediting(each(visit_to(4, 9), visit_to(2, 10))).contains("refreshes only")
+  expect broken_by(:admin, state => state.put_land("farm", whole())).contains("refreshes only")
+}
+
+fn halves(land: Land) -> List<Land> {
+  spots = land.cells.keys()
+  land.divide([Set.of(spots[..1]), Set.of(spots[1..])])
+}
+
+fn broken_by_dividing(parcels: [Land]) -> Text {
+  broken_by(:staff, state => {
+    ids = List.filled_by(parcels.size, i => "parcel {i}")
+    for i, parcel in parcels { state.put_land(ids[i], parcel) }
+    state.put_standing("farm", :divided(Division { at: Moment.epoch(), parcels: ids }))
+  })
+}
+
+test "each cell is in exactly one property, with its history" {
+  fair = halves(visited())
+  var relaxed = copy fair
+  relaxed[1].terms.revisit_days.interior = 999
+  expect broken_by_dividing(fair) == ""
+  for parcels in [fair + fair, fair.filter(parcel => parcel == fair[0]), halves(whole()), relaxed] {
+    expect broken_by_dividing(parcels).contains("exactly one")
+  }
+
+  expect broken_by(:admin, state => state.put_land("farm", fair[0])).contains("exactly one")
+  expect broken_by(:admin, state => state.properties.remove("farm")).contains("exactly one")
+}
