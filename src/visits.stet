@@ -19,8 +19,14 @@ pub const max_photographs = 5_000
 pub fn add_routes(edit router: http.Router<Text>) {
   router.read("GET /properties/:id/visits", list)
   router.read("GET /visits/:id", show)
-  router.write("POST /visits/:id/withdrawal", withdraw)
-  router.with(http.Options { max_body: 2_000_000 }, group => {
+
+  // This looks through every other visit, for each of the cells that lose their credit.
+  router.with(http.Options { cpu: 10s }, group => {
+    group.write("POST /visits/:id/withdrawal", withdraw)
+  })
+
+  // The longest walk on the largest map takes seconds. A time limit lets it outlast the CPU limit.
+  router.with(http.Options { max_body: 2_000_000, time_limit: 120s }, group => {
     group.write("POST /properties/:id/walks", add_walk)
     group.write("POST /properties/:id/flights", add_flight)
   })

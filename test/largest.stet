@@ -1,0 +1,131 @@
+// Sends the built server the largest request that each route allows, prints how long each took,
+// and checks that the results are still there after a kill.
+import error
+import exec
+import json { Json }
+import settings
+import web
+
+const columns = 200
+const rows = 100
+const cells = columns * rows
+const points = 20_000
+const photographs = 5_000
+
+// Far from zero, so that the numbers in a body are as long as they can be.
+const origin = -19_000_000
+
+fn start() -> exec.Child {
+  program = settings.program("PROGRAM") else panic("PROGRAM isn't set")
+  options = exec.Start {
+    output: :pipe,
+    error: :inherit,
+    env: [
+      exec.Variable { name: "ADMIN_NAME", value: "ada" },
+      exec.Variable { name: "ADMIN_PASSWORD", value: "a long password" },
+    ],
+    overrides: exec.any_environment(),
+  }
+
+  :started(server) = exec.start(program, options) else panic("the server didn't start")
+  if Exec.stream(server, :output)?.next() is none { panic("the server didn't start") }
+  server
+}
+
+fn timed(label: Str, call: fn() -> web.Response fails error.Error) -> json.Tree {
+  began = Clock.monotonic()
+  response = call()
+  Console.print("{label}: {(Clock.monotonic() - began).ms()} ms")
+  json.parse(response.body).root().tree()
+}
+
+fn get(api: web.Client, label: Str, path: Url) -> json.Tree { timed(label, () => api.get(path)) }
+
+fn post(api: web.Client, label: Str, path: Url, body: Str) -> json.Tree {
+  timed(label, () => api.post(path, :bytes("application/json", copy body.bytes)))
+}
+
+fn check_count(found: Int, expected: Int) {
+  if found != expected { panic("expected {expected}, but found {found}") }
+}
+
+fn list_of(size: Size, item: fn(Int) -> Text) -> Text {
+  "[" + List.filled_by(size, i => item(i)).join(", ") + "]"
+}
+
+fn spot(i: Int) -> Text { "\"column\": {i % columns}, \"row\": {i / columns}" }
+fn point(x: Int, y: Int) -> Text { "\{\"x\": {origin + x}, \"y\": {origin + y}}" }
+fn walk(routes: Str) -> Text { "\{\"date\": \"2020-06-01\", \"routes\": {routes}}" }
+
+fn map_body() -> Text {
+  mapped = list_of(cells, i => {
+    "\{{spot(i)}, \"feature\": \"interior\", \"terrain\": \"thicket\", \"needs_foot\": false}"
+  })
+
+  """
+    \{"name": "Big Woods", "owner": "Kim", "monitored_from": "2020-01-01",
+     "grid": \{"origin": {point(0, 0)}, "cell_meters": 10},
+     "revisit_days": \{"boundary": 365, "building": 365, "interior": 365},
+     "sight_meters": \{"open": 100, "woods": 30, "thicket": 5}, "cells": {mapped}}
+    """
+}
+
+// Every step is alongside every cell but out of its sight, so no comparison ends early.
+fn slowest_walk() -> Text {
+  walk("[" + list_of(points, i => point(i % 2 * 2000, -50)) + "]")
+}
+
+// A separate route for the center of each cell.
+fn fullest_walk() -> Text {
+  walk(list_of(points, i => "[" + point(i % columns * 10 + 5, i / columns * 10 + 5) + "]"))
+}
+
+// Each photograph shows the same one cell.
+fn flight() -> Text {
+  photo =
+    "\{\"west\": {origin}, \"south\": {origin}, \"east\": {origin + 10}, \"north\": {origin + 10}}"
+  "\{\"date\": \"2020-05-01\", \"photographs\": {list_of(photographs, _ => copy photo)}}"
+}
+
+// A parcel for each column.
+fn division() -> Text {
+  parcels = list_of(columns, column => {
+    spots = list_of(rows, row => "\{{spot(row * columns + column)}}")
+    "\{\"name\": \"Lot {column}\", \"owner\": \"Heir\", \"cells\": {spots}}"
+  })
+
+  "\{\"parcels\": {parcels}}"
+}
+
+fn main() {
+  url = settings.url("URL") else panic("URL isn't set")
+  var api = web.Client { site: web.site(url), timeout: 120s }, server = start()
+  login = post(api, "log in", "/login", `{"name": "ada", "password": "a long password"}`)
+  api.auth = web.bearer_from_secret(login.at("token").text(), url)
+
+  id = post(api, "map", "/properties", map_body()).at("id").text()
+  check_count(get(api, "cells", "/properties/{id}/cells").at("cells").items().count(), cells)
+  overdue = get(api, "overdue", "/properties/{id}/overdue")
+  check_count(overdue.at("patches").item(0).at("cells").items().count(), cells)
+
+  missed = post(api, "slowest walk", "/properties/{id}/walks", slowest_walk())
+  check_count(missed.at("visit").at("credited_count").int(), 0)
+  flown = post(api, "flight", "/properties/{id}/flights", flight())
+  check_count(flown.at("visit").at("credited_count").int(), 1)
+  visit =
+    post(api, "fullest walk", "/properties/{id}/walks", fullest_walk()).at("visit").at("id").text()
+  check_count(get(api, "visit", "/visits/{visit}").at("credited").items().count(), cells)
+
+  divided = post(api, "division", "/properties/{id}/division", division())
+  first = divided.at("parcels").item(0).at("id").text()
+  _ = post(api, "withdrawal", "/visits/{visit}/withdrawal", `{"reason": "a test"}`)
+
+  _ = exec.stop(server, :kill, 0s)
+  server = start()
+  check_count(get(api, "list", "/properties?limit=200").at("properties").items().count(), columns)
+  check_count(get(api, "visits", "/properties/{first}/visits").at("visits").items().count(), 2)
+  history = get(api, "history", "/properties/{first}/cells/0/0")
+  if history.at("cell").at("last_seen").text() != "2020-05-01" { panic("the withdrawal is lost") }
+
+  if exec.stop(server, :term, 10s) is not :exited(0) { panic("the server didn't stop cleanly") }
+}
