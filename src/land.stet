@@ -49,6 +49,13 @@ pub fn Land.new(grid: Grid, monitored_from: Day, terms: Terms, mapped: [MappedCe
     every _, cell in result.cells { cell.last_seen is none }
   }
 
+  claim if succeeds {
+    every given in mapped {
+      result.cells.get(Spot { column: given.column, row: given.row })
+        == Cell { feature: given.feature, terrain: given.terrain, needs_foot: given.needs_foot }
+    }
+  }
+
   var cells = Map<Spot, Cell>()
   for each_cell in mapped {
     MappedCell { column, row, feature, terrain, needs_foot } = each_cell
