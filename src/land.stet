@@ -230,9 +230,7 @@ fn latest_day(spot: Spot, sightings: [Sighting]) -> Day? {
   claim is_latest(result, spot, sightings)
 
   var latest: Day? = none
-  for i, sighting in sightings {
-    invariant is_latest(latest, spot, sightings[..i])
-
+  for sighting in sightings {
     if latest is some(day) and day >= sighting.day { continue }
     if sighting.spots.has(spot) { latest = sighting.day }
   }

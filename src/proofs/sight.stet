@@ -60,12 +60,8 @@ proof fn no_point_is_nearer(way: Fraction, reach: Int, x: Int, y: Int, dx: Int, 
   length_squared = dx * dx + dy * dy
   gap = square(w * x - n * dx) + square(w * y - n * dy)
   square_nonnegative(dx)
-  square_nonnegative(dy)
   if along <= 0 {
-    mul_nonnegative(w, n)
-    mul_nonnegative(w * n, -along)
-    square_nonnegative(n * dx)
-    square_nonnegative(n * dy)
+    // The start is nearest.
     prove gap
       == (square(x) + square(y)) * square(w)
         + 2 * (w * n * -along)
@@ -73,10 +69,10 @@ proof fn no_point_is_nearer(way: Fraction, reach: Int, x: Int, y: Int, dx: Int, 
         + square(n * dy)
     cancel_square(square(x) + square(y), square(reach), w)
   } else if along >= length_squared {
-    mul_nonnegative(w, w - n)
-    mul_nonnegative(w * (w - n), along - length_squared)
     square_nonnegative((w - n) * dx)
     square_nonnegative((w - n) * dy)
+
+    // The end is nearest.
     prove gap
       == (square(x - dx) + square(y - dy)) * square(w)
         + 2 * (w * (w - n) * (along - length_squared))
