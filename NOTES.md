@@ -10,6 +10,8 @@ SPEC.md is a short brief, so these were decided without the owner.
 - **Should a long gap between two points of a route count as walked?** It does, as a straight line.
   A steward who drove, or whose GPS was off, has to send separate routes.
 - **When is a cell that has never been seen due?** One interval after monitoring began, and not at once.
+- **Should staff be able to remap cells, as when a barn is built?** They can't yet. A map can be
+  deleted and drawn again until its first visit or division.
 - **Does one server hold several trusts?** No. All of its stewards and staff see all of its properties.
 
 ## What must always hold
@@ -21,3 +23,23 @@ SPEC.md is a short brief, so these were decided without the owner.
    nobody more time.
 5. A recorded visit is never lost or rewritten.
 6. Only staff set or change an obligation, and nobody sees a property until staff let them in.
+
+## Other rules
+- "Today" is the date in UTC. A visit's date may be ahead of that, if it has begun in some time zone.
+- A visit can't be dated before `monitored_from`, so set that early enough to enter old records.
+- A visit that's credited with no cells is still recorded.
+- A photograph has to show the whole of a cell. Two that each show half don't add up.
+- A patch is overdue cells that touch at a side or a corner. It's due when its earliest cell was, and
+  needs a visit on foot if any of its cells does.
+- `?on=` refuses a date in the past.
+- A parcel starts with its parent's grid, intervals, sight distances and `monitored_from`. Its cells
+  needn't touch, and it can be divided again.
+- A visit counts for one property. A walk that crosses two parcels is reported to each.
+- A divided property gets 409 `divided` for anything about its cells. A visit from before the division
+  that's reported after it goes to the parcels.
+- A parcel lists its own visits, and earlier ones that were credited with any of its cells. A divided
+  property lists only its own.
+- New intervals apply at once. New sight distances apply only to walks that are reported afterward.
+- A withdrawn visit stays in every list, marked with who withdrew it and why. That can't be undone,
+  but the visit can be reported again.
+- Accounts aren't deleted. To shut someone out, set their role to `waiting`.
