@@ -45,8 +45,22 @@ pub data MappedCell is Json {
 pub type BadMap = no_cells | repeated(Spot)
 
 pub fn Land.new(grid: Grid, monitored_from: Day, terms: Terms, mapped: [MappedCell]) -> Land {
+  claim succeeds
+    == (not mapped.is_empty() and every i in 0..mapped.size {
+      every j in 0..i {
+        mapped[i].column != mapped[j].column or mapped[i].row != mapped[j].row
+      }
+    })
+
   claim if succeeds {
-    every _, cell in result.cells { cell.last_seen is none }
+    result.grid == grid and result.monitored_from == monitored_from and result.terms == terms
+  }
+
+  claim if succeeds {
+    every spot, cell in result.cells {
+      cell.last_seen is none
+        and any given in mapped { given.column == spot.column and given.row == spot.row }
+    }
   }
 
   claim if succeeds {
@@ -57,7 +71,13 @@ pub fn Land.new(grid: Grid, monitored_from: Day, terms: Terms, mapped: [MappedCe
   }
 
   var cells = Map<Spot, Cell>()
-  for each_cell in mapped {
+  for at, each_cell in mapped {
+    invariant every spot, _ in cells {
+      any i in 0..at {
+        mapped[i].column == spot.column and mapped[i].row == spot.row
+      }
+    }
+
     MappedCell { column, row, feature, terrain, needs_foot } = each_cell
     spot = Spot { column, row }
     if cells.has(spot) { fail BadMap.repeated(spot) }
@@ -70,6 +90,15 @@ pub fn Land.new(grid: Grid, monitored_from: Day, terms: Terms, mapped: [MappedCe
 
 // The same obligation, as if nobody had ever visited.
 pub fn Land.unvisited(self) -> Land {
+  claim identical(result, Land { ..self, cells: result.cells })
+  claim every spot: Spot {
+    if @cells.get(spot) is some(cell) {
+      result.cells.get(spot) == Cell { ..cell, last_seen: none }
+    } else {
+      not result.cells.has(spot)
+    }
+  }
+
   var land = copy self
   for _, edit cell in land.cells { cell.last_seen = none }
   land
