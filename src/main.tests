@@ -1,9 +1,11 @@
 // These tests run the real server on a simulated network, disk and clock, from 2027-03-01.
-import json
+import json { Json }
 import tasks
+import time
 import server/access_test { Customer }
 import server/request_search
 import server/scenarios { Reply, TestClient, anonymous, as_user, day, kill, start, wait }
+import ./model { Intervals, Lot, Model, Place, Report, Sights, date }
 
 fn with_server(scenario: fn()) {
   scenarios.run(main, settings: ["ADMIN_NAME=ada", "ADMIN_PASSWORD=ada password"], scenario)
@@ -554,49 +556,275 @@ test "no sequence of requests breaks a rule" (seed: request_search.Seed) with sc
 
 // ## A plain model
 
-type Column = Int where 0 <= it <= 3
-type February = Int where 1 <= it <= 4
-type Step = walk(Column, February) | fly(Column, February) | withdraw(u8) | split_off(Column)
+// These pick a property or a visit, counting back from the newest and wrapping around.
+type Pick = Int where 0 <= it <= 4
 
-data Reported { reply: Reply, column: Column, date: Text, counts: Bool }
+// The furthest back is before monitoring began.
+type DaysAgo = Int where 0 <= it <= 11
 
-// The model only remembers what was reported. A cell was last seen on the latest date that counts.
-test "after any steps, each cell has the date of its latest visit" (steps: List<Step>)
-    with scenarios {
-  with_server(() => {
-    ada = log_in("ada")
-    var paths = List.filled(4, map_farm(ada)), reports = List<Reported>()
-    for step in steps {
-      match step {
-        :walk(column, n) => {
-          reply = walk_to(ada, paths[column], "2027-02-0{n}", column)
-          reports.push(Reported { reply, column, date: "2027-02-0{n}", counts: true })
-        }
-        :fly(column, n) => {
-          reply = photograph(ada, paths[column], "2027-02-0{n}", 100 * column, 100 * column + 100)
-          reports.push(Reported { reply, column, date: "2027-02-0{n}", counts: column == 2 })
-        }
-        :withdraw(pick) => if not reports.is_empty() {
-          edit report = reports[pick % reports.size]
-          _ = withdraw(ada, report.reply)
-          report.counts = false
-        }
-        :split_off(column) => {
-          rest = [0, 1, 2, 3].filter(other => other != column and paths[other] == paths[column])
-          if rest.is_empty() { continue }
-          division = divide(ada, paths[column], [[column], rest])
-          paths[column] = parcel_path(division, 0)
-          for other in rest { paths[other] = parcel_path(division, 1) }
-        }
+type Step =
+  | map
+  | walk(Pick, DaysAgo, Place, Place)
+  | fly(Pick, DaysAgo, Place, Place)
+  | withdraw(Pick)
+  | divide(Pick, Place)
+  | amend(Pick, Intervals, Sights)
+  | delete(Pick)
+  | wait_a_day
+  | restart
+
+type Steps = List<Step> where 12 <= it.size <= 30
+
+// The server and the model, side by side. `lots` and `visits` are the server's ids for the model's.
+type Trial {
+  ada: TestClient,
+  plain: Model = Model {},
+  lots: List<Text> = [],
+  visits: List<Text> = [],
+}
+
+fn picked(pick: Pick, among: [Text]) -> Int { among.size - 1 - pick % among.size }
+fn Trial.path(self, lot: Int) -> Text { "/properties/{@lots[lot]}" }
+
+// Expects the refusal of a property that's no longer monitored, or else `status`. Returns whether
+// the request was accepted.
+fn Trial.expect_status(self, lot: Int, reply: Reply, status: Int) -> Bool {
+  expect reply.status() == match @plain.lots[lot].fate {
+    :monitored => status
+    :divided => 409
+    :deleted => 404
+  }
+
+  reply.status() < 300
+}
+
+fn Trial.take_step(edit self, step: Step) {
+  match step {
+    :map => @map()
+    :walk(pick, ago, first, last) => {
+      (lot, route) = (picked(pick, @lots), model.route(first, last))
+      places = @plain.lots[lot].seen_from(route)
+      @report(
+        Report { lot, day: @plain.today - ago, places },
+        "walks",
+        json.object().put("routes", [route]),
+      )
+    }
+    :fly(pick, ago, first, last) => {
+      (lot, photo) = (picked(pick, @lots), model.photograph(first, last))
+      places = @plain.lots[lot].seen_in(photo)
+      @report(
+        Report { lot, day: @plain.today - ago, places },
+        "flights",
+        json.object().put("photographs", [photo]),
+      )
+    }
+    :withdraw(pick) => if not @visits.is_empty() {
+      visit = picked(pick, @visits)
+      reply = @ada.post("/visits/{@visits[visit]}/withdrawal", `{"reason": "a mistake"}`)
+      expect reply.status() == if @plain.reports[visit].is_withdrawn { 409 } else { 200 }
+      @plain.reports[visit].is_withdrawn = true
+    }
+    :divide(pick, corner) => @divide(picked(pick, @lots), corner)
+    :amend(pick, intervals, sights) => {
+      lot = picked(pick, @lots)
+      body = json.object().put("revisit_days", intervals).put("sight_meters", sights)
+      if @expect_status(lot, @ada.patch(@path(lot), body.finish()), 200) {
+        @plain.lots[lot] = Lot { ..@plain.lots[lot], intervals, sights }
       }
     }
-
-    for column, path in paths {
-      dates = reports
-        .filter(report => report.column == column and report.counts)
-        .map(report => report.date)
-      expected = if dates.max() is some(date) { json.quote(date) } else { "null" }
-      expect ada.get("{path}/cells/{column}/0").json_at("cell.last_seen") == expected
+    :delete(pick) => {
+      lot = picked(pick, @lots)
+      has_history = @plain.lots[lot].parent is not none or not @plain.visits(lot).is_empty()
+      if @expect_status(lot, @ada.delete(@path(lot)), if has_history { 409 } else { 204 }) {
+        @plain.lots[lot].fate = :deleted
+        @map()  // So that there's always a property for the other steps.
+      }
     }
+    :wait_a_day => {
+      wait(day)
+      @plain.today += 1
+    }
+    :restart => {
+      kill()
+      start([])
+    }
+  }
+}
+
+fn Trial.map(edit self) {
+  lot = Lot {}
+  origin = model.Corner { x: model.west, y: model.south }
+  body = json.object()
+    .put("name", "Farm")
+    .put("owner", "Kim")
+    .put("monitored_from", date(model.monitored_from))
+    .object("grid", json.object().put("origin", origin).put("cell_meters", 100))
+    .put("revisit_days", lot.intervals)
+    .put("sight_meters", lot.sights)
+    .put("cells", lot.squares)
+  @lots.push(@ada.post("/properties", body.finish()).text_at("id"))
+  @plain.lots.push(lot)
+}
+
+fn Trial.report(edit self, report: Report, kind: Str, take evidence: json.Writer) {
+  lot = report.lot
+  reply = @ada.post("{@path(lot)}/{kind}", evidence.put("date", date(report.day)).finish())
+  if @expect_status(lot, reply, if report.day < model.monitored_from { 400 } else { 201 }) {
+    @visits.push(reply.text_at("visit.id"))
+    @plain.reports.push(report)
+    expect reply.text_at("next_visit_by") == "{date(@plain.deadline(lot))}"
+    expect reply.int_at("overdue_count") == @plain.overdue(lot, @plain.today).size
+  }
+}
+
+// Cuts a property into as many as four parcels, along the east and north sides of one square.
+fn Trial.divide(edit self, lot: Int, corner: Place) {
+  whole = copy @plain.lots[lot]
+  shares = whole.squares.group_by(it => (it.column > corner.column, it.row > corner.row)).values()
+  parcels = shares.map(share => {
+    json.object()
+      .put("name", "Lot")
+      .put("owner", "Lee")
+      .put("cells", share.map(it => it.place()))
+      .finish()
   })
+
+  reply = @ada.post("{@path(lot)}/division", "\{\"parcels\": [{parcels.join(", ")}]}")
+  if @expect_status(lot, reply, if shares.size < 2 { 400 } else { 201 }) {
+    @plain.lots[lot].fate = :divided
+    for i, squares in shares {
+      @lots.push(reply.text_at("parcels.{i}.id"))
+      @plain.lots.push(Lot { ..whole, parent: lot, squares })
+    }
+  }
+}
+
+data SentProperty is Json {
+  id: Text,
+  parent: Text?,
+  revisit_days: Intervals,
+  sight_meters: Sights,
+  cell_count: Int,
+  overdue_count: Int,
+  next_visit_by: time.Date,
+}
+
+data SentCell is Json { column: Int, row: Int, last_seen: time.Date?, due: time.Date }
+data SentPatch is Json { due: time.Date, days_overdue: Int, needs_foot: Bool, cells: Set<Place> }
+data SentWithdrawal is Json {}
+
+data SentVisit is Json {
+  id: Text,
+  date: time.Date,
+  credited_count: Int,
+  withdrawal: SentWithdrawal?,
+}
+
+fn items_of<T: Json + Owned>(reply: Reply, field: Str) -> List<T> {
+  json.decode<List<T>>(reply.json_at(field)) catch e { panic("{e}") }
+}
+
+// Follows a list through all of its pages.
+fn Trial.list<T: Json + Owned>(self, path: Str, field: Str) -> List<T> {
+  var items = List<T>(), cursor = ""
+  loop {
+    page = @ada.get("{path}?limit=4&from={cursor}")
+    items.append(items_of<T>(page, field))
+    if page.json_at("next") == "null" { return items }
+    cursor = page.text_at("next")
+  }
+}
+
+fn Trial.monitored(self) -> List<Int> {
+  List.filled_by(@lots.size, i => i).filter(lot => @plain.lots[lot].fate == :monitored)
+}
+
+fn Trial.compare_deadlines(self) {
+  expected = @monitored().sorted_by(lot => @plain.deadline(lot)).map(lot => SentProperty {
+    id: @lots[lot],
+    parent: @plain.lots[lot].parent.map(parent => copy @lots[parent]),
+    revisit_days: @plain.lots[lot].intervals,
+    sight_meters: @plain.lots[lot].sights,
+    cell_count: @plain.lots[lot].squares.size,
+    overdue_count: @plain.overdue(lot, @plain.today).size,
+    next_visit_by: date(@plain.deadline(lot)),
+  })
+
+  expect @list<SentProperty>("/properties", "properties") == expected
+}
+
+fn Trial.compare_visits(self, path: Str, expected: [Int]) {
+  expect @list<SentVisit>(path, "visits") == expected.map(visit => SentVisit {
+    id: @visits[visit],
+    date: date(@plain.reports[visit].day),
+    credited_count: @plain.reports[visit].places.size,
+    withdrawal: if @plain.reports[visit].is_withdrawn { SentWithdrawal {} } else { none },
+  })
+}
+
+fn Trial.compare_cells(self, lot: Int) {
+  squares = @plain.lots[lot].squares
+  expect items_of<SentCell>(@ada.get("{@path(lot)}/cells"), "cells")
+    == squares.map(square => SentCell {
+      column: square.column,
+      row: square.row,
+      last_seen: @plain.last_seen(lot, square).map(seen => date(seen)),
+      due: date(@plain.due(lot, square)),
+    })
+
+  for square in squares {
+    @compare_visits(
+      "{@path(lot)}/cells/{square.column}/{square.row}",
+      @plain.history(lot, square.place()),
+    )
+  }
+}
+
+// Patches that were due on the same day may come in either order.
+fn Trial.compare_patches(self, lot: Int, on: Int, query: Str) {
+  reply = @ada.get("{@path(lot)}/overdue{query}")
+  sent = items_of<SentPatch>(reply, "patches")
+  expected = @plain.patches(lot, on).map(squares => SentPatch {
+    due: date(@plain.first_due(lot, squares)),
+    days_overdue: on - @plain.first_due(lot, squares),
+    needs_foot: squares.any(square => square.needs_foot),
+    cells: Set.of(squares.map(square => square.place())),
+  })
+
+  expect sent.size == expected.size and expected.all(patch => sent.has(patch))
+  expect sent.map(patch => patch.due).is_sorted()
+  expect reply.text_at("next_visit_by") == "{date(@plain.deadline(lot))}"
+}
+
+fn compare_with_model(steps: [Step]) {
+  var trial = Trial { ada: log_in("ada") }
+  trial.map()
+  for step in steps {
+    trial.take_step(step)
+    trial.compare_deadlines()
+  }
+
+  Trial { ada, plain, visits, .. } = trial
+  for lot in trial.monitored() {
+    trial.compare_cells(lot)
+    trial.compare_patches(lot, plain.today, "")
+    trial.compare_patches(lot, plain.today + 4, "?on={date(plain.today + 4)}")
+  }
+
+  for lot, Lot { fate, .. } in plain.lots {
+    if fate != :deleted {
+      trial.compare_visits("{trial.path(lot)}/visits", plain.visits(lot))
+    }
+  }
+
+  for i, id in visits {
+    expect Set.of(items_of<Place>(ada.get("/visits/{id}"), "credited"))
+      == Set.of(plain.reports[i].places)
+  }
+}
+
+test "after any steps, the server agrees with a plain model" (steps: Steps) with scenarios {
+  set_time_limit(5m)
+  with_server(() => compare_with_model(steps))
 }

@@ -1,0 +1,170 @@
+// A plain model of the service, written from SPEC.md and NOTES.md, and sharing no code with it. It
+// only remembers what was reported, and works out each date and list from that when it's asked.
+// Its days count from 2027-03-01, and its properties and visits are numbered as they're added.
+import json { Json }
+import time
+
+pub fn date(day: Int) -> time.Date { time.Date.from_day_number(20_878 + day) }
+
+pub const monitored_from = -10
+
+pub type Column = Int where 0 <= it <= 3
+pub type Row = Int where 0 <= it <= 2
+pub data Place is Json { column: Column, row: Row }
+
+pub data Square is Json { column: Column, row: Row, feature: Text, terrain: Text, needs_foot: Bool }
+
+pub fn Square.place(self) -> Place { Place { column: @column, row: @row } }
+
+// Every farm has this map of 100 m squares, so a visit that reached the wrong one would show. It
+// has a gap, so that patches can be apart or touch only at a corner.
+pub fn farm_squares() -> List<Square> {
+  List
+    .filled_by(12, i => Square {
+      column: i % 4,
+      row: i / 4,
+      feature: ["boundary", "building", "interior"][i % 3],
+      terrain: ["open", "woods", "thicket"][i / 2 % 3],
+      needs_foot: i % 5 < 2,
+    })
+    .filter(square => square.place() != Place { column: 1, row: 1 })
+}
+
+pub const west = 650_000
+pub const south = -4_900_000
+
+pub type Days = Int where 1 <= it <= 12
+pub data Intervals is Json { boundary: Days, building: Days, interior: Days }
+pub data Sights is Json { open: u8, woods: u8, thicket: u8 }
+
+pub data Corner is Json { x: Int, y: Int }
+pub data Rectangle is Json { west: Int, south: Int, east: Int, north: Int }
+
+fn center(place: Place) -> Corner {
+  Corner { x: west + 100 * place.column + 50, y: south + 100 * place.row + 50 }
+}
+
+// Goes along a row and then along a column, 20 m east and 10 m north of the centers.
+pub fn route(start: Place, end: Place) -> List<Corner> {
+  turn = Place { column: end.column, row: start.row }
+  [start, turn, end].map(place => Corner { x: center(place).x + 20, y: center(place).y + 10 })
+}
+
+// Shows these two squares and those between, and half of the next ones to the east and south.
+pub fn photograph(a: Place, b: Place) -> Rectangle {
+  Rectangle {
+    west: min(center(a).x, center(b).x) - 50,
+    south: min(center(a).y, center(b).y) - 100,
+    east: max(center(a).x, center(b).x) + 100,
+    north: max(center(a).y, center(b).y) + 50,
+  }
+}
+
+pub type Fate = monitored | divided | deleted
+
+pub data Lot {
+  parent: Int? = none,
+  squares: List<Square> = farm_squares(),
+  intervals: Intervals = Intervals { boundary: 4, building: 8, interior: 11 },
+  sights: Sights = Sights { open: 100, woods: 30, thicket: 10 },
+  fate: Fate = :monitored,
+}
+
+pub fn Lot.seen_from(self, corners: [Corner]) -> List<Place> {
+  seen = @squares.filter(square => {
+    reach: Int = match square.terrain {
+      "open" => @sights.open
+      "woods" => @sights.woods
+      else => @sights.thicket
+    }
+
+    Corner { x, y } = center(square.place())
+    [(corners[0], corners[1]), (corners[1], corners[2])].any(((a, b)) => {
+      east = x - x.clamp(min(a.x, b.x), max(a.x, b.x))
+      north = y - y.clamp(min(a.y, b.y), max(a.y, b.y))
+      east * east + north * north <= reach * reach
+    })
+  })
+
+  seen.map(square => square.place())
+}
+
+pub fn Lot.seen_in(self, photo: Rectangle) -> List<Place> {
+  seen = @squares.filter(square => {
+    Corner { x, y } = center(square.place())
+    not square.needs_foot
+      and photo.west + 50 <= x <= photo.east - 50
+      and photo.south + 50 <= y <= photo.north - 50
+  })
+
+  seen.map(square => square.place())
+}
+
+pub data Report { lot: Int, day: Int, places: List<Place>, is_withdrawn: Bool = false }
+
+pub data Model { today: Int = 0, lots: List<Lot> = [], reports: List<Report> = [] }
+
+fn Model.comes_from(self, lot: Int, other: Int) -> Bool {
+  lot == other or (@lots[lot].parent is some(parent) and @comes_from(parent, other))
+}
+
+// The newest come first, and within a day, the last to be reported.
+fn Model.reports_where(self, keeps: fn(Report) -> Bool) -> List<Int> {
+  numbers = List.filled_by(@reports.size, i => i).filter(i => keeps(@reports[i]))
+  numbers.sorted_by(i => @reports[i].day).reversed()
+}
+
+pub fn Model.history(self, lot: Int, place: Place) -> List<Int> {
+  @reports_where(report => @comes_from(lot, report.lot) and report.places.has(place))
+}
+
+pub fn Model.visits(self, lot: Int) -> List<Int> {
+  @reports_where(
+    report => report.lot == lot
+      or (@lots[lot].fate == :monitored
+        and @comes_from(lot, report.lot)
+        and @lots[lot].squares.any(square => report.places.has(square.place())))
+  )
+}
+
+pub fn Model.last_seen(self, lot: Int, square: Square) -> Int? {
+  standing = @history(lot, square.place()).filter(i => not @reports[i].is_withdrawn)
+  standing.map(i => @reports[i].day).max()
+}
+
+pub fn Model.due(self, lot: Int, square: Square) -> Int {
+  intervals = @lots[lot].intervals
+  (@last_seen(lot, square) else monitored_from) + match square.feature {
+    "boundary" => intervals.boundary
+    "building" => intervals.building
+    else => intervals.interior
+  }
+}
+
+pub fn Model.first_due(self, lot: Int, squares: [Square]) -> Int {
+  squares.map(square => @due(lot, square)).min() else panic("there's always a square")
+}
+
+pub fn Model.deadline(self, lot: Int) -> Int { @first_due(lot, @lots[lot].squares) }
+
+pub fn Model.overdue(self, lot: Int, on: Int) -> List<Square> {
+  @lots[lot].squares.filter(square => @due(lot, square) < on)
+}
+
+// Each overdue square joins together all of the patches that it touches.
+pub fn Model.patches(self, lot: Int, on: Int) -> List<List<Square>> {
+  var found = List<List<Square>>()
+  for square in @overdue(lot, on) {
+    joined = found.filter(patch => touches(square, patch)).flat_map(patch => patch)
+    found.retain(patch => not touches(square, patch))
+    found.push(joined + [square])
+  }
+
+  found
+}
+
+fn touches(square: Square, patch: [Square]) -> Bool {
+  patch.any(
+    other => (other.column - square.column).abs() <= 1 and (other.row - square.row).abs() <= 1
+  )
+}
