@@ -120,6 +120,12 @@ pub State is saved_state.Stored {
 
     tx.guard_rule("stewards report visits, and only staff withdraw them", may_report)
 
+    may_be_credited = visits.all_changes(before.visits, (_, was, now) => {
+      was is not none or (now is some(visit) and after.may_credit(visit))
+    })
+
+    tx.guard_rule("a visit is credited only with cells that it can satisfy", may_be_credited)
+
     only_covered = properties.all_changes(before.properties, (_, was, now) => {
       (some(:monitored(earlier)), some(:monitored(later))) =
         (was?.standing, now?.standing) else return true
@@ -153,6 +159,18 @@ pub State is saved_state.Stored {
 fn is_same_obligation(a: Property, b: Property) -> Bool {
   (:monitored(earlier), :monitored(later)) = (a.standing, b.standing) else return false
   a == Property { ..b, standing: a.standing } and earlier.unvisited() == later.unvisited()
+}
+
+// Whether a new visit's cells are all in its own property, and accept that kind of visit. Measuring
+// its routes again would keep other writers waiting for seconds.
+fn State.may_credit(self, visit: Visit) -> Bool {
+  property = @properties.get(visit.property) else return false
+  :monitored(land) = property.standing else return false
+  visit.root == property.root
+    and visit.sighting.day >= land.monitored_from
+    and visit.sighting.spots.all(spot => {
+      land.cells.get(spot) is some(cell) and (visit.evidence is :walk(_) or not cell.needs_foot)
+    })
 }
 
 // Whether this visit, which has just been added or withdrawn, can have moved a cell's day.

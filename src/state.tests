@@ -1,9 +1,12 @@
 // These break each rule in `State.rules` on purpose. The routes never do, so nothing else would
 // notice if one were weakened.
-import ./grid { Point }
-import ./samples { land_of, woods }
+import ./grid { Footprint, Point }
+import ./samples { SampleCell, land_of, woods }
 
-fn whole() -> Land { land_of([woods(0, 0), woods(2, 0), woods(4, 0)]) }
+// Only the last cell will accept a photograph.
+fn whole() -> Land {
+  land_of([woods(0, 0), woods(2, 0), SampleCell { ..woods(4, 0), needs_foot: false }])
+}
 
 fn State.put_land(edit self, id: Str, land: Land) { @put_standing(id, :monitored(land)) }
 
@@ -72,6 +75,33 @@ test "stewards report visits, and only staff withdraw them" {
   expect broken_by(:staff, state => state.visits.put("first", withdrawn)) == ""
   expect broken_by(:steward, state => state.visits.put("first", withdrawn))
     .contains("stewards report")
+}
+
+fn broken_by_reporting(visit: Visit) -> Text {
+  broken_by(:steward, state => {
+    state.visits.put("next", visit)
+    state.put_land("farm", after_visits([first_visit(), visit]))
+  })
+}
+
+test "a flight isn't credited with a cell that needs a visit on foot" {
+  evidence = Evidence.aerial([Footprint { west: 0, south: 0, east: 50, north: 10 }])
+  expect broken_by_reporting(Visit { ..visit_to(4, 9), evidence }) == ""
+  expect broken_by_reporting(Visit { ..visit_to(2, 9), evidence }).contains("can satisfy")
+}
+
+test "a visit is credited only with its own property's cells, since monitoring began" {
+  fair = visit_to(2, 0)
+  next_door = land_of([woods(2, 0), woods(2, 1)]).sighting(0, fair.evidence)
+  expect broken_by_reporting(fair) == ""
+  for visit in [
+    Visit { ..fair, sighting: next_door },
+    Visit { ..fair, property: "nowhere" },
+    Visit { ..fair, root: "elsewhere" },
+    visit_to(2, -1),
+  ] {
+    expect broken_by_reporting(visit).contains("can satisfy")
+  }
 }
 
 // Saves a visit to column 2 on day 9, but gives the land the credit for another.
