@@ -104,6 +104,23 @@ pub fn Land.unvisited(self) -> Land {
   land
 }
 
+// Whether both have the same cells on the same ground, whatever their terms and visits.
+pub fn Land.has_same_map(self, other: Land) -> Bool {
+  claim result == are_mapped_alike(self, other)
+
+  @grid == other.grid and @unvisited().cells == other.unvisited().cells
+}
+
+pub spec fn are_mapped_alike(a: Land, b: Land) -> Bool {
+  a.grid == b.grid and every spot: Spot {
+    if a.cells.get(spot) is some(cell) {
+      b.cells.get(spot) is some(other) and other == Cell { ..cell, last_seen: other.last_seen }
+    } else {
+      not b.cells.has(spot)
+    }
+  }
+}
+
 // ## Deadlines
 
 fn RevisitDays.of(self, feature: Feature) -> Interval {

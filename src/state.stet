@@ -142,16 +142,26 @@ pub State is saved_state.Stored {
 
     cells_stay = properties.all_changes(before.properties, (id, was, now) => {
       match (was?.standing, now?.standing) {
-        (none, _) => true
-        (some(:monitored(earlier)), some(:monitored(later))) =>
-          earlier.unvisited().cells == later.unvisited().cells
-        (some(:monitored(whole)), some(:divided(division))) => after.shares_out(whole, division)
+        (none, _) => true  // The next rule is for these.
+        (some(:monitored(earlier)), some(:monitored(later))) => earlier.has_same_map(later)
+        (some(:monitored(whole)), some(:divided(division))) => after.shares_out(id, whole, division)
         (some(:monitored(_)), none) => was?.root == id and not after.has_visits(id)
         (some(:divided(_)), _) => false
       }
     })
 
     tx.guard_rule("each cell is in exactly one property, with its history", cells_stay)
+
+    has_origin = properties.all_changes(before.properties, (id, was, now) => {
+      property = now else return true
+      earlier = was else return after.may_add(id, property)
+      earlier.root == property.root and earlier.parent == property.parent
+    })
+
+    tx.guard_rule(
+      "a property starts as an unvisited map or a parcel, and keeps that origin",
+      has_origin,
+    )
   }
 }
 
@@ -184,11 +194,21 @@ fn explains(visit: Visit, spot: Spot, was: Day?, now: Day?) -> Bool {
   }
 }
 
+// Whether a new property is a map with no dates, or a parcel that its parent's division lists.
+fn State.may_add(self, id: Str, property: Property) -> Bool {
+  :monitored(land) = property.standing else return false
+  parent = property.parent else return property.root == id and land == land.unvisited()
+  whole = @properties.get(parent) else return false
+  whole.standing is :divided(division) and division.parcels.has(id) and property.root == whole.root
+}
+
 // Whether the saved parcels have each of `whole`'s cells once, unchanged and due on the same day.
-fn State.shares_out(self, whole: Land, division: Division) -> Bool {
+fn State.shares_out(self, whole_id: Str, whole: Land, division: Division) -> Bool {
   var placed = Set<Spot>()
   for id in division.parcels {
-    some(:monitored(parcel)) = @properties.get(id)?.standing else return false
+    some(Property { standing: :monitored(parcel), parent, .. }) =
+      @properties.get(id) else return false
+    if parent != whole_id or parcel.grid != whole.grid { return false }
     for spot, cell in parcel.cells {
       is_intact = cell == whole.cells.get(spot) and parcel.due(cell) == whole.due(cell)
       if not is_intact or not placed.add(spot) { return false }

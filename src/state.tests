@@ -1,6 +1,7 @@
 // These break each rule in `State.rules` on purpose. The routes never do, so nothing else would
 // notice if one were weakened.
-import ./grid { Footprint, Point }
+import ./grid { Footprint, Grid, Point }
+import ./land { Cell, MappedCell }
 import ./samples { SampleCell, land_of, woods }
 
 // Only the last cell will accept a photograph.
@@ -8,10 +9,21 @@ fn whole() -> Land {
   land_of([woods(0, 0), woods(2, 0), SampleCell { ..woods(4, 0), needs_foot: false }])
 }
 
-fn State.put_land(edit self, id: Str, land: Land) { @put_standing(id, :monitored(land)) }
+fn farm(land: Land) -> Property {
+  Property { name: "Farm", owner: "Kim", root: "farm", parent: none, standing: :monitored(land) }
+}
 
-fn State.put_standing(edit self, id: Str, standing: Standing) {
-  @properties.put(id, Property { name: "Farm", owner: "Kim", root: "farm", parent: none, standing })
+fn parcel(land: Land) -> Property { Property { ..farm(land), parent: "farm" } }
+
+fn State.put_land(edit self, id: Str, land: Land) {
+  @properties.put(id, Property { ..farm(land), root: id })
+}
+
+fn State.put_division(edit self, parcels: [Property]) {
+  ids = List.filled_by(parcels.size, i => "parcel {i}")
+  for i, id in ids { @properties.put(id, parcels[i]) }
+  standing = Standing.divided(Division { at: Moment.epoch(), parcels: ids })
+  @properties.put("farm", Property { ..farm(whole()), standing })
 }
 
 // A visit to the center of one cell.
@@ -49,9 +61,9 @@ fn broken_by(role: Role, make_edit: fn(edit State)) -> Text {
 }
 
 test "only staff set or change an obligation" {
-  var relaxed = visited()
-  relaxed.terms.revisit_days.interior = 999
   id = each("farm", "new")
+  var relaxed = if id == "farm" { visited() } else { whole() }
+  relaxed.terms.revisit_days.interior = 999
   expect broken_by(:staff, state => state.put_land(id, relaxed)) == ""
   expect broken_by(:steward, state => state.put_land(id, relaxed)).contains("only staff set")
 }
@@ -124,11 +136,7 @@ fn halves(land: Land) -> List<Land> {
 }
 
 fn broken_by_dividing(parcels: [Land]) -> Text {
-  broken_by(:staff, state => {
-    ids = List.filled_by(parcels.size, i => "parcel {i}")
-    for i, parcel in parcels { state.put_land(ids[i], parcel) }
-    state.put_standing("farm", :divided(Division { at: Moment.epoch(), parcels: ids }))
-  })
+  broken_by(:staff, state => state.put_division(parcels.map(land => parcel(land))))
 }
 
 test "each cell is in exactly one property, with its history" {
@@ -142,4 +150,52 @@ test "each cell is in exactly one property, with its history" {
 
   expect broken_by(:admin, state => state.put_land("farm", fair[0])).contains("exactly one")
   expect broken_by(:admin, state => state.properties.remove("farm")).contains("exactly one")
+}
+
+// The farm as it was mapped, but on a grid with larger cells.
+fn stretched() -> Land {
+  mapped = whole().cells.map((Spot { column, row }, Cell { feature, terrain, needs_foot, .. }) => {
+    MappedCell { column, row, feature, terrain, needs_foot }
+  })
+
+  var land = Land(Grid { cell_meters: 20 }, 0, samples.terms, mapped)
+  land.record(first_visit().sighting)
+  land
+}
+
+test "cells don't move to other ground" {
+  land = stretched()
+  expect broken_by(:admin, state => state.put_land("farm", land)).contains("exactly one")
+  expect broken_by_dividing(halves(land)).contains("exactly one")
+}
+
+test "a new map is its own root, and has no dates" {
+  expect broken_by(:staff, state => state.put_land("new", whole())) == ""
+  no_parcels = Standing.divided(Division { at: Moment.epoch(), parcels: [] })
+  for property in [
+    Property { ..farm(visited()), root: "new" },
+    Property { ..farm(whole()), root: "new", standing: no_parcels },
+    farm(whole()),
+  ] {
+    expect broken_by(:admin, state => state.properties.put("new", property)).contains("origin")
+  }
+}
+
+test "a parcel is listed by its parent's division, and has its parent's root" {
+  [west, east] = halves(visited()).map(land => parcel(land)) else panic("there are two halves")
+  expect broken_by(:admin, state => state.properties.put("stray", west)).contains("origin")
+  expect broken_by(:admin, state => {
+    state.put_division([west, east])
+    state.properties.put("stray", west)
+  }).contains("origin")
+
+  cut_off = Property { ..east, root: "parcel 1" }
+  expect broken_by(:admin, state => state.put_division([west, cut_off])).contains("origin")
+  orphan = Property { ..cut_off, parent: none }
+  expect broken_by(:admin, state => state.put_division([west, orphan])).contains("exactly one")
+}
+
+test "a property keeps its root and its parent" {
+  moved = each(Property { ..farm(visited()), root: "elsewhere" }, parcel(visited()))
+  expect broken_by(:admin, state => state.properties.put("farm", moved)).contains("origin")
 }
