@@ -23,11 +23,14 @@ pub fn Property.land(self) -> Land {
   land
 }
 
-pub data PropertyIndexes { deadline: store.Index<Int> }
+pub data PropertyIndexes { deadline: store.Index<Int>, root: store.Index<Text> }
 
 pub PropertyIndexes is store.Indexes<Text, Property> {
   fn add_keys(edit self, _id: Text, property: Property) {
-    if property.standing is :monitored(land) { @deadline.add(land.deadline()) }
+    if property.standing is :monitored(land) {
+      @deadline.add(land.deadline())
+      @root.add(property.root)
+    }
   }
 }
 
@@ -89,6 +92,19 @@ pub fn State.heirs(self, id: Str) -> List<Text> {
   heirs
 }
 
+// The properties that now share the land that was first mapped as `root`.
+pub fn State.monitored_around(self, root: Str) -> List<Text> {
+  @properties.all_with_key(it => it.root, root).keys()
+}
+
+// The credit of each visit around `root` that hasn't been withdrawn, with the newest first.
+pub fn State.standing_around(self, root: Str) -> List<Sighting> {
+  @visits_around(root).keys().filter_map(id => {
+    @visits.read(id, visit => if visit.withdrawal is none { some(visit.sighting) } else { none })
+      else panic("it has just been found")
+  })
+}
+
 pub const database = saved_state.Database<State>.new()
 
 pub State is saved_state.Stored {
@@ -139,6 +155,12 @@ pub State is saved_state.Stored {
     })
 
     tx.guard_rule("a visit refreshes only the cells that it covers", only_covered)
+
+    dates_follow = changed.all(visit => {
+      if visit.withdrawal is none { after.has_counted(visit) } else { after.has_discounted(visit) }
+    })
+
+    tx.guard_rule("a cell has the date of its latest standing visit", dates_follow)
 
     cells_stay = properties.all_changes(before.properties, (id, was, now) => {
       match (was?.standing, now?.standing) {
@@ -192,6 +214,31 @@ fn explains(visit: Visit, spot: Spot, was: Day?, now: Day?) -> Bool {
   } else {
     was == day and (now else day) <= day
   }
+}
+
+// Whether none of this visit's cells has an earlier date than it does.
+fn State.has_counted(self, visit: Visit) -> Bool {
+  some(:monitored(land)) = @properties.get(visit.property)?.standing else return false
+  Sighting { day, spots } = visit.sighting
+  spots.all(spot => land.cells.get(spot)?.last_seen is some(seen) and seen >= day)
+}
+
+// Whether each of this visit's cells, in whichever parcel has it now, is dated by the other visits.
+fn State.has_discounted(self, withdrawn: Visit) -> Bool {
+  var dates = Map<Spot, Day>(), undated = copy withdrawn.sighting.spots.value
+  for other in @standing_around(withdrawn.root) {
+    for spot in undated.intersection(other.spots) {
+      dates[spot] = other.day
+      _ = undated.swap_remove(spot)
+    }
+  }
+
+  @monitored_around(withdrawn.root).all(id => {
+    some(:monitored(land)) = @properties.get(id)?.standing else return false
+    land.cells.all((spot, cell) => {
+      not withdrawn.sighting.spots.has(spot) or cell.last_seen == dates.get(spot)
+    })
+  })
 }
 
 // Whether a new property is a map with no dates, or a parcel that its parent's division lists.

@@ -54,6 +54,10 @@ fn broken_by(role: Role, make_edit: fn(edit State)) -> Text {
   var before = State {}
   before.put_land("farm", visited())
   before.visits.put("first", first_visit())
+  broken_from(before, role, make_edit)
+}
+
+fn broken_from(before: State, role: Role, make_edit: fn(edit State)) -> Text {
   var after = copy before, tx = saved_state.fake_tx("someone", Moment.epoch(), role.level)
   make_edit(edit after)
   saved_state.run_rules(before, after, edit tx)
@@ -74,19 +78,22 @@ test "a visit is never lost or rewritten" {
     .contains("never lost")
 }
 
+fn withdrawn(visit: Visit) -> Visit {
+  Visit { ..visit, withdrawal: Withdrawal { by: "x", at: Moment.epoch(), reason: "y" } }
+}
+
+fn State.withdraw_first(edit self) {
+  @visits.put("first", withdrawn(first_visit()))
+  @put_land("farm", whole())
+}
+
 test "stewards report visits, and only staff withdraw them" {
   expect broken_by(:steward, state => state.visits.put("next", first_visit())) == ""
   expect broken_by(:waiting, state => state.visits.put("next", first_visit()))
     .contains("stewards report")
 
-  withdrawn = Visit {
-    ..first_visit(),
-    withdrawal: Withdrawal { by: "x", at: Moment.epoch(), reason: "y" },
-  }
-
-  expect broken_by(:staff, state => state.visits.put("first", withdrawn)) == ""
-  expect broken_by(:steward, state => state.visits.put("first", withdrawn))
-    .contains("stewards report")
+  expect broken_by(:staff, state => state.withdraw_first()) == ""
+  expect broken_by(:steward, state => state.withdraw_first()).contains("stewards report")
 }
 
 fn broken_by_reporting(visit: Visit) -> Text {
@@ -198,4 +205,47 @@ test "a parcel is listed by its parent's division, and has its parent's root" {
 test "a property keeps its root and its parent" {
   moved = each(Property { ..farm(visited()), root: "elsewhere" }, parcel(visited()))
   expect broken_by(:admin, state => state.properties.put("farm", moved)).contains("origin")
+}
+
+test "a new visit's cells get its date, unless they have a later one" {
+  expect broken_by(:steward, state => state.visits.put("next", visit_to(0, 4))) == ""
+  uncounted = each(visit_to(0, 6), visit_to(2, 4))
+  expect broken_by(:steward, state => state.visits.put("next", uncounted)).contains("latest")
+}
+
+// Withdraws the last of three visits to column 4, which a division has since moved to a parcel, and
+// leaves that cell with the credit of `counted`.
+fn broken_by_withdrawing(counted: [Visit]) -> Text {
+  visits = [visit_to(4, 3), visit_to(4, 6), visit_to(4, 9)]
+  var before = State {}
+  for i, visit in visits { before.visits.put("visit {i}", visit) }
+  before.visits.put("mistake", withdrawn(visit_to(4, 7)))
+  before.put_division(halves(after_visits(visits)).map(land => parcel(land)))
+  broken_from(before, :staff, state => {
+    state.visits.put("visit 2", withdrawn(visits[2]))
+    state.properties.put("parcel 1", parcel(halves(after_visits(counted))[1]))
+  })
+}
+
+test "a withdrawal gives each of its cells the date of the latest visit that still stands" {
+  expect broken_by_withdrawing([visit_to(4, 6)]) == ""
+  expect broken_by_withdrawing([visit_to(4, each(3, 5, 7, 9))]).contains("latest")
+  expect broken_by_withdrawing([]).contains("latest")
+  expect broken_by(:staff, state => state.visits.put("first", withdrawn(first_visit())))
+    .contains("latest")
+}
+
+test "a withdrawal isn't undone, and rewrites nothing else" {
+  var before = State {}
+  before.put_land("farm", whole())
+  before.visits.put("first", withdrawn(first_visit()))
+  expect broken_from(before, :admin, state => {
+    state.visits.put("first", first_visit())
+    state.put_land("farm", visited())
+  }).contains("never lost")
+
+  expect broken_by(:admin, state => {
+    state.withdraw_first()
+    state.visits.put("first", Visit { ..withdrawn(first_visit()), steward: "zed" })
+  }).contains("never lost")
 }
