@@ -7,7 +7,7 @@ import ./days
 import ./grid { Spot }
 import ./land { BadDivision }
 import ./properties { PropertyView }
-import ./state { database, Division, Name, Property, Standing }
+import ./state { database, Name, Share }
 
 pub const max_parcels = 200
 
@@ -25,22 +25,16 @@ data Divided is Json { parcels: List<PropertyView> }
 
 fn divide(caller: Staff<Text>, request: Request, id: Str, new: NewDivision) -> Response {
   database.write(request, caller, (state, tx) => {
-    whole = error.found(state.properties.get(id))
-    shares = new.parcels.map(parcel => Set.of(parcel.cells))
-    lands = whole.land().divide(shares) catch BadDivision(e) { fail division_error(e) }
+    shares = new.parcels.map((NewParcel { name, owner, cells }) => {
+      Share { id: tx.new_id(), name, owner, spots: Set.of(cells) }
+    })
 
-    var ids = List<Text>(), views = List<PropertyView>()
-    for i, land in lands {
-      NewParcel { name, owner, .. } = new.parcels[i]
-      parcel = Property { name, owner, root: whole.root, parent: id, standing: :monitored(land) }
-      parcel_id = tx.new_id()
-      views.push(properties.view(parcel_id, parcel, days.today(tx.now)))
-      state.properties.insert(parcel_id, parcel)
-      ids.push(parcel_id)
-    }
+    state.divide(id, shares, tx.now) catch BadDivision(e) { fail division_error(e) }
+    views = shares.map(share => {
+      parcel = state.properties.get(share.id) else panic("it has just been added")
+      properties.view(share.id, parcel, days.today(tx.now))
+    })
 
-    standing = Standing.divided(Division { at: tx.now, parcels: ids })
-    state.properties.put(id, Property { ..whole, standing })
     Created(Divided { parcels: views }).respond()
   })
 }

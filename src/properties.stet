@@ -106,15 +106,7 @@ fn create(caller: Staff<Text>, request: Request, new: NewProperty) -> Response {
     terms = Terms { revisit_days: new.revisit_days, sight_meters: new.sight_meters }
     mapped = Land(new.grid, start, terms, new.cells) catch e { fail map_error(e) }
     id = tx.new_id()
-    property = Property {
-      name: new.name,
-      owner: new.owner,
-      root: id,
-      parent: none,
-      standing: :monitored(mapped),
-    }
-
-    state.properties.insert(id, property)
+    property = state.add_map(id, new.name, new.owner, mapped)
     Created(view(id, property, days.today(tx.now))).respond()
   })
 }
@@ -135,34 +127,25 @@ data Amendable is Json {
   sight_meters: SightMeters,
 }
 
-// New intervals apply at once. New sight distances apply only to walks that are reported later.
 fn amend(caller: Staff<Text>, request: Request, id: Str, patch: http.Patch<Amendable>) -> Response {
   database.write(request, caller, (state, tx) => {
     was = error.found(state.properties.get(id))
-    var land = was.land()
+    terms = was.land().terms
     Amendable { name, owner, revisit_days, sight_meters } = patch.applied_to(Amendable {
       name: was.name,
       owner: was.owner,
-      revisit_days: land.terms.revisit_days,
-      sight_meters: land.terms.sight_meters,
+      revisit_days: terms.revisit_days,
+      sight_meters: terms.sight_meters,
     })
 
-    land.terms = Terms { revisit_days, sight_meters }
-    property = Property { ..was, name, owner, standing: :monitored(land) }
-    state.properties.put(id, property)
+    property = state.amend(id, name, owner, Terms { revisit_days, sight_meters })
     http.json_of(200, view(id, property, days.today(tx.now)))
   })
 }
 
-// This is for a map that was drawn wrong.
 fn delete(caller: Staff<Text>, request: Request, id: Str) -> Response {
   database.write(request, caller, (state, _) => {
-    property = error.found(state.properties.get(id))
-    if property.parent is not none or property.standing is :divided(_) or state.has_visits(id) {
-      fail error.conflict("this property has a history, so it has to be kept", code: "has_history")
-    }
-
-    state.properties.remove(id)
+    state.remove_map(id)
     http.empty(204)
   })
 }

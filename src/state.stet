@@ -1,11 +1,13 @@
 // The stored data, and the rules that every change to it has to follow.
+part changes
+
 import error
 import server/saved_state { Tx }
 import server/store
 import ./access { Role }
 import ./days { Day }
 import ./grid { Spot }
-import ./land { Evidence, Land, Sighting }
+import ./land { Evidence, Land, Sighting, Terms }
 
 pub type Name = Text where not it.is_blank() and it.size <= 400, "must have 1 to 400 bytes of text"
 
@@ -18,9 +20,12 @@ pub data Division { at: Moment, parcels: List<Text> }
 pub data Property { name: Name, owner: Name, root: Text, parent: Text?, standing: Standing }
 
 pub fn Property.land(self) -> Land {
-  :monitored(land) = @standing
-    else fail error.conflict("this property has been divided, so use its parcels", code: "divided")
+  :monitored(land) = @standing else fail already_divided()
   land
+}
+
+pub fn already_divided() -> error.Error {
+  error.conflict("this property has been divided, so use its parcels", code: "divided")
 }
 
 pub data PropertyIndexes { deadline: store.Index<Int>, root: store.Index<Text> }
@@ -59,8 +64,9 @@ pub VisitIndexes is store.Indexes<Text, Visit> {
 }
 
 pub type State {
-  pub properties: store.Table<Text, Property, store.InMemory, PropertyIndexes> = store.Table(),
-  pub visits: store.Table<Text, Visit, store.InMemory, VisitIndexes> = store.Table(),
+  pub readonly properties: store.Table<Text, Property, store.InMemory, PropertyIndexes> =
+    store.Table(),
+  pub readonly visits: store.Table<Text, Visit, store.InMemory, VisitIndexes> = store.Table(),
 }
 
 pub State is store.Tables
@@ -76,29 +82,15 @@ pub fn State.visits_around(
   @visits.all_by(it => it.root_and_day).under(root).reversed()
 }
 
-pub fn State.has_visits(self, root: Str) -> Bool { @visits_around(root).limit(1).count() > 0 }
-
-// The properties that have this one's cells today. That's itself, unless it has been divided.
-pub fn State.heirs(self, id: Str) -> List<Text> {
-  var heirs = List<Text>(), pending: List<Text> = [id]
-  while pending.pop() is some(next) {
-    property = @properties.get(next) else panic("a parcel or a visited property is never removed")
-    match property.standing {
-      :monitored(_) => heirs.push(next)
-      :divided(division) => pending.extend(division.parcels)
-    }
-  }
-
-  heirs
-}
+fn State.has_visits(self, root: Str) -> Bool { @visits_around(root).limit(1).count() > 0 }
 
 // The properties that now share the land that was first mapped as `root`.
-pub fn State.monitored_around(self, root: Str) -> List<Text> {
+fn State.monitored_around(self, root: Str) -> List<Text> {
   @properties.all_with_key(it => it.root, root).keys()
 }
 
 // The credit of each visit around `root` that hasn't been withdrawn, with the newest first.
-pub fn State.standing_around(self, root: Str) -> List<Sighting> {
+fn State.standing_around(self, root: Str) -> List<Sighting> {
   @visits_around(root).keys().filter_map(id => {
     @visits.read(id, visit => if visit.withdrawal is none { some(visit.sighting) } else { none })
       else panic("it has just been found")

@@ -8,10 +8,10 @@ import server/verbs { Verbs }
 import ./access { Steward }
 import ./days
 import ./grid { Footprint, Spot }
-import ./land { Evidence, Sighting }
+import ./land { Evidence }
 import ./paging { Paging }
 import ./sight { Route }
-import ./state { database, Property, Visit, Withdrawal }
+import ./state { already_divided, database, Report, Visit, Withdrawal }
 
 pub const max_points = 20_000
 pub const max_photographs = 5_000
@@ -146,33 +146,16 @@ fn add_visit(
   })
 
   database.write(request, steward.caller, (state, tx) => {
-    property = error.found(state.properties.get(id))
-    var land = property.land()
-    sighting = covered else panic("a division is never undone")
-    if day < land.monitored_from {
-      fail error.with_field(error.bad_request("that date is before monitoring began"), "date")
-    }
-
-    land.record(sighting)
+    sighting = covered else fail already_divided()
+    report = Report { property: id, steward: caller_name(tx), at: tx.now, notes }
     visit_id = tx.new_id()
-    visit = Visit {
-      property: id,
-      root: property.root,
-      steward: caller_name(tx),
-      reported_at: tx.now,
-      notes,
-      evidence,
-      sighting,
-    }
-
+    (visit, land) = state.add_visit(visit_id, report, evidence, sighting)
     reply = Recorded {
       visit: view(visit_id, visit),
       next_visit_by: days.date_of(land.deadline()),
       overdue_count: land.overdue(days.today(tx.now)).size,
     }
 
-    state.properties.put(id, Property { ..property, standing: :monitored(land) })
-    state.visits.insert(visit_id, visit)
     Created(reply).respond()
   })
 }
@@ -186,27 +169,7 @@ data NewWithdrawal is Json { reason: Reason }
 
 fn withdraw(caller: Staff<Text>, request: Request, id: Str, new: NewWithdrawal) -> Response {
   database.write(request, caller, (state, tx) => {
-    var visit = error.found(state.visits.get(id))
-    if visit.withdrawal is not none {
-      fail error.conflict("this visit has already been withdrawn", code: "withdrawn")
-    }
-
-    visit.withdrawal = Withdrawal { by: caller_name(tx), at: tx.now, reason: new.reason }
-    state.visits.put(id, visit)
-
-    var others = List<Sighting>()
-    for row in state.visits_around(visit.root) {
-      other = row.value()
-      if other.withdrawal is none { others.push(other.sighting) }
-    }
-
-    for heir_id in state.heirs(visit.property) {
-      heir = state.properties.get(heir_id) else panic("it has just been found")
-      var land = heir.land()
-      land.withdraw(visit.sighting, others)
-      state.properties.put(heir_id, Property { ..heir, standing: :monitored(land) })
-    }
-
-    http.json_of(200, view(id, visit))
+    withdrawal = Withdrawal { by: caller_name(tx), at: tx.now, reason: new.reason }
+    http.json_of(200, view(id, state.withdraw(id, withdrawal)))
   })
 }
