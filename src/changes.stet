@@ -32,15 +32,10 @@ pub fn State.remove_map(edit self, id: Str) {
 pub data Report { property: Text, steward: Text, at: Moment, notes: Text }
 
 // Returns the visit as it was saved, and the land with its new dates.
-pub fn State.add_visit(
-  edit self,
-  id: Str,
-  report: Report,
-  evidence: Evidence,
-  sighting: Sighting,
-) -> (Visit, Land) {
+pub fn State.add_visit(edit self, id: Str, report: Report, survey: Survey) -> (Visit, Land) {
   property = error.found(@properties.get(report.property))
   var land = property.land()
+  sighting = survey.credit_on(land)
   if sighting.day < land.monitored_from {
     fail error.with_field(error.bad_request("that date is before monitoring began"), "date")
   }
@@ -51,7 +46,7 @@ pub fn State.add_visit(
     steward: report.steward,
     reported_at: report.at,
     notes: report.notes,
-    evidence,
+    evidence: survey.evidence,
     sighting,
   }
 

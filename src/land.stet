@@ -187,9 +187,7 @@ fn SightMeters.of(self, terrain: Terrain) -> Sight {
 
 pub fn Land.sighting(self, day: Day, evidence: Evidence) -> Sighting {
   claim result.day == day
-  claim every spot: Spot {
-    result.spots.has(spot) == (@cells.get(spot) is some(cell) and shows(self, evidence, spot, cell))
-  }
+  claim is_credit_for(result, self, evidence)
 
   // A photograph never satisfies a cell that needs a visit on foot.
   claim every spot, cell in @cells {
@@ -198,6 +196,38 @@ pub fn Land.sighting(self, day: Day, evidence: Evidence) -> Sighting {
 
   seen = @cells.filter((spot, cell) => @is_shown(evidence, spot, cell))
   Sighting { day, spots: Frozen.of(Set.of(seen.keys())) }
+}
+
+// Whether a sighting has all of the cells that this evidence shows, and no others.
+pub spec fn is_credit_for(sighting: Sighting, land: Land, evidence: Evidence) -> Bool {
+  every spot: Spot {
+    sighting.spots.has(spot)
+      == (land.cells.get(spot) is some(cell) and shows(land, evidence, spot, cell))
+  }
+}
+
+// A visit's credit, worked out ahead of time, along with the land as it was then.
+pub type Survey {
+  pub readonly land: Land,
+  pub readonly evidence: Evidence,
+  pub readonly sighting: Sighting,
+}
+  claim is_credit_for(@sighting, @land, @evidence)
+
+pub fn Survey.new(land: Land, day: Day, evidence: Evidence) -> Survey {
+  claim result.sighting.day == day and result.evidence == evidence
+
+  Survey { land, evidence, sighting: land.sighting(day, evidence) }
+}
+
+// The visit's credit on the land as it is now. That's quick, unless its sight distances or its map
+// are different.
+pub fn Survey.credit_on(self, land: Land) -> Sighting {
+  claim result.day == @sighting.day and is_credit_for(result, land, @evidence)
+
+  sees_as_far = @evidence is :aerial(_) or land.terms.sight_meters == @land.terms.sight_meters
+  if sees_as_far and land.has_same_map(@land) { return @sighting }
+  land.sighting(@sighting.day, @evidence)
 }
 
 fn Land.is_shown(self, evidence: Evidence, spot: Spot, cell: Cell) -> Bool {

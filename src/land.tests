@@ -10,6 +10,14 @@ fn Land.walk_to(self, day: Day, column: u16) -> Sighting {
   @sighting(day, :walk([[Point { x: 10 * Int(column) + 5, y: 5 }]]))
 }
 
+test "a survey is measured again if the sight distances have changed" {
+  var land = strip()
+  survey = Survey(land, 7, :walk([[Point { x: 5, y: 5 }]]))
+  expect survey.credit_on(land).spots.keys() == [spot(0)]
+  land.terms.sight_meters.woods = 20
+  expect survey.credit_on(land).spots.keys() == [spot(0), spot(2)]
+}
+
 test "each parcel has its own deadline, from its own cells' history" {
   var whole = strip()
   whole.record(whole.walk_to(7, 2))

@@ -270,6 +270,27 @@ test "walks that arrive together are all credited" with scenarios {
   })
 }
 
+test "a walk is credited by the sight distances that stand when it's saved" with scenarios {
+  with_server(() => {
+    ada = log_in("ada")
+    path = map_farm(ada)
+    change = `{"revisit_days": {"boundary": 365, "building": 365}, "sight_meters": {"open": 10}}`
+    replies = simulate(only: [], () => tasks.map_index(2, i => {
+      if i == 0 {
+        ada.patch(path, change)
+      } else {
+        ada.post("{path}/walks", walk_body("2027-03-01", 20, [(0, 400)]))
+      }
+    }))
+
+    // The walk's deadline shows which of the two was saved first.
+    outcome = (replies[1].text_at("next_visit_by"), of_cells(ada, path, "last_seen"))
+    expect replies[0].status() == 200
+    expect outcome == ("2027-01-31", "2027-03-01 2027-03-01 2027-03-01 null")
+      or outcome == ("2027-04-20", "null null 2027-03-01 null")
+  })
+}
+
 // ## Photographs
 
 fn photograph(client: TestClient, path: Str, date: Str, west: Int, east: Int) -> Reply {

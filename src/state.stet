@@ -7,7 +7,7 @@ import server/store
 import ./access { Role }
 import ./days { Day }
 import ./grid { Spot }
-import ./land { Evidence, Land, Sighting, Terms }
+import ./land { is_credit_for, Evidence, Land, Sighting, Survey, Terms }
 
 pub type Name = Text where not it.is_blank() and it.size <= 400, "must have 1 to 400 bytes of text"
 
@@ -134,6 +134,10 @@ pub State is saved_state.Stored {
 
     tx.guard_rule("a visit is credited only with cells that it can satisfy", may_be_credited)
 
+    if not tx.skips_proof {
+      proved require after.credits_exactly(before)
+    }
+
     only_covered = properties.all_changes(before.properties, (_, was, now) => {
       (some(:monitored(earlier)), some(:monitored(later))) =
         (was?.standing, now?.standing) else return true
@@ -185,8 +189,20 @@ fn is_same_obligation(a: Property, b: Property) -> Bool {
   a == Property { ..b, standing: a.standing } and earlier.unvisited() == later.unvisited()
 }
 
+// Whether each new visit is credited with just the cells of its property that its evidence shows.
+spec fn State.credits_exactly(self, before: State) -> Bool {
+  every id: Text {
+    if before.visits.row(id) is none and @visits.row(id) is some(visit) {
+      before.properties.row(visit.property)
+          is some(Property { root, standing: :monitored(land), .. })
+        and visit.root == root
+        and is_credit_for(visit.sighting, land, visit.evidence)
+    }
+  }
+}
+
 // Whether a new visit's cells are all in its own property, and accept that kind of visit. Measuring
-// its routes again would keep other writers waiting for seconds.
+// its routes again would keep other writers waiting for seconds, so that's left to the proof.
 fn State.may_credit(self, visit: Visit) -> Bool {
   property = @properties.get(visit.property) else return false
   :monitored(land) = property.standing else return false

@@ -8,7 +8,7 @@ import server/verbs { Verbs }
 import ./access { Steward }
 import ./days
 import ./grid { Footprint, Spot }
-import ./land { Evidence }
+import ./land { Evidence, Survey }
 import ./paging { Paging }
 import ./sight { Route }
 import ./state { already_divided, database, Report, Visit, Withdrawal }
@@ -135,21 +135,20 @@ fn add_visit(
   notes: Str,
   evidence: Evidence,
 ) -> Response {
-  // A long walk on a large map takes too long to work out while other writers wait. A property's
-  // grid and cells stay as they were mapped, so the answer still holds when it's saved.
+  // A long walk on a large map takes too long to work out while other writers wait.
   day = days.past_day("date", date, Clock.now())
-  covered = database.read(request, state => {
+  surveyed = database.read(request, state => {
     match error.found(state.properties.get(id)).standing {
-      :monitored(land) => some(land.sighting(day, evidence))
+      :monitored(land) => some(Survey(land, day, evidence))
       :divided(_) => none  // The write refuses this, unless it's a retry of one that was saved.
     }
   })
 
   database.write(request, steward.caller, (state, tx) => {
-    sighting = covered else fail already_divided()
+    survey = surveyed else fail already_divided()
     report = Report { property: id, steward: caller_name(tx), at: tx.now, notes }
     visit_id = tx.new_id()
-    (visit, land) = state.add_visit(visit_id, report, evidence, sighting)
+    (visit, land) = state.add_visit(visit_id, report, survey)
     reply = Recorded {
       visit: view(visit_id, visit),
       next_visit_by: days.date_of(land.deadline()),
