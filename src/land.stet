@@ -353,6 +353,14 @@ pub fn Land.divide(self, shares: [Set<Spot>]) -> List<Land> {
   }
 
   claim if succeeds {
+    every i, a in result {
+      every j, b in result {
+        every spot, _ in a.cells { i == j or not b.cells.has(spot) }
+      }
+    }
+  }
+
+  claim if succeeds {
     every parcel in result {
       every spot, cell in parcel.cells {
         @cells.get(spot) is some(was) and time_runs_out(parcel, cell) == time_runs_out(self, was)

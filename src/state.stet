@@ -1,5 +1,5 @@
 // The stored data, and the rules that every change to it has to follow.
-part changes
+part changes, valid, proofs/state
 
 import error
 import server/saved_state { Tx }
@@ -7,7 +7,7 @@ import server/store
 import ./access { Role }
 import ./days { Day }
 import ./grid { Spot }
-import ./land { is_credit_for, Evidence, Land, Sighting, Survey, Terms }
+import ./land { is_credit_for, is_latest, Cell, Evidence, Land, Sighting, Survey, Terms }
 
 pub type Name = Text where not it.is_blank() and it.size <= 400, "must have 1 to 400 bytes of text"
 
@@ -82,19 +82,49 @@ pub fn State.visits_around(
   @visits.all_by(it => it.root_and_day).under(root).reversed()
 }
 
-fn State.has_visits(self, root: Str) -> Bool { @visits_around(root).limit(1).count() > 0 }
+fn State.has_visits(self, root: Str) -> Bool {
+  claim result == any id: Text { @visits.row(id)?.root == root }
+
+  not @visits_around(root).limit(1).keys().is_empty()
+}
 
 // The properties that now share the land that was first mapped as `root`.
 fn State.monitored_around(self, root: Str) -> List<Text> {
+  claim every id: Text {
+    result.has(id)
+      == (@properties.row(id) is some(property)
+        and property.root == root
+        and property.standing is :monitored(_))
+  }
+
   @properties.all_with_key(it => it.root, root).keys()
 }
 
 // The credit of each visit around `root` that hasn't been withdrawn, with the newest first.
 fn State.standing_around(self, root: Str) -> List<Sighting> {
-  @visits_around(root).keys().filter_map(id => {
+  claim @are_standing(root, result)
+
+  ids = @visits_around(root).keys()
+  prove every id in ids { @visits.row(id)?.root == root }
+  prove every id: Text {
+    if @visits.row(id)?.root == root { ids.has(id) }
+  }
+
+  ids.filter_map(id => {
     @visits.read(id, visit => if visit.withdrawal is none { some(visit.sighting) } else { none })
       else panic("it has just been found")
   })
+}
+
+spec fn State.are_standing(self, root: Str, sightings: [Sighting]) -> Bool {
+  (every id: Text {
+    if @standing_credit(id, root) is some(credit) {
+      any sighting in sightings { identical(sighting, credit) }
+    }
+  })
+    and every sighting in sightings {
+      any id: Text { identical(@standing_credit(id, root), some(sighting)) }
+    }
 }
 
 pub const database = saved_state.Database<State>.new()
@@ -180,6 +210,10 @@ pub State is saved_state.Stored {
       "a property starts as an unvisited map or a parcel, and keeps that origin",
       has_origin,
     )
+
+    if not tx.skips_proof {
+      proved require if before.is_valid() { after.is_valid() }
+    }
   }
 }
 

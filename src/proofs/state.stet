@@ -1,0 +1,247 @@
+// Why each change keeps the saved dates right.
+part of state
+
+proof fn same_visits_same_dates(a: State, b: State) {
+  require identical(a.visits, b.visits)
+  claim every root: Text {
+    every spot: Spot {
+      every day: Day? {
+        a.is_last_seen(root, spot, day) == b.is_last_seen(root, spot, day)
+      }
+    }
+  }
+}
+
+// Whether `visit` is the only visit that differs between two states.
+spec fn only_saves(before: State, after: State, id: Str, visit: Visit) -> Bool {
+  identical(after.visits.row(id), some(visit)) and every other: Text {
+    other == id or identical(after.visits.row(other), before.visits.row(other))
+  }
+}
+
+proof fn other_cells_keep_dates(
+  before: State,
+  after: State,
+  id: Str,
+  visit: Visit,
+  root: Str,
+  spot: Spot,
+  last_seen: Day?,
+) {
+  require only_saves(before, after, id, visit), before.day_credited(id, root, spot) is none
+  require visit.root != root or not visit.sighting.spots.has(spot)
+  require before.is_last_seen(root, spot, last_seen)
+  claim after.is_last_seen(root, spot, last_seen)
+
+  prove every other: Text {
+    after.day_credited(other, root, spot) == before.day_credited(other, root, spot)
+  }
+}
+
+proof fn later_date_wins(
+  before: State,
+  after: State,
+  id: Str,
+  visit: Visit,
+  spot: Spot,
+  last_seen: Day?,
+) {
+  require only_saves(before, after, id, visit), before.visits.row(id) is none
+  require visit.withdrawal is none, visit.sighting.spots.has(spot)
+  require before.is_last_seen(visit.root, spot, last_seen)
+  claim after.is_last_seen(
+    visit.root,
+    spot,
+    max(visit.sighting.day, last_seen else visit.sighting.day),
+  )
+
+  prove after.day_credited(id, visit.root, spot) == visit.sighting.day
+  prove before.day_credited(id, visit.root, spot) is none
+  prove every other: Text {
+    other == id
+      or after.day_credited(other, visit.root, spot) == before.day_credited(other, visit.root, spot)
+  }
+}
+
+// Whether each property has the same place in the tree, and the same cells but for their dates.
+spec fn only_redates(before: State, after: State) -> Bool {
+  (every id: Text {
+    after.properties.row(id)?.root == before.properties.row(id)?.root
+      and after.properties.row(id)?.parent == before.properties.row(id)?.parent
+      and after.is_divided(id) == before.is_divided(id)
+  })
+    and every id: Text {
+      every spot: Spot {
+        if before.cell(id, spot) is some(was) {
+          after.cell(id, spot) is some(now) and now == Cell { ..was, last_seen: now.last_seen }
+        } else {
+          after.cell(id, spot) is none
+        }
+      }
+    }
+}
+
+proof fn visit_keeps_valid(before: State, after: State, id: Str, visit: Visit) {
+  require before.is_valid(), only_redates(before, after)
+  require only_saves(before, after, id, visit),
+    before.visits.row(id) is none,
+    visit.withdrawal is none
+  require before.root_of(visit.property) == visit.root
+  require every spot in visit.sighting.spots { before.cell(visit.property, spot) is not none }
+  require every property: Text {
+    every spot: Spot {
+      if property == visit.property and visit.sighting.spots.has(spot) {
+        after.cell(property, spot)?.last_seen
+          == max(visit.sighting.day, before.cell(property, spot)?.last_seen else visit.sighting.day)
+      } else {
+        after.cell(property, spot) == before.cell(property, spot)
+      }
+    }
+  }
+
+  claim after.is_valid()
+
+  prove after.roots_exist()
+  prove after.cells_are_unshared()
+  prove every property: Text {
+    every spot: Spot { after.has_right_date(property, spot) }
+  } by {
+    if before.cell(property, spot) is some(was) and before.root_of(property) is some(root) {
+      prove before.has_right_date(property, spot)
+      if root == visit.root and visit.sighting.spots.has(spot) {
+        prove before.cell(visit.property, spot) is not none
+        prove property == visit.property
+        later_date_wins(before, after, id, visit, spot, was.last_seen)
+      } else {
+        other_cells_keep_dates(before, after, id, visit, root, spot, was.last_seen)
+      }
+    }
+  }
+}
+
+proof fn latest_standing_is_last_seen(
+  state: State,
+  root: Str,
+  standing: [Sighting],
+  spot: Spot,
+  last_seen: Day?,
+) {
+  require state.are_standing(root, standing), is_latest(last_seen, spot, standing)
+  claim state.is_last_seen(root, spot, last_seen)
+}
+
+// Whether a cell has been dated again from the standing visits.
+spec fn is_redated(state: State, id: Str, spot: Spot, standing: [Sighting]) -> Bool {
+  if state.cell(id, spot) is some(cell) { is_latest(cell.last_seen, spot, standing) }
+}
+
+proof fn withdrawal_keeps_valid(
+  before: State,
+  after: State,
+  id: Str,
+  visit: Visit,
+  standing: [Sighting],
+) {
+  require before.is_valid(), only_redates(before, after), only_saves(before, after, id, visit)
+  require before.visits.row(id) is some(was)
+    and was.root == visit.root
+    and identical(was.sighting, visit.sighting)
+  require after.are_standing(visit.root, standing)
+  require every property: Text {
+    every spot: Spot {
+      if before.root_of(property) == visit.root and visit.sighting.spots.has(spot) {
+        is_redated(after, property, spot, standing)
+      } else {
+        after.cell(property, spot) == before.cell(property, spot)
+      }
+    }
+  }
+
+  claim after.is_valid()
+
+  prove after.roots_exist()
+  prove after.cells_are_unshared()
+  prove every property: Text {
+    every spot: Spot { after.has_right_date(property, spot) }
+  } by {
+    if after.cell(property, spot) is some(cell) and before.root_of(property) is some(root) {
+      prove before.has_right_date(property, spot)
+      if root == visit.root and visit.sighting.spots.has(spot) {
+        latest_standing_is_last_seen(after, root, standing, spot, cell.last_seen)
+      } else {
+        other_cells_keep_dates(before, after, id, visit, root, spot, cell.last_seen)
+      }
+    }
+  }
+}
+
+// Whether each of `ids` is a new parcel of `whole` with the land at the same position, and no other
+// row is different, but for `whole`'s own.
+spec fn adds_parcels(before: State, after: State, whole: Str, ids: [Text], lands: [Land]) -> Bool {
+  ids.size <= lands.size
+    and identical(after.visits, before.visits)
+    and (every i, id in ids {
+      before.properties.row(id) is none
+        and after.properties.row(id) is some(parcel)
+        and parcel.parent == whole
+        and parcel.root == before.root_of(whole)
+        and parcel.standing is :monitored(land)
+        and identical(land, lands[i])
+    })
+    and every id: Text {
+      id == whole or ids.has(id) or identical(after.properties.row(id), before.properties.row(id))
+    }
+}
+
+proof fn division_keeps_valid(before: State, after: State, whole: Str, ids: [Text], lands: [Land]) {
+  require before.is_valid(), adds_parcels(before, after, whole, ids, lands)
+  require before.properties.row(whole) is some(was)
+    and after.properties.row(whole) is some(now)
+    and now.root == was.root
+    and now.parent == was.parent
+    and now.standing is :divided(_)
+  require every land in lands {
+    every spot, cell in land.cells { before.cell(whole, spot) == cell }
+  }
+
+  require every i, a in lands {
+    every j, b in lands {
+      every spot, _ in a.cells { i == j or not b.cells.has(spot) }
+    }
+  }
+
+  claim after.is_valid()
+
+  prove every id: Text {
+    if before.is_divided(id) { after.is_divided(id) }
+  }
+
+  prove before.root_of(whole) is some(root) and after.is_divided(root)
+  prove after.roots_exist()
+  prove every id: Text {
+    every spot: Spot {
+      if after.cell(id, spot) is some(cell) {
+        source = if ids.has(id) { whole } else { id }
+        id != whole
+          and before.cell(source, spot) == cell
+          and before.root_of(source) == after.root_of(id)
+      }
+    }
+  }
+
+  prove every a in ids {
+    every b in ids {
+      every spot: Spot {
+        if after.cell(a, spot) is not none and after.cell(b, spot) is not none { a == b }
+      }
+    }
+  }
+
+  prove after.cells_are_unshared()
+  prove every id: Text {
+    every spot: Spot { after.has_right_date(id, spot) }
+  } by {
+    prove before.has_right_date(id, spot) and before.has_right_date(whole, spot)
+    same_visits_same_dates(before, after)
+  }
+}
