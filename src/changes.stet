@@ -114,9 +114,11 @@ pub data Share { id: Text, name: Name, owner: Name, spots: Set<Spot> }
 
 pub fn State.divide(edit self, id: Str, shares: [Share], at: Moment) {
   claim if (old self).is_valid() { @is_valid() }
+  claim @keeps_cells(old self)
 
   whole = error.found(@properties.get(id))
-  lands = whole.land().divide(shares.map(share => share.spots))
+  was = whole.land()
+  lands = was.divide(shares.map(share => share.spots))
   spec ids = shares.map(share => share.id)
   for i, land in lands {
     invariant @properties.row(id) is not none and adds_parcels(old self, self, id, ids[..i], lands)
@@ -128,6 +130,7 @@ pub fn State.divide(edit self, id: Str, shares: [Share], at: Moment) {
 
   division = Division { at, parcels: shares.map(share => share.id) }
   @properties.put(id, Property { ..whole, standing: :divided(division) })
+  proof division_keeps_cells(old self, self, id, ids, lands, was)
   prove if (old self).is_valid() { @is_valid() } by {
     division_keeps_valid(old self, self, id, ids, lands)
   }

@@ -7,7 +7,10 @@ import server/store
 import ./access { Role }
 import ./days { Day }
 import ./grid { Spot }
-import ./land { is_credit_for, is_latest, Cell, Evidence, Land, Sighting, Survey, Terms }
+import ./land {
+  are_mapped_alike, is_credit_for, is_latest, time_runs_out, Cell, Evidence, Land, Sighting, Survey,
+  Terms,
+}
 
 pub type Name = Text where not it.is_blank() and it.size <= 400, "must have 1 to 400 bytes of text"
 
@@ -164,10 +167,6 @@ pub State is saved_state.Stored {
 
     tx.guard_rule("a visit is credited only with cells that it can satisfy", may_be_credited)
 
-    if not tx.skips_proof {
-      proved require after.credits_exactly(before)
-    }
-
     only_covered = properties.all_changes(before.properties, (_, was, now) => {
       (some(:monitored(earlier)), some(:monitored(later))) =
         (was?.standing, now?.standing) else return true
@@ -211,8 +210,12 @@ pub State is saved_state.Stored {
       has_origin,
     )
 
+    // These are proved of every route. Only the tests that break a rule on purpose skip them.
     if not tx.skips_proof {
+      proved require after.credits_exactly(before)
+      proved require after.keeps_visits(before)
       proved require if before.is_valid() { after.is_valid() }
+      proved require if before.is_valid() { after.keeps_cells(before) }
     }
   }
 }
@@ -221,18 +224,6 @@ pub State is saved_state.Stored {
 fn is_same_obligation(a: Property, b: Property) -> Bool {
   (:monitored(earlier), :monitored(later)) = (a.standing, b.standing) else return false
   a == Property { ..b, standing: a.standing } and earlier.unvisited() == later.unvisited()
-}
-
-// Whether each new visit is credited with just the cells of its property that its evidence shows.
-spec fn State.credits_exactly(self, before: State) -> Bool {
-  every id: Text {
-    if before.visits.row(id) is none and @visits.row(id) is some(visit) {
-      before.properties.row(visit.property)
-          is some(Property { root, standing: :monitored(land), .. })
-        and visit.root == root
-        and is_credit_for(visit.sighting, land, visit.evidence)
-    }
-  }
 }
 
 // Whether a new visit's cells are all in its own property, and accept that kind of visit. Measuring

@@ -1,16 +1,20 @@
-// What's true of the saved data between changes. It's true of a new store, and `State.rules` has
-// every route prove that it stays so.
+// What's always true of the saved data, and of each change to it. None of this runs. It's true of a
+// new store, and `State.rules` has every route prove that it stays so.
 part of state
 
 spec fn State.is_valid(self) -> Bool {
-  @roots_exist() and @cells_are_unshared() and @dates_are_latest()
+  @roots_exist() and @cells_are_unshared() and @dates_are_latest() and @flights_respect_foot()
 }
 
 pub proof fn new_state_is_valid() { claim State {}.is_valid() }
 
-// A property's cell, as long as that property is monitored.
+// A property's land, as long as it's monitored.
+spec fn State.land(self, id: Str) -> Land? {
+  if @properties.row(id)?.standing is some(:monitored(land)) { land } else { none }
+}
+
 spec fn State.cell(self, id: Str, spot: Spot) -> Cell? {
-  if @properties.row(id)?.standing is some(:monitored(land)) { land.cells.get(spot) } else { none }
+  if @land(id) is some(land) { land.cells.get(spot) } else { none }
 }
 
 spec fn State.is_divided(self, id: Str) -> Bool {
@@ -78,4 +82,74 @@ spec fn State.day_credited(self, id: Str, root: Str, spot: Spot) -> Day? {
 spec fn State.standing_credit(self, id: Str, root: Str) -> Sighting? {
   visit = @visits.row(id) else return none
   if visit.root == root and visit.withdrawal is none { visit.sighting } else { none }
+}
+
+// No flight has credit for a cell that needs a visit on foot, in whichever parcel has it now.
+spec fn State.flights_respect_foot(self) -> Bool {
+  every id: Text {
+    if @visits.row(id) is some(visit) and visit.evidence is :aerial(_) {
+      every property: Text {
+        every spot: Spot {
+          if @root_of(property) == visit.root and visit.sighting.spots.has(spot) {
+            @cell(property, spot)?.needs_foot != true
+          }
+        }
+      }
+    }
+  }
+}
+
+// ## What a change may do
+
+// Whether each new visit is credited with just the cells of its property that its evidence shows.
+spec fn State.credits_exactly(self, before: State) -> Bool {
+  every id: Text {
+    if before.visits.row(id) is none and @visits.row(id) is some(visit) {
+      before.land(visit.property) is some(land)
+        and before.root_of(visit.property) == visit.root
+        and is_credit_for(visit.sighting, land, visit.evidence)
+    }
+  }
+}
+
+// Whether each visit is as it was, except that one that stood may have been withdrawn.
+spec fn State.keeps_visits(self, before: State) -> Bool {
+  every id: Text {
+    if before.visits.row(id) is some(was) {
+      @visits.row(id) is some(now)
+        and identical(now, Visit { ..was, withdrawal: was.withdrawal else now.withdrawal })
+    }
+  }
+}
+
+// Whether each property still has its cells, or has passed them to its parcels, or was a map that
+// nobody had visited.
+spec fn State.keeps_cells(self, before: State) -> Bool {
+  every id: Text {
+    if before.land(id) is some(was) {
+      if @land(id) is some(now) {
+        @root_of(id) == before.root_of(id)
+          and are_mapped_alike(was, now)
+          and now.monitored_from == was.monitored_from
+      } else if @is_divided(id) {
+        @has_passed_on(before, id, was)
+      } else {
+        before.root_of(id) == id and every visit: Text { @visits.row(visit)?.root != id }
+      }
+    }
+  }
+}
+
+// Whether each of a divided property's cells is in one of the parcels that it lists, unchanged and
+// due on the same day.
+spec fn State.has_passed_on(self, before: State, id: Str, was: Land) -> Bool {
+  @properties.row(id)?.standing is some(:divided(division)) and every spot, cell in was.cells {
+    any parcel in division.parcels {
+      @root_of(parcel) == before.root_of(id)
+        and @land(parcel) is some(now)
+        and now.grid == was.grid
+        and now.cells.get(spot) == cell
+        and time_runs_out(now, cell) == time_runs_out(was, cell)
+    }
+  }
 }

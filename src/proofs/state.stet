@@ -87,7 +87,11 @@ proof fn visit_keeps_valid(before: State, after: State, id: Str, visit: Visit) {
     before.visits.row(id) is none,
     visit.withdrawal is none
   require before.root_of(visit.property) == visit.root
-  require every spot in visit.sighting.spots { before.cell(visit.property, spot) is not none }
+  require every spot in visit.sighting.spots {
+    before.cell(visit.property, spot) is some(cell)
+      and (visit.evidence is :walk(_) or not cell.needs_foot)
+  }
+
   require every property: Text {
     every spot: Spot {
       if property == visit.property and visit.sighting.spots.has(spot) {
@@ -103,6 +107,7 @@ proof fn visit_keeps_valid(before: State, after: State, id: Str, visit: Visit) {
 
   prove after.roots_exist()
   prove after.cells_are_unshared()
+  prove after.flights_respect_foot()
   prove every property: Text {
     every spot: Spot { after.has_right_date(property, spot) }
   } by {
@@ -144,8 +149,7 @@ proof fn withdrawal_keeps_valid(
 ) {
   require before.is_valid(), only_redates(before, after), only_saves(before, after, id, visit)
   require before.visits.row(id) is some(was)
-    and was.root == visit.root
-    and identical(was.sighting, visit.sighting)
+    and identical(visit, Visit { ..was, withdrawal: visit.withdrawal })
   require after.are_standing(visit.root, standing)
   require every property: Text {
     every spot: Spot {
@@ -161,6 +165,7 @@ proof fn withdrawal_keeps_valid(
 
   prove after.roots_exist()
   prove after.cells_are_unshared()
+  prove after.flights_respect_foot()
   prove every property: Text {
     every spot: Spot { after.has_right_date(property, spot) }
   } by {
@@ -238,10 +243,41 @@ proof fn division_keeps_valid(before: State, after: State, whole: Str, ids: [Tex
   }
 
   prove after.cells_are_unshared()
+  prove after.flights_respect_foot()
   prove every id: Text {
     every spot: Spot { after.has_right_date(id, spot) }
   } by {
     prove before.has_right_date(id, spot) and before.has_right_date(whole, spot)
     same_visits_same_dates(before, after)
+  }
+}
+
+proof fn division_keeps_cells(
+  before: State,
+  after: State,
+  whole: Str,
+  ids: [Text],
+  lands: [Land],
+  was: Land,
+) {
+  require adds_parcels(before, after, whole, ids, lands), ids.size == lands.size
+  require identical(before.land(whole), some(was))
+  require after.properties.row(whole)?.standing is some(:divided(division))
+    and division.parcels == ids
+  require every land in lands {
+    land.grid == was.grid and land.terms == was.terms and land.monitored_from == was.monitored_from
+  }
+
+  require every spot, cell in was.cells {
+    any land in lands { land.cells.get(spot) == cell }
+  }
+
+  claim after.keeps_cells(before)
+
+  prove after.has_passed_on(before, whole, was)
+  prove every id: Text {
+    if id != whole and before.land(id) is not none {
+      identical(after.properties.row(id), before.properties.row(id))
+    }
   }
 }
