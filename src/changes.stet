@@ -1,8 +1,18 @@
-// Every change that can be made to the State. No other module can edit its tables.
+// Every change that can be made to the State. No other module can edit its tables. Each says when
+// it's accepted and what it saves, since a server that refused everything would keep the rules too.
 part of state
+
+// Whether one property's row is all that has changed.
+spec fn State.saves_only(self, before: State, id: Str, row: Property?) -> Bool {
+  identical(@properties.row(id), row)
+    and @properties.differs_only_at(before.properties, id)
+    and identical(@visits, before.visits)
+}
 
 pub fn State.add_map(edit self, id: Str, name: Name, owner: Name, land: Land) -> Property {
   proved require every _, cell in land.cells { cell.last_seen is none }
+  claim @saves_only(old self, id, result) and identical(@land(id), some(land))
+  claim result.name == name and result.owner == owner
   claim if (old self).is_valid() { @is_valid() }
 
   property = Property { name, owner, root: id, parent: none, standing: :monitored(land) }
@@ -12,6 +22,16 @@ pub fn State.add_map(edit self, id: Str, name: Name, owner: Name, land: Land) ->
 
 // New intervals apply at once. New sight distances apply only to walks that are reported later.
 pub fn State.amend(edit self, id: Str, name: Name, owner: Name, terms: Terms) -> Property {
+  claim succeeds == ((old self).land(id) is not none)
+  claim if succeeds and (old self).land(id) is some(was) {
+    @saves_only(old self, id, result)
+      and @land(id) is some(now)
+      and now.terms == terms
+      and identical(now.cells, was.cells)
+      and result.name == name
+      and result.owner == owner
+  }
+
   claim if (old self).is_valid() { @is_valid() }
 
   was = error.found(@properties.get(id))
@@ -24,6 +44,12 @@ pub fn State.amend(edit self, id: Str, name: Name, owner: Name, terms: Terms) ->
 
 // This is for a map that was drawn wrong.
 pub fn State.remove_map(edit self, id: Str) {
+  claim succeeds
+    == ((old self).land(id) is not none
+      and (old @properties).row(id)?.parent is none
+      and every visit: Text { (old @visits).row(visit)?.root != id })
+
+  claim if succeeds { @saves_only(old self, id, none) }
   claim if (old self).is_valid() { @is_valid() }
 
   property = error.found(@properties.get(id))
@@ -40,6 +66,21 @@ pub data Report { property: Text, steward: Text, at: Moment, notes: Text }
 
 // Returns the visit as it was saved, and the land with its new dates.
 pub fn State.add_visit(edit self, id: Str, report: Report, survey: Survey) -> (Visit, Land) {
+  claim succeeds
+    == ((old self).land(report.property) is some(was) and survey.sighting.day >= was.monitored_from)
+  claim if succeeds {
+    (visit, land) = result
+    identical(@visits.row(id), some(visit))
+      and @visits.differs_only_at(old @visits, id)
+      and identical(@land(report.property), some(land))
+      and @properties.differs_only_at(old @properties, report.property)
+      and (old self).land(report.property)?.terms == land.terms
+      and visit.property == report.property
+      and visit.sighting.day == survey.sighting.day
+      and visit.evidence == survey.evidence
+      and visit.withdrawal is none
+  }
+
   claim if (old self).is_valid() { @is_valid() }
 
   property = error.found(@properties.get(report.property))
@@ -67,6 +108,13 @@ pub fn State.add_visit(edit self, id: Str, report: Report, survey: Survey) -> (V
 }
 
 pub fn State.withdraw(edit self, id: Str, withdrawal: Withdrawal) -> Visit {
+  claim succeeds == ((old @visits).row(id) is some(was) and was.withdrawal is none)
+  claim if succeeds {
+    identical(@visits.row(id), some(result))
+      and @visits.differs_only_at(old @visits, id)
+      and result.withdrawal == withdrawal
+  }
+
   claim if (old self).is_valid() { @is_valid() }
 
   var visit = error.found(@visits.get(id))
@@ -113,6 +161,17 @@ pub fn State.withdraw(edit self, id: Str, withdrawal: Withdrawal) -> Visit {
 pub data Share { id: Text, name: Name, owner: Name, spots: Set<Spot> }
 
 pub fn State.divide(edit self, id: Str, shares: [Share], at: Moment) {
+  claim succeeds
+    == ((old self).land(id) is some(was) and are_fair_shares(was, shares.map(share => share.spots)))
+  claim if succeeds {
+    @is_divided(id) and every share in shares {
+      @properties.row(share.id) is some(parcel)
+        and parcel.name == share.name
+        and parcel.owner == share.owner
+        and every spot: Spot { (@cell(share.id, spot) is not none) == share.spots.has(spot) }
+    }
+  }
+
   claim if (old self).is_valid() { @is_valid() }
   claim @keeps_cells(old self)
 
@@ -122,6 +181,10 @@ pub fn State.divide(edit self, id: Str, shares: [Share], at: Moment) {
   spec ids = shares.map(share => share.id)
   for i, land in lands {
     invariant @properties.row(id) is not none and adds_parcels(old self, self, id, ids[..i], lands)
+    invariant every j in 0..i {
+      @properties.row(ids[j])?.name == shares[j].name
+        and @properties.row(ids[j])?.owner == shares[j].owner
+    }
 
     Share { name, owner, .. } = shares[i]
     parcel = Property { name, owner, root: whole.root, parent: id, standing: :monitored(land) }

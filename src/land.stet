@@ -1,4 +1,6 @@
 // A monitoring obligation: some mapped cells, how often each has to be seen, and when it last was.
+part proofs/land
+
 import json { Json }
 import time { DayNumber }
 import server/store
@@ -327,15 +329,17 @@ pub spec fn is_latest(last_seen: Day?, spot: Spot, sightings: [Sighting]) -> Boo
 
 pub type BadDivision = too_few | empty_parcel | not_mapped(Spot) | left_out(Spot) | shared(Spot)
 
+pub spec fn are_fair_shares(land: Land, shares: [Set<Spot>]) -> Bool {
+  shares.size >= 2
+    and every share in shares {
+      not share.is_empty() and every spot in share { land.cells.has(spot) }
+    }
+    and every spot, _ in land.cells { shares.count(share => share.has(spot)) == 1 }
+}
+
 // Returns a parcel for each share, in the same order.
 pub fn Land.divide(self, shares: [Set<Spot>]) -> List<Land> {
-  claim succeeds
-    == (shares.size >= 2
-      and every share in shares {
-        not share.is_empty() and every spot in share { @cells.has(spot) }
-      }
-      and every spot, _ in @cells { shares.count(share => share.has(spot)) == 1 })
-
+  claim succeeds == are_fair_shares(self, shares)
   claim if succeeds {
     result.size == shares.size and every i, parcel in result {
       parcel.grid == @grid
@@ -380,6 +384,15 @@ pub fn Land.divide(self, shares: [Set<Spot>]) -> List<Land> {
     owners = shares.count(share => share.has(spot))
     if owners == 0 { fail BadDivision.left_out(spot) }
     if owners > 1 { fail BadDivision.shared(spot) }
+  }
+
+  // This step only makes the proof quicker.
+  prove every i in 0..shares.size {
+    every j in i + 1..shares.size {
+      every spot, _ in @cells { not (shares[i].has(spot) and shares[j].has(spot)) }
+    }
+  } by {
+    only_one_share_has(shares, spot, i, j)
   }
 
   shares.map(share => Land {
