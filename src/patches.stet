@@ -2,13 +2,20 @@
 import graph { Graph }
 import time { DayNumber }
 import ./grid { Spot }
-import ./land { Land }
+import ./land { time_runs_out, Land }
 
 // `due` is the earliest of its cells' days, and `needs_foot` is true if any of them does.
 pub data Patch { due: DayNumber, needs_foot: Bool, spots: List<Spot> }
 
 // The longest overdue come first.
 pub fn overdue_patches(land: Land, today: Int) -> List<Patch> {
+  claim every spot: Spot {
+    (any patch in result { patch.spots.has(spot) })
+      == (land.cells.get(spot) is some(cell) and time_runs_out(land, cell) < today)
+  }
+
+  claim every patch in result { sums_up(patch, land) }
+
   overdue = land.overdue(today)
   spots = overdue.keys()
   touching = Graph.of(spots, (edit edges, spot) => {
@@ -17,14 +24,41 @@ pub fn overdue_patches(land: Land, today: Int) -> List<Patch> {
     }
   })
 
-  patches = touching.connected_components().to_lists().map(nodes => {
-    cells = nodes.map(node => overdue.value_at(node))
-    Patch {
-      due: cells.map(cell => land.due(cell)).min() else panic("a component has a node"),
-      needs_foot: cells.any(cell => cell.needs_foot),
-      spots: nodes.map(node => spots[node]),
-    }
-  })
+  labels = touching.connected_components().labels
+  groups = spots.group_by(spot => labels[overdue.position(spot) else panic("it's one of the keys")])
+  prove every _, group in groups {
+    every spot in group { spots.has(spot) }
+  }
+
+  prove every group in groups.values() {
+    every spot in group { overdue.has(spot) }
+  }
+
+  patches = groups.values().map(group => patch_of(land, group))
+  prove every patch in patches {
+    every spot in patch.spots { overdue.has(spot) }
+  }
 
   patches.sorted_by(patch => patch.due)
+}
+
+fn patch_of(land: Land, spots: [Spot]) -> Patch {
+  claim result.spots == spots and sums_up(result, land)
+
+  cells = spots.map(spot => land.cells[spot])
+  Patch {
+    due: cells.map(cell => land.due(cell)).min() else panic("a group has a cell"),
+    needs_foot: cells.any(cell => cell.needs_foot),
+    spots,
+  }
+}
+
+spec fn sums_up(patch: Patch, land: Land) -> Bool {
+  (every spot in patch.spots {
+    land.cells.get(spot) is some(cell) and patch.due <= time_runs_out(land, cell)
+  })
+    and (any spot in patch.spots {
+      land.cells.get(spot) is some(cell) and patch.due == time_runs_out(land, cell)
+    })
+    and patch.needs_foot == any spot in patch.spots { land.cells.get(spot)?.needs_foot == true }
 }
