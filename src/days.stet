@@ -14,10 +14,13 @@ pub fn today(now: Moment) -> Day { time.date(now).day_number() }
 
 pub fn date_of(day: time.DayNumber) -> time.Date { time.Date.from_day_number(day) }
 
+// Whether a day has begun in some time zone.
+pub fn has_begun(day: Int, now: Moment) -> Bool { day <= today(now + furthest_ahead) }
+
 // Reads the date of something that has happened. It's the caller's local date, so it only has to
 // have begun somewhere.
 pub fn past_day(field: Str, date: time.Date, now: Moment) -> Day {
-  if date.day_number() > today(now + furthest_ahead) {
+  if not has_begun(date.day_number(), now) {
     fail error.with_field(error.bad_request("that date is in the future"), field)
   }
 

@@ -247,6 +247,7 @@ test "a walk needs a route, and a date from the start of monitoring to today" wi
     path = map_farm(ada)
     for body in [
       walk_body("2027-03-02", 50, [(0, 400)]),
+      walk_body("9999-12-31", 50, [(0, 400)]),
       walk_body("2026-12-31", 50, [(0, 400)]),
       walk_body("2027-03-01", 50, []),
       walk_body("2027-03-01", 50, [(0, 20_000_001)]),

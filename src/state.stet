@@ -167,6 +167,13 @@ pub State is saved_state.Stored {
 
     tx.guard_rule("a visit is credited only with cells that it can satisfy", may_be_credited)
 
+    has_happened = visits.all_new_values(
+      before.visits,
+      visit => visit.sighting.day,
+      day => days.has_begun(day, tx.now),
+    )
+    tx.guard_rule("a visit isn't dated in the future", has_happened)
+
     only_covered = properties.all_changes(before.properties, (_, was, now) => {
       (some(:monitored(earlier)), some(:monitored(later))) =
         (was?.standing, now?.standing) else return true

@@ -57,8 +57,11 @@ fn broken_by(role: Role, make_edit: fn(edit State)) -> Text {
   broken_from(before, role, make_edit)
 }
 
+const today = 20
+
 fn broken_from(before: State, role: Role, make_edit: fn(edit State)) -> Text {
-  var after = copy before, tx = saved_state.fake_tx("someone", Moment.epoch(), role.level)
+  var after = copy before
+  var tx = saved_state.fake_tx("someone", Moment.epoch() + 24h * today, role.level)
   make_edit(edit after)
   saved_state.run_rules(before, after, edit tx)
   if tx.broken_rule is some(rule) { "{rule.text()}" } else { "" }
@@ -121,6 +124,11 @@ test "a visit is credited only with its own property's cells, since monitoring b
   ] {
     expect broken_by_reporting(visit).contains("can satisfy")
   }
+}
+
+test "a visit isn't dated in the future" {
+  expect broken_by_reporting(visit_to(2, today)) == ""
+  expect broken_by_reporting(visit_to(2, each(today + 1, 2_000_000))).contains("future")
 }
 
 // Saves a visit to column 2 on day 9, but gives the land the credit for another.
