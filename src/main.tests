@@ -5,6 +5,7 @@ import time
 import server/access_test { Customer }
 import server/request_search
 import server/scenarios { Reply, TestClient, anonymous, as_user, day, kill, start, wait }
+import server/two_worlds
 import ./model { Intervals, Lot, Model, Place, Report, Sights, date }
 
 fn with_server(scenario: fn()) {
@@ -78,6 +79,42 @@ test "staff can't promote anyone past themselves, or demote a peer or the admin"
     expect set_role(sue, "zed", "admin").status() == 403
     expect set_role(sue, each("sam", "ada"), "waiting").status() == 403
     expect set_role(log_in("ada"), "sam", "waiting").status() == 200
+  })
+}
+
+test "a steward who is shut out during a report has it saved or refused" with scenarios {
+  with_server(() => {
+    (ada, wes) = (log_in("ada"), let_in("wes", "steward"))
+    (path, role_path) = (map_farm(ada), "/members/{member_id("wes")}/role")
+    replies = simulate(only: [], () => tasks.map_index(2, i => {
+      if i == 0 {
+        walk_to(wes, path, "2027-03-01", 0)
+      } else {
+        ada.put(role_path, `{"role": "waiting"}`)
+      }
+    }))
+
+    expect replies[1].status() == 200
+    outcome = (replies[0].status(), of_cells(ada, path, "last_seen"))
+    expect outcome == (201, "2027-03-01 null null null") or outcome == (403, "null null null null")
+  })
+}
+
+test "someone who isn't let in can't tell what's been mapped, visited or divided" with scenarios {
+  set_time_limit(5m)
+  two_worlds.run(with_server, worlds => {
+    (ada, zed, wes) = (log_in("ada"), sign_up("zed"), let_in("wes", "steward"))
+    path = map_farm(ada)
+    expect walk_to(wes, path, "2027-02-01", 0).status() == 201
+    expect set_role(ada, "wes", "waiting").status() == 200
+    outsiders = [zed, wes, anonymous()]
+    _ = worlds.secretly(owner: ada, outsiders, () => {
+      _ = ada.post("/properties", farm.replace("Hill Farm", "Hidden Acres"))
+      _ = walk_to(ada, path, "2027-03-01", 3)
+      divide(ada, path, [[0], [1, 2, 3]])
+    })
+
+    for outsider in outsiders { _ = photograph(outsider, path, "2027-03-01", 0, 400) }
   })
 }
 
