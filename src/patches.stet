@@ -30,10 +30,6 @@ pub fn overdue_patches(land: Land, today: Int) -> List<Patch> {
     every spot in group { spots.has(spot) }
   }
 
-  prove every group in groups.values() {
-    every spot in group { overdue.has(spot) }
-  }
-
   patches = groups.values().map(group => patch_of(land, group))
   prove every patch in patches {
     every spot in patch.spots { overdue.has(spot) }

@@ -1,16 +1,5 @@
-// Why each change keeps the saved dates right.
+// Why a visit, a withdrawal and a division keep the State valid.
 part of state
-
-proof fn same_visits_same_dates(a: State, b: State) {
-  require identical(a.visits, b.visits)
-  claim every root: Text {
-    every spot: Spot {
-      every day: Day? {
-        a.is_last_seen(root, spot, day) == b.is_last_seen(root, spot, day)
-      }
-    }
-  }
-}
 
 // Whether `visit` is the only visit that differs between two states.
 spec fn only_saves(before: State, after: State, id: Str, visit: Visit) -> Bool {
@@ -32,10 +21,6 @@ proof fn other_cells_keep_dates(
   require visit.root != root or not visit.sighting.spots.has(spot)
   require before.is_last_seen(root, spot, last_seen)
   claim after.is_last_seen(root, spot, last_seen)
-
-  prove every other: Text {
-    after.day_credited(other, root, spot) == before.day_credited(other, root, spot)
-  }
 }
 
 proof fn later_date_wins(
@@ -54,13 +39,6 @@ proof fn later_date_wins(
     spot,
     max(visit.sighting.day, last_seen else visit.sighting.day),
   )
-
-  prove after.day_credited(id, visit.root, spot) == visit.sighting.day
-  prove before.day_credited(id, visit.root, spot) is none
-  prove every other: Text {
-    other == id
-      or after.day_credited(other, visit.root, spot) == before.day_credited(other, visit.root, spot)
-  }
 }
 
 // Whether each property has the same place in the tree, and the same cells but for their dates.
@@ -105,34 +83,19 @@ proof fn visit_keeps_valid(before: State, after: State, id: Str, visit: Visit) {
 
   claim after.is_valid()
 
-  prove after.roots_exist()
   prove after.cells_are_unshared()
   prove after.flights_respect_foot()
   prove every property: Text {
     every spot: Spot { after.has_right_date(property, spot) }
   } by {
     if before.cell(property, spot) is some(was) and before.root_of(property) is some(root) {
-      prove before.has_right_date(property, spot)
       if root == visit.root and visit.sighting.spots.has(spot) {
-        prove before.cell(visit.property, spot) is not none
-        prove property == visit.property
         later_date_wins(before, after, id, visit, spot, was.last_seen)
       } else {
         other_cells_keep_dates(before, after, id, visit, root, spot, was.last_seen)
       }
     }
   }
-}
-
-proof fn latest_standing_is_last_seen(
-  state: State,
-  root: Str,
-  standing: [Sighting],
-  spot: Spot,
-  last_seen: Day?,
-) {
-  require state.are_standing(root, standing), is_latest(last_seen, spot, standing)
-  claim state.is_last_seen(root, spot, last_seen)
 }
 
 // Whether a cell has been dated again from the standing visits.
@@ -163,17 +126,13 @@ proof fn withdrawal_keeps_valid(
 
   claim after.is_valid()
 
-  prove after.roots_exist()
-  prove after.cells_are_unshared()
   prove after.flights_respect_foot()
   prove every property: Text {
     every spot: Spot { after.has_right_date(property, spot) }
   } by {
     if after.cell(property, spot) is some(cell) and before.root_of(property) is some(root) {
-      prove before.has_right_date(property, spot)
-      if root == visit.root and visit.sighting.spots.has(spot) {
-        latest_standing_is_last_seen(after, root, standing, spot, cell.last_seen)
-      } else {
+      // The visit's own cells have been dated again, so only the others need a reason.
+      if root != visit.root or not visit.sighting.spots.has(spot) {
         other_cells_keep_dates(before, after, id, visit, root, spot, cell.last_seen)
       }
     }
@@ -217,12 +176,9 @@ proof fn division_keeps_valid(before: State, after: State, whole: Str, ids: [Tex
 
   claim after.is_valid()
 
-  prove every id: Text {
-    if before.is_divided(id) { after.is_divided(id) }
-  }
-
   prove before.root_of(whole) is some(root) and after.is_divided(root)
-  prove after.roots_exist()
+
+  // Each cell comes from one that had the same root and the same date.
   prove every id: Text {
     every spot: Spot {
       if after.cell(id, spot) is some(cell) {
@@ -234,21 +190,11 @@ proof fn division_keeps_valid(before: State, after: State, whole: Str, ids: [Tex
     }
   }
 
-  prove every a in ids {
-    every b in ids {
-      every spot: Spot {
-        if after.cell(a, spot) is not none and after.cell(b, spot) is not none { a == b }
-      }
-    }
-  }
-
   prove after.cells_are_unshared()
-  prove after.flights_respect_foot()
   prove every id: Text {
     every spot: Spot { after.has_right_date(id, spot) }
   } by {
     prove before.has_right_date(id, spot) and before.has_right_date(whole, spot)
-    same_visits_same_dates(before, after)
   }
 }
 
@@ -273,11 +219,4 @@ proof fn division_keeps_cells(
   }
 
   claim after.keeps_cells(before)
-
-  prove after.has_passed_on(before, whole, was)
-  prove every id: Text {
-    if id != whole and before.land(id) is not none {
-      identical(after.properties.row(id), before.properties.row(id))
-    }
-  }
 }
