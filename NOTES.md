@@ -23,6 +23,7 @@ SPEC.md is a short brief, so these were decided without the owner.
    nobody more time.
 5. A recorded visit is never lost or rewritten.
 6. Only staff set or change an obligation, and nobody sees a property until staff let them in.
+7. A cell's date is that of the latest visit that was credited with it and hasn't been withdrawn.
 
 ## Other rules
 - "Today" is the date in UTC. A visit's date may be ahead of that, if it has begun in some time zone.
@@ -39,7 +40,8 @@ SPEC.md is a short brief, so these were decided without the owner.
   that's reported after it goes to the parcels.
 - A parcel lists its own visits, and earlier ones that were credited with any of its cells. A divided
   property lists only its own.
-- New intervals apply at once. New sight distances apply only to walks that are reported afterward.
+- New intervals apply at once. New sight distances apply only to walks that are saved afterward,
+  including one that was being measured when they changed.
 - A withdrawn visit stays in every list, marked with who withdrew it and why. That can't be undone,
   but the visit can be reported again.
 - Accounts aren't deleted. To shut someone out, set their role to `waiting`.

@@ -77,29 +77,61 @@ A write that repeats an `Idempotency-Key` header isn't done twice. An error has 
 and `field` if one is at fault.
 
 A property may have 20,000 cells, a walk 20,000 points, a flight 5,000 photographs and a division 200
-parcels. The slowest of those, the longest walk on the largest map, takes about 2 seconds.
+parcels. The slowest of those, the longest walk on the largest map, takes about 2 seconds. If
+staff change the sight distances meanwhile, it's measured again while other writes wait.
 
 ## What's proved
 
-These are proved of the functions in src/land.stet, src/sight.stet and src/grid.stet, for every input.
+**Of what's saved,** for every route, including any that's added later (src/valid.stet):
 
-- A walk is credited with exactly the cells whose centers are within their terrain's sight distance
-  of some point along one of its routes.
-- A flight is credited with exactly the cells that are wholly inside one photograph and don't need a
-  visit on foot.
-- Recording a visit changes only the cells that it's credited with, and each keeps its latest date.
+- A new visit is credited with exactly the cells of its property that its routes or photographs
+  show, by the sight distances that stand when it's saved.
+- Each cell's date is the latest of the visits that were credited with it and haven't been
+  withdrawn, and it has none if there are none. That holds through any divisions and withdrawals.
+- No flight has credit for a cell that needs a visit on foot, whichever parcel has that cell now.
+- A property keeps its cells as they were mapped until it's divided. Each is then in exactly one of
+  its parcels, with the same date and the same due date. Only a map with no visits and no division
+  is ever removed.
+- A visit is never removed or changed, except to withdraw it once.
+
+**Of each change** (src/changes.stet): a new map is saved as it's given. An amendment, a deletion, a
+visit, a withdrawal or a division is refused exactly when its property or visit doesn't allow it,
+and otherwise saves the terms, date, evidence, reason or parcels that it was given.
+
+**Of the land,** for every input (src/land.stet, src/sight.stet, src/grid.stet and src/patches.stet):
+
+- A map is accepted exactly when it has a cell and repeats none. It has just those cells, unvisited,
+  and the grid, start date and terms that it was given.
+- A walk shows exactly the cells whose centers are within their terrain's sight distance of some
+  point along one of its routes.
+- A flight shows exactly the cells that are wholly inside one photograph and don't need a visit on
+  foot.
 - A cell is due one interval after it was last seen, and is overdue on exactly the days after that. A
   property's deadline is the earliest day that any of its cells is due.
+- The patches have every overdue cell, and no others. Each is due when its earliest cell was, and
+  needs a visit on foot exactly if one of its cells does.
 - A division is accepted exactly when it names two or more parcels, none empty, that share out all of
-  the property's cells and no others. Each cell is then in exactly one, with the same last-seen date
-  and the same due date.
-- Withdrawing a visit sets each of its cells to the latest of the other visits, and changes no other
-  cell. Finding those visits, and the parcels that now have the cells, is only tested.
+  the property's cells and no others.
 
-**Checked on every save** (src/state.stet): only staff change an obligation, a visit is never removed
-or rewritten, a cell's date moves only for a visit that was credited with it, and the parcels that
-are saved have each cell once and unchanged.
+**Where the proofs stop.** They take the store's word for its tables, indexes and saving. They follow
+a store from when it was empty, so they assume that rows from an earlier version kept these rules,
+and nothing rereads those. They don't rule out a panic, or a refusal by one of the checks below,
+either of which saves nothing. They don't cover reading a request or writing its reply.
 
-**Only tested:** that the routes call those functions and report their answers, grouping cells into
-patches, listing a cell's visits across divisions, who may read what, and what happens in a crash or
-when requests overlap.
+**Checked on every save** (src/state.stet), and not proved: only staff change an obligation or
+withdraw a visit, only people who are let in report one, a visit isn't dated in the future, and a
+parcel is listed by its parent's division. The same checks repeat the rules about what's saved on
+the rows that changed, except that they don't measure routes or photographs again.
+
+**Checked by the compiler** (package.stet): only the account routes admit people who haven't been
+let in, and those routes can't call the store's reads of the properties and visits.
+
+**Only tested:**
+
+- That each route passes on what it was sent, and reports the right answer. A plain model
+  (src/model.tests) is compared with the server's dates, deadlines, patches and lists of visits,
+  after generated visits, withdrawals, divisions, changes of terms and restarts.
+- Which overdue cells go together in a patch, the order of each list, and which visits a parcel or a
+  cell lists.
+- Who may call each route, and that no reply tells an outsider what's been mapped, visited or divided.
+- What happens in a crash, or when requests overlap.

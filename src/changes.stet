@@ -20,7 +20,7 @@ pub fn State.add_map(edit self, id: Str, name: Name, owner: Name, land: Land) ->
   property
 }
 
-// New intervals apply at once. New sight distances apply only to walks that are reported later.
+// New intervals apply at once. New sight distances apply only to walks that are saved later.
 pub fn State.amend(edit self, id: Str, name: Name, owner: Name, terms: Terms) -> Property {
   claim succeeds == ((old self).land(id) is not none)
   claim if succeeds and (old self).land(id) is some(was) {
