@@ -94,9 +94,10 @@ staff change the sight distances meanwhile, it's measured again while other writ
   is ever removed.
 - A visit is never removed or changed, except to withdraw it once.
 
-**Of each change** (src/changes.stet): a new map is saved as it's given. An amendment, a deletion, a
-visit, a withdrawal or a division is refused exactly when its property or visit doesn't allow it,
-and otherwise saves the terms, date, evidence, reason or parcels that it was given.
+**Of each change** (src/changes.stet): it saves the map, terms, visit, withdrawal or parcels that
+it's given. It's refused only if its property is missing or divided, a visit is dated before
+monitoring began, a withdrawn visit is missing or was already withdrawn, a deleted map has a
+history, or a division isn't one that's accepted below.
 
 **Of the land,** for every input (src/land.stet, src/sight.stet, src/grid.stet and src/patches.stet):
 
@@ -124,7 +125,7 @@ parcel is listed by its parent's division. The same checks repeat the rules abou
 the rows that changed, except that they don't measure routes or photographs again.
 
 **Checked by the compiler** (package.stet): only the account routes admit people who haven't been
-let in, and those routes can't call the store's reads of the properties and visits.
+let in.
 
 **Only tested:**
 

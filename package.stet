@@ -6,7 +6,8 @@ limits src/main.stet
   may read $BACKUP_SENT
   // `including` lets an operator link a subfolder to another disk, which they name in MORE_DATA.
   may edit ($DATA or data) including $MORE_DATA
-  // These callers include people who haven't been let in, so their routes can't read the State.
+  // These callers include people who haven't been let in, so their routes stay apart from the
+  // ones that read the State.
   only src/accounts may use http.SignedIn.admit, http.Anyone.admit
   nobody may use http.IfSignedIn.admit, http.Visitor.admit, http.MaybeStaff.admit
   only src/properties, src/cells, src/visits may use saved_state.Database.read, saved_state.Database.state

@@ -221,6 +221,7 @@ pub State is saved_state.Stored {
     if not tx.skips_proof {
       proved require after.credits_exactly(before)
       proved require after.keeps_visits(before)
+      proved require after.keeps_divisions(before)
       proved require if before.is_valid() { after.is_valid() }
       proved require if before.is_valid() { after.keeps_cells(before) }
     }

@@ -122,6 +122,13 @@ spec fn State.keeps_visits(self, before: State) -> Bool {
   }
 }
 
+// Whether each property that had been divided is still on record, as it was.
+spec fn State.keeps_divisions(self, before: State) -> Bool {
+  every id: Text {
+    if before.is_divided(id) { identical(@properties.row(id), before.properties.row(id)) }
+  }
+}
+
 // Whether each property still has its cells, or has passed them to its parcels, or was a map that
 // nobody had visited.
 spec fn State.keeps_cells(self, before: State) -> Bool {
