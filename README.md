@@ -77,7 +77,7 @@ A write that repeats an `Idempotency-Key` header isn't done twice. An error has 
 and `field` if one is at fault.
 
 A property may have 20,000 cells, a walk 20,000 points, a flight 5,000 photographs and a division 200
-parcels. The slowest of those, the longest walk on the largest map, takes about 2 seconds. If
+parcels. The slowest of those, the longest walk on the largest map, takes up to about 5 seconds. If
 staff change the sight distances meanwhile, it's measured again while other writes wait.
 
 ## What's proved

@@ -3,6 +3,7 @@
 import error
 import exec
 import json { Json }
+import random
 import settings
 import web
 
@@ -70,9 +71,11 @@ fn map_body() -> Text {
     """
 }
 
-// Every step is alongside every cell but out of its sight, so no comparison ends early.
+// Every step is out of sight of every cell, so no search ends early. They go in all directions,
+// which takes about three times as long as going back and forth.
 fn slowest_walk() -> Text {
-  walk("[" + list_of(points, i => point(i % 2 * 2000, -50)) + "]")
+  var rng = random.new(1)
+  walk("[" + list_of(points, _ => point(rng.below(2000), -50 - rng.below(2000))) + "]")
 }
 
 // A separate route for the center of each cell.
