@@ -5,6 +5,7 @@ import exec
 import json { Json }
 import random
 import settings
+import tasks
 import web
 
 const columns = 200
@@ -100,6 +101,27 @@ fn division() -> Text {
   "\{\"parcels\": {parcels}}"
 }
 
+// Changes a sight distance while the slowest walk is being measured, and keeps writing until that's
+// saved. `usual` is how long the walk takes by itself, and no write may wait for half of that.
+fn write_during_walk(api: web.Client, id: Str, usual: Duration) {
+  body = web.Body.bytes("application/json", copy `{"sight_meters": {"open": 99}}`.bytes)
+  amendment = web.Request { method: "PATCH", body }
+  _ = tasks.cancel_when(
+    () => post(api, "amended walk", "/properties/{id}/walks", slowest_walk()),
+    () => {
+      while tasks.sleep(usual / 4) is :woke {
+        began = Clock.monotonic()
+        _ = tasks.uncanceled(120s, () => api.request("/properties/{id}", amendment)) catch e {
+          panic("{e}")
+        }
+
+        waited = Clock.monotonic() - began
+        if waited > usual / 2 { panic("a write waited {waited} for a walk to be measured") }
+      }
+    },
+  )
+}
+
 fn main() {
   url = settings.url("URL") else panic("URL isn't set")
   var api = web.Client { site: web.site(url), timeout: 120s }, server = start()
@@ -111,8 +133,11 @@ fn main() {
   overdue = get(api, "overdue", "/properties/{id}/overdue")
   check_count(overdue.at("patches").item(0).at("cells").items().count(), cells)
 
+  began = Clock.monotonic()
   missed = post(api, "slowest walk", "/properties/{id}/walks", slowest_walk())
   check_count(missed.at("visit").at("credited_count").int(), 0)
+  write_during_walk(api, id, Clock.monotonic() - began)
+
   flown = post(api, "flight", "/properties/{id}/flights", flight())
   check_count(flown.at("visit").at("credited_count").int(), 1)
   visit =
