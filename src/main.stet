@@ -13,9 +13,16 @@ import ./access { Role }
 import ./accounts
 import ./cells
 import ./divisions
+import ./grid { Footprint }
 import ./properties
+import ./sight
 import ./state { database }
 import ./visits
+
+// Measuring can take seconds, and every other writer waits for a change. So it's only done by
+// `visits.measure`, which uses ports that a change doesn't have.
+claim never uses sight.is_in_sight except [visits.measure]
+claim never uses Footprint.shows_all_of except [visits.measure]
 
 fn add_routes(edit router: http.Router<Text>) {
   accounts.add_routes(edit router)

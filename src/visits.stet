@@ -6,7 +6,7 @@ import server/http { Created, Reply, Request, Response, Staff }
 import server/saved_state { Tx }
 import server/verbs { Verbs }
 import ./access { Steward }
-import ./days
+import ./days { Day }
 import ./grid { Footprint, Spot }
 import ./land { Evidence, Survey }
 import ./paging { Paging }
@@ -135,15 +135,8 @@ fn add_visit(
   notes: Str,
   evidence: Evidence,
 ) -> Response {
-  // A long walk on a large map takes too long to work out while other writers wait.
   day = days.past_day("date", date, Clock.now())
-  surveyed = database.read(request, state => {
-    match error.found(state.properties.get(id)).standing {
-      :monitored(land) => some(Survey(land, day, evidence))
-      :divided(_) => none  // The write refuses this, unless it's a retry of one that was saved.
-    }
-  })
-
+  surveyed = measure(request, id, day, evidence)
   database.write(request, steward.caller, (state, tx) => {
     survey = surveyed else fail already_divided()
     report = Report { property: id, steward: caller_name(tx), at: tx.now, notes }
@@ -156,6 +149,16 @@ fn add_visit(
     }
 
     Created(reply).respond()
+  })
+}
+
+// A long walk on a large map takes too long to work out while other writers wait.
+pub fn measure(request: Request, id: Str, day: Day, evidence: Evidence) -> Survey? {
+  database.read(request, state => {
+    match error.found(state.properties.get(id)).standing {
+      :monitored(land) => some(Survey(land, day, evidence))
+      :divided(_) => none  // The write refuses this, unless it's a retry of one that was saved.
+    }
   })
 }
 
