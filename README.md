@@ -78,7 +78,7 @@ and `field` if one is at fault.
 
 A property may have 20,000 cells, a walk 20,000 points, a flight 5,000 photographs and a division 200
 parcels. The slowest of those, the longest walk on the largest map, takes up to about 5 seconds. If
-staff change the sight distances meanwhile, it's measured again while other writes wait.
+staff change the sight distances meanwhile, it's measured again, and other writes don't wait for that.
 
 ## What's proved
 
@@ -96,7 +96,7 @@ staff change the sight distances meanwhile, it's measured again while other writ
 
 **Of each change** (src/changes.stet): it saves the map, terms, visit, withdrawal or parcels that
 it's given. It's refused only if its property is missing or divided, a visit is dated before
-monitoring began, a withdrawn visit is missing or was already withdrawn, a deleted map has a
+monitoring began or was measured by other sight distances, a withdrawn visit is missing or was already withdrawn, a deleted map has a
 history, or a division isn't one that's accepted below.
 
 **Of the land,** for every input (src/land.stet, src/sight.stet, src/grid.stet and src/patches.stet):
@@ -125,7 +125,7 @@ parcel is listed by its parent's division. The same checks repeat the rules abou
 the rows that changed, except that they don't measure routes or photographs again.
 
 **Checked by the compiler** (package.stet): only the account routes admit people who haven't been
-let in.
+let in. And no change measures a route or a photograph while other writers wait (src/main.stet).
 
 **Only tested:**
 

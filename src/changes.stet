@@ -64,10 +64,15 @@ pub fn State.remove_map(edit self, id: Str) {
 
 pub data Report { property: Text, steward: Text, at: Moment, notes: Text }
 
+// The sight distances have changed since the visit was measured.
+pub data StaleSurvey {}
+
 // Returns the visit as it was saved, and the land with its new dates.
 pub fn State.add_visit(edit self, id: Str, report: Report, survey: Survey) -> (Visit, Land) {
   claim succeeds
-    == ((old self).land(report.property) is some(was) and survey.sighting.day >= was.monitored_from)
+    == ((old self).land(report.property) is some(was)
+      and survey.sighting.day >= was.monitored_from
+      and survey.holds_on(was))
   claim if succeeds {
     (visit, land) = result
     identical(@visits.row(id), some(visit))
@@ -85,11 +90,12 @@ pub fn State.add_visit(edit self, id: Str, report: Report, survey: Survey) -> (V
 
   property = error.found(@properties.get(report.property))
   var land = property.land()
-  sighting = survey.credit_on(land)
+  sighting = survey.sighting
   if sighting.day < land.monitored_from {
     fail error.with_field(error.bad_request("that date is before monitoring began"), "date")
   }
 
+  if not survey.holds_on(land) { fail StaleSurvey {} }
   visit = Visit {
     property: report.property,
     root: property.root,

@@ -217,19 +217,21 @@ pub type Survey {
   claim is_credit_for(@sighting, @land, @evidence)
 
 pub fn Survey.new(land: Land, day: Day, evidence: Evidence) -> Survey {
-  claim result.sighting.day == day and result.evidence == evidence
+  claim identical(result.land, land) and result.sighting.day == day and result.evidence == evidence
 
   Survey { land, evidence, sighting: land.sighting(day, evidence) }
 }
 
-// The visit's credit on the land as it is now. That's quick, unless its sight distances or its map
-// are different.
-pub fn Survey.credit_on(self, land: Land) -> Sighting {
-  claim result.day == @sighting.day and is_credit_for(result, land, @evidence)
+// Whether this credit still holds on the land as it is now. Other visits and new intervals don't
+// affect it.
+pub fn Survey.holds_on(self, land: Land) -> Bool {
+  claim if result { is_credit_for(@sighting, land, @evidence) }
+  claim if are_mapped_alike(land, @land) and land.terms.sight_meters == @land.terms.sight_meters {
+    result
+  }
 
   sees_as_far = @evidence is :aerial(_) or land.terms.sight_meters == @land.terms.sight_meters
-  if sees_as_far and land.has_same_map(@land) { return @sighting }
-  land.sighting(@sighting.day, @evidence)
+  sees_as_far and land.has_same_map(@land)
 }
 
 fn Land.is_shown(self, evidence: Evidence, spot: Spot, cell: Cell) -> Bool {

@@ -10,12 +10,18 @@ fn Land.walk_to(self, day: Day, column: u16) -> Sighting {
   @sighting(day, :walk([[Point { x: 10 * Int(column) + 5, y: 5 }]]))
 }
 
-test "a survey is measured again if the sight distances have changed" {
+test "a survey holds until the sight distances change" {
   var land = strip()
   survey = Survey(land, 7, :walk([[Point { x: 5, y: 5 }]]))
-  expect survey.credit_on(land).spots.keys() == [spot(0)]
+  expect survey.sighting.spots.keys() == [spot(0)]
+
+  land.record(land.walk_to(9, 2))
+  land.terms.revisit_days.interior = 99
+  expect survey.holds_on(land)
+
   land.terms.sight_meters.woods = 20
-  expect survey.credit_on(land).spots.keys() == [spot(0), spot(2)]
+  expect not survey.holds_on(land)
+  expect Survey(land, 7, survey.evidence).sighting.spots.keys() == [spot(0), spot(2)]
 }
 
 test "each parcel has its own deadline, from its own cells' history" {

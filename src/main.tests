@@ -312,12 +312,13 @@ test "a walk is credited by the sight distances that stand when it's saved" with
   with_server(() => {
     ada = log_in("ada")
     path = map_farm(ada)
+    walker = if each(false, true) { ada.with_header("idempotency-key", "k") } else { copy ada }
     change = `{"revisit_days": {"boundary": 365, "building": 365}, "sight_meters": {"open": 10}}`
     replies = simulate(only: [], () => tasks.map_index(2, i => {
       if i == 0 {
         ada.patch(path, change)
       } else {
-        ada.post("{path}/walks", walk_body("2027-03-01", 20, [(0, 400)]))
+        walker.post("{path}/walks", walk_body("2027-03-01", 20, [(0, 400)]))
       }
     }))
 
@@ -326,6 +327,7 @@ test "a walk is credited by the sight distances that stand when it's saved" with
     expect replies[0].status() == 200
     expect outcome == ("2027-01-31", "2027-03-01 2027-03-01 2027-03-01 null")
       or outcome == ("2027-04-20", "null null 2027-03-01 null")
+    expect visit_dates(ada, "{path}/visits") == "2027-03-01"
   })
 }
 

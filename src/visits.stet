@@ -11,7 +11,7 @@ import ./grid { Footprint, Spot }
 import ./land { Evidence, Survey }
 import ./paging { Paging }
 import ./sight { Route }
-import ./state { already_divided, database, Report, Visit, Withdrawal }
+import ./state { already_divided, database, Report, StaleSurvey, Visit, Withdrawal }
 
 pub const max_points = 20_000
 pub const max_photographs = 5_000
@@ -136,12 +136,33 @@ fn add_visit(
   evidence: Evidence,
 ) -> Response {
   day = days.past_day("date", date, Clock.now())
-  surveyed = measure(request, id, day, evidence)
+
+  // This goes around again only if staff have just changed the sight distances.
+  loop {
+    surveyed = measure(request, id, day, evidence)
+    return save_visit(steward, request, id, notes, surveyed) catch e {
+      if e.client_code() == "stale_survey" { continue }
+      fail e
+    }
+  }
+}
+
+fn save_visit(
+  steward: Steward,
+  request: Request,
+  id: Str,
+  notes: Str,
+  surveyed: Survey?,
+) -> Response {
   database.write(request, steward.caller, (state, tx) => {
     survey = surveyed else fail already_divided()
     report = Report { property: id, steward: caller_name(tx), at: tx.now, notes }
     visit_id = tx.new_id()
-    (visit, land) = state.add_visit(visit_id, report, survey)
+    (visit, land) = state.add_visit(visit_id, report, survey) catch StaleSurvey(_) {
+      tx.rollback()  // Without this, the request couldn't try another write.
+      fail error.conflict(code: "stale_survey")
+    }
+
     reply = Recorded {
       visit: view(visit_id, visit),
       next_visit_by: days.date_of(land.deadline()),
