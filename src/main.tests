@@ -363,6 +363,41 @@ test "a photograph has to show the whole of a cell" with scenarios {
   })
 }
 
+// 200 by 100 cells of 1 m, which all accept a photograph. Returns its path.
+fn map_largest(staff: TestClient) -> Text {
+  squares = List.filled_by(20_000, i => {
+    spot = "\"column\": {i % 200}, \"row\": {i / 200}"
+    "\{{spot}, \"feature\": \"interior\", \"terrain\": \"open\", \"needs_foot\": false}"
+  })
+
+  terms = farm.cut_text(`"cells"`).0.replace(`"cell_meters": 100`, `"cell_meters": 1`)
+  body = terms + "\"cells\": [{squares.join(", ")}]}"
+  "/properties/" + staff.post("/properties", body).text_at("id")
+}
+
+test "one steward's small requests can't fill the server" with scenarios {
+  set_time_limit(5m)
+  with_server(() => {
+    (sue, wes, kim) = (let_in("sue", "staff"), let_in("wes", "steward"), let_in("kim", "steward"))
+    (path, small) = (map_largest(sue), map_farm(sue))
+
+    // Each of these takes about 100 bytes to send, and half a megabyte to keep.
+    replies = tasks.map_index(27, max_tasks: 4, _ => photograph(wes, path, "2027-03-01", 0, 200))
+    expect replies.map(reply => reply.status()).sorted() == List.filled(24, 201) + [429, 429, 429]
+    expect sue.get("{path}/visits?limit=200").int_at("visits.size") == 24
+
+    // What's left is still enough for a small one, and nobody else is affected.
+    expect walk_to(wes, small, "2027-03-01", 0).status() == 201
+    expect photograph(kim, path, "2027-03-01", 0, 200).status() == 201
+
+    kill()
+    start([])
+    expect photograph(wes, path, "2027-02-01", 0, 200).text_at("error") == "daily_limit"
+    wait(15h)
+    expect photograph(wes, path, "2027-03-01", 0, 200).status() == 201
+  })
+}
+
 // ## Division
 
 // Each share lists the columns of one parcel.
