@@ -2,6 +2,7 @@
 part changes, valid, proofs/state
 
 import error
+import time
 import server/saved_state { Tx }
 import server/store
 import ./access { Role }
@@ -58,11 +59,29 @@ pub data Visit {
 // A visit that was reported by mistake stays on record, but no longer counts.
 pub data Withdrawal { by: Text, at: Moment, reason: Text }
 
-pub data VisitIndexes { root_and_day: store.Index<(Text, Int)> }
+// A small request can be credited with a whole map, and a visit is kept for good. So this limits
+// the total `size` of what one steward reports in a day, to tens of megabytes.
+const daily_limit = 500_000
+
+// Its cells, its points or photographs, and enough for its notes and the rest of its row.
+fn Visit.size(self) -> Int {
+  500 + @sighting.spots.size + match @evidence {
+    :walk(routes) => routes.sum(route => route.size)
+    :aerial(photographs) => photographs.size
+  }
+}
+
+fn Visit.steward_and_date(self) -> (Text, time.Date) { (copy @steward, time.date(@reported_at)) }
+
+pub data VisitIndexes {
+  root_and_day: store.Index<(Text, Int)>,
+  steward_and_date: store.Index<(Text, time.Date)>,
+}
 
 pub VisitIndexes is store.Indexes<Text, Visit> {
   fn add_keys(edit self, _id: Text, visit: Visit) {
     @root_and_day.add((visit.root, visit.sighting.day))
+    @steward_and_date.add(visit.steward_and_date())
   }
 }
 
@@ -89,6 +108,14 @@ fn State.has_visits(self, root: Str) -> Bool {
   claim result == any id: Text { @visits.row(id)?.root == root }
 
   not @visits_around(root).limit(1).keys().is_empty()
+}
+
+// Whether a saved visit took its reporter past the daily limit. Staff have none, so that they can
+// enter old records.
+pub fn State.is_over_limit(self, visit: Visit, role: Int) -> Bool {
+  if role >= Role.staff.level { return false }
+  that_day = @visits.all_with_key(it => it.steward_and_date, visit.steward_and_date())
+  that_day.map(row => row.value().size()).sum() > daily_limit
 }
 
 // The properties that now share the land that was first mapped as `root`.
@@ -160,6 +187,9 @@ pub State is saved_state.Stored {
     })
 
     tx.guard_rule("stewards report visits, and only staff withdraw them", may_report)
+
+    is_within_limit = not changed.any(visit => after.is_over_limit(visit, tx.role))
+    tx.guard_rule("a steward stores only so much in a day", is_within_limit)
 
     may_be_credited = visits.all_changes(before.visits, (_, was, now) => {
       was is not none or (now is some(visit) and after.may_credit(visit))

@@ -3,6 +3,7 @@
 import ./grid { Footprint, Grid, Point }
 import ./land { Cell, MappedCell }
 import ./samples { SampleCell, land_of, woods }
+import ./sight { Route }
 
 // Only the last cell will accept a photograph.
 fn whole() -> Land {
@@ -129,6 +130,34 @@ test "a visit is credited only with its own property's cells, since monitoring b
 test "a visit isn't dated in the future" {
   expect broken_by_reporting(visit_to(2, today)) == ""
   expect broken_by_reporting(visit_to(2, each(today + 1, 2_000_000))).contains("future")
+}
+
+// Saves a visit with this many points, after twelve that each have 39,499 and are credited with one
+// cell. Those leave 20,000 of the daily limit, of which any visit takes 500.
+fn broken_by_long_walk(role: Role, points: Size, take next: Visit) -> Text {
+  var before = State {}
+  before.put_land("farm", visited())
+  for i in 0..12 {
+    visit = Visit { ..first_visit(), evidence: :walk([standing_for(39_499)]) }
+    before.visits.put("visit {i}", if i == 0 { withdrawn(visit) } else { visit })
+  }
+
+  next.evidence = :walk([standing_for(1), standing_for(points - 1)])
+  broken_from(before, role, state => state.visits.put("next", next))
+}
+
+fn standing_for(points: Size) -> Route { List.filled(points, Point { x: 5, y: 5 }) }
+
+test "a steward stores only so much in a day, even if some of it is withdrawn" {
+  visit = first_visit()
+  expect broken_by_long_walk(:steward, 19_499, visit) == ""
+  expect broken_by_long_walk(:steward, 19_500, visit).contains("only so much")
+  expect broken_by_long_walk(:steward, 19_500, visit_to(0, 4)).contains("only so much")
+
+  expect broken_by_long_walk(:staff, 19_500, visit) == ""
+  expect broken_by_long_walk(:steward, 19_500, Visit { ..visit, steward: "kim" }) == ""
+  tomorrow = Visit { ..visit, reported_at: Moment.epoch() + 24h }
+  expect broken_by_long_walk(:steward, 19_500, tomorrow) == ""
 }
 
 // Saves a visit to column 2 on day 9, but gives the land the credit for another.
