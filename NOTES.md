@@ -12,6 +12,8 @@ SPEC.md is a short brief, so these were decided without the owner.
 - **When is a cell that has never been seen due?** One interval after monitoring began, and not at once.
 - **Should staff be able to remap cells, as when a barn is built?** They can't yet. A map can be
   deleted and drawn again until its first visit or division.
+- **Is a steward's daily limit right?** README.md gives it. Without one, a steward could fill the
+  server in seconds, and no visit can be removed to make room. Staff are trusted to have none.
 - **Does one server hold several trusts?** No. All of its stewards and staff see all of its properties.
 
 ## What must always hold
@@ -24,6 +26,7 @@ SPEC.md is a short brief, so these were decided without the owner.
 5. A recorded visit is never lost or rewritten.
 6. Only staff set or change an obligation, and nobody sees a property until staff let them in.
 7. A cell's date is that of the latest visit that was credited with it and hasn't been withdrawn.
+8. A steward stores only so much in a day, so that one can't quickly use up everyone's room.
 
 ## Other rules
 - "Today" is the date in UTC. A visit's date may be ahead of that, if it has begun in some time zone.
@@ -43,5 +46,5 @@ SPEC.md is a short brief, so these were decided without the owner.
 - New intervals apply at once. New sight distances apply only to walks that are saved afterward,
   including one that was being measured when they changed.
 - A withdrawn visit stays in every list, marked with who withdrew it and why. That can't be undone,
-  but the visit can be reported again.
+  but the visit can be reported again. It still counts toward its steward's daily limit.
 - Accounts aren't deleted. To shut someone out, set their role to `waiting`.

@@ -80,6 +80,11 @@ A property may have 20,000 cells, a walk 20,000 points, a flight 5,000 photograp
 parcels. The slowest of those, the longest walk on the largest map, takes up to about 5 seconds. If
 staff change the sight distances meanwhile, it's measured again, and other writes don't wait for that.
 
+Visits are kept for good, so a steward may report only so much in a day (UTC). Each visit counts as
+500, plus its points or photographs, plus the cells that it's credited with, and one that would take
+the total past 500,000 gets 429 `daily_limit`. That's twelve of the largest walks on the largest map,
+or about 200 with 2,000 points each. Staff have no such limit.
+
 ## What's proved
 
 **Of what's saved,** for every route, including any that's added later (src/valid.stet):
@@ -120,8 +125,8 @@ and nothing rereads those. They don't rule out a panic, or a refusal by one of t
 either of which saves nothing. They don't cover reading a request or writing its reply.
 
 **Checked on every save** (src/state.stet), and not proved: only staff change an obligation or
-withdraw a visit, only people who are let in report one, a visit isn't dated in the future, and a
-parcel is listed by its parent's division. The same checks repeat the rules about what's saved on
+withdraw a visit, only people who are let in report one, a visit isn't dated in the future, a
+steward keeps to the daily limit, and a parcel is listed by its parent's division. The same checks repeat the rules about what's saved on
 the rows that changed, except that they don't measure routes or photographs again.
 
 **Checked by the compiler** (package.stet): only the account routes admit people who haven't been

@@ -163,6 +163,14 @@ fn save_visit(
       fail error.conflict(code: "stale_survey")
     }
 
+    if state.is_over_limit(visit, tx.role) {
+      fail error.new(
+        429,
+        "you've reported too much today, so send it tomorrow",
+        code: "daily_limit",
+      )
+    }
+
     reply = Recorded {
       visit: view(visit_id, visit),
       next_visit_by: days.date_of(land.deadline()),

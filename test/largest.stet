@@ -122,6 +122,15 @@ fn write_during_walk(api: web.Client, id: Str, usual: Duration) {
   )
 }
 
+// Lets in a new steward, and returns a client who is signed in as them.
+fn steward(admin: web.Client, url: Url) -> web.Client {
+  anyone = web.Client { ..admin, auth: none }
+  joined = post(anyone, "join", "/join", `{"name": "wes", "password": "a long password"}`)
+  body = web.Body.bytes("application/json", copy `{"role": "steward"}`.bytes)
+  _ = admin.request("/members/{joined.at("id").text()}/role", web.Request { method: "PUT", body })
+  web.Client { ..admin, auth: web.bearer_from_secret(joined.at("token").text(), url) }
+}
+
 fn main() {
   url = settings.url("URL") else panic("URL isn't set")
   var api = web.Client { site: web.site(url), timeout: 120s }, server = start()
@@ -133,15 +142,17 @@ fn main() {
   overdue = get(api, "overdue", "/properties/{id}/overdue")
   check_count(overdue.at("patches").item(0).at("cells").items().count(), cells)
 
+  // A steward sends the visits, since staff have no daily limit.
+  wes = steward(api, url)
   began = Clock.monotonic()
-  missed = post(api, "slowest walk", "/properties/{id}/walks", slowest_walk())
+  missed = post(wes, "slowest walk", "/properties/{id}/walks", slowest_walk())
   check_count(missed.at("visit").at("credited_count").int(), 0)
   write_during_walk(api, id, Clock.monotonic() - began)
 
-  flown = post(api, "flight", "/properties/{id}/flights", flight())
+  flown = post(wes, "flight", "/properties/{id}/flights", flight())
   check_count(flown.at("visit").at("credited_count").int(), 1)
   visit =
-    post(api, "fullest walk", "/properties/{id}/walks", fullest_walk()).at("visit").at("id").text()
+    post(wes, "fullest walk", "/properties/{id}/walks", fullest_walk()).at("visit").at("id").text()
   check_count(get(api, "visit", "/visits/{visit}").at("credited").items().count(), cells)
 
   divided = post(api, "division", "/properties/{id}/division", division())
