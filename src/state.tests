@@ -1,6 +1,7 @@
 // These break each rule in `State.rules` on purpose. The routes never do, so nothing else would
 // notice if one were weakened.
-import ./grid { Footprint, Grid, Point }
+import tasks
+import ./grid { Coordinate, Footprint, Grid, Point }
 import ./land { Cell, MappedCell }
 import ./samples { SampleCell, land_of, woods }
 import ./sight { Route }
@@ -285,4 +286,40 @@ test "a withdrawal isn't undone, and rewrites nothing else" {
     state.withdraw_first()
     state.visits.put("first", Visit { ..withdrawn(first_visit()), steward: "zed" })
   }).contains("never lost")
+}
+
+// 200 by 100 cells of 1 m, which all accept a photograph.
+fn largest_land() -> Land {
+  mapped = List.filled_by(20_000, i => MappedCell {
+    column: u16(i % 200),
+    row: u16(i / 200),
+    feature: :interior,
+    terrain: :woods,
+    needs_foot: false,
+  })
+
+  Land(Grid { cell_meters: 1 }, 0, samples.terms, mapped)
+}
+
+fn flight_over(land: Land, day: Day, east: Coordinate, north: Coordinate) -> Visit {
+  evidence = Evidence.aerial([Footprint { west: 0, south: 0, east, north }])
+  Visit { ..first_visit(), evidence, sighting: land.sighting(day, evidence) }
+}
+
+test "a withdrawal on the largest map is quick, after many small visits" {
+  var before = State {}, land = largest_land()
+  (mistake, small) = (flight_over(land, 9, 200, 100), flight_over(land, 5, 1, 1))
+  land.record(mistake.sighting)
+  before.put_land("farm", land)
+  before.visits.put("mistake", mistake)
+  for i in 0..10_000 { before.visits.put("visit {i}", small) }
+
+  broken = tasks.isolated(limits: tasks.Limits { cpu: :total(500ms) }, () => {
+    broken_from(before, :staff, state => {
+      _ = state.withdraw("mistake", Withdrawal { by: "x", at: Moment.epoch(), reason: "y" })
+      expect error.found(state.properties.get("farm")).land().overdue(31).size == 19_999
+    })
+  })
+
+  expect broken == ""
 }
