@@ -288,11 +288,11 @@ test "a withdrawal isn't undone, and rewrites nothing else" {
   }).contains("never lost")
 }
 
-// 200 by 100 cells of 1 m, which all accept a photograph.
-fn largest_land() -> Land {
-  mapped = List.filled_by(20_000, i => MappedCell {
-    column: u16(i % 200),
-    row: u16(i / 200),
+// Part of a map of 200 by 100 cells of 1 m, row by row. They all accept a photograph.
+fn part_of_largest(first: Size, size: Size) -> Land {
+  mapped = List.filled_by(size, i => MappedCell {
+    column: u16((first + i) % 200),
+    row: u16((first + i) / 200),
     feature: :interior,
     terrain: :woods,
     needs_foot: false,
@@ -307,7 +307,7 @@ fn flight_over(land: Land, day: Day, east: Coordinate, north: Coordinate) -> Vis
 }
 
 test "a withdrawal on the largest map is quick, after many small visits" {
-  var before = State {}, land = largest_land()
+  var before = State {}, land = part_of_largest(0, 20_000)
   (mistake, small) = (flight_over(land, 9, 200, 100), flight_over(land, 5, 1, 1))
   land.record(mistake.sighting)
   before.put_land("farm", land)
@@ -322,4 +322,31 @@ test "a withdrawal on the largest map is quick, after many small visits" {
   })
 
   expect broken == ""
+}
+
+test "a withdrawal's work grows only with what's stored, whatever its shape" {
+  (east, north, count) = each((1, 1, 3_000), (200, 1, 1_000), (100, 100, 20), (200, 100, 20))
+  (parcels, whole_map) = (each(1, 2_000), part_of_largest(0, 20_000))
+  mistake = flight_over(whole_map, 9, each(1, 200), 100)
+  other = flight_over(whole_map, 5, east, north)
+
+  var before = State {}
+  before.visits.put("mistake", mistake)
+  for i in 0..count { before.visits.put("visit {i}", other) }
+  before.put_division(List.filled_by(parcels, i => {
+    var land = part_of_largest(i * 20_000 / parcels, 20_000 / parcels)
+    for visit in [other, mistake] {
+      land.record(land.sighting(visit.sighting.day, visit.evidence))
+    }
+
+    parcel(land)
+  }))
+
+  // A test measures CPU time in steps, so this doesn't depend on the machine.
+  rows = parcels + count
+  spots = 20_000 + mistake.sighting.spots.size + count * other.sighting.spots.size
+  limits = tasks.Limits { cpu: :total(10us * rows + 1us * spots) }
+  expect tasks.isolated(limits: limits, () => broken_from(before, :staff, state => {
+    _ = state.withdraw("mistake", Withdrawal { by: "x", at: Moment.epoch(), reason: "y" })
+  })) == ""
 }
