@@ -132,6 +132,7 @@ pub fn State.withdraw(edit self, id: Str, withdrawal: Withdrawal) -> Visit {
   @visits.put(id, visit)
 
   others = @standing_around(visit.root)
+  dates = latest_days(visit.sighting.spots, others)
   heirs = @monitored_around(visit.root)
   spec visits = @visits
   for done, heir_id in heirs {
@@ -150,7 +151,7 @@ pub fn State.withdraw(edit self, id: Str, withdrawal: Withdrawal) -> Visit {
     :monitored(was) = heir.standing else panic("only a monitored property is in that index")
     if not was.cells.any((spot, _) => visit.sighting.spots.has(spot)) { continue }
     var land = copy was
-    land.withdraw(visit.sighting, others)
+    land.withdraw(visit.sighting, dates)
     @properties.put(heir_id, Property { ..heir, standing: :monitored(land) })
   }
 

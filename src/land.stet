@@ -287,35 +287,57 @@ pub fn Land.record(edit self, sighting: Sighting) {
   }
 }
 
-// Takes back a visit's credit. `others` is every visit that still stands, and may be in any order,
-// though it's fastest with the newest first.
-pub fn Land.withdraw(edit self, withdrawn: Sighting, others: [Sighting]) {
+// Takes back a visit's credit. Each of its cells gets its day from `dates`, or has none.
+pub fn Land.withdraw(edit self, withdrawn: Sighting, dates: Map<Spot, Day>) {
   claim identical(self, Land { ..old self, cells: @cells })
   claim every spot: Spot {
     if (old @cells).get(spot) is some(was) and withdrawn.spots.has(spot) {
-      @cells.get(spot) is some(now)
-        and now == Cell { ..was, last_seen: now.last_seen }
-        and is_latest(now.last_seen, spot, others)
+      @cells.get(spot) == Cell { ..was, last_seen: dates.get(spot) }
     } else {
       @cells.get(spot) == (old @cells).get(spot)
     }
   }
 
-  for spot in withdrawn.spots {
-    if edit @cells.get(spot) is some(cell) { cell.last_seen = latest_day(spot, others) }
+  for spot, edit cell in @cells {
+    if withdrawn.spots.has(spot) { cell.last_seen = dates.get(spot) }
   }
 }
 
-fn latest_day(spot: Spot, sightings: [Sighting]) -> Day? {
-  claim is_latest(result, spot, sightings)
+// The latest day that each of these cells was seen, for those that were.
+pub fn latest_days(spots: Set<Spot>, sightings: [Sighting]) -> Map<Spot, Day> {
+  claim every spot in spots { is_latest(result.get(spot), spot, sightings) }
 
-  var latest: Day? = none
-  for sighting in sightings {
-    if latest is some(day) and day >= sighting.day { continue }
-    if sighting.spots.has(spot) { latest = sighting.day }
+  newest_first = sightings.sorted_by(sighting => -sighting.day)
+  var dates = Map<Spot, Day>(), undated = copy spots
+  for done, sighting in newest_first {
+    invariant every spot in spots { undated.has(spot) != dates.has(spot) }
+    invariant every spot in undated {
+      every i in 0..done { not newest_first[i].spots.has(spot) }
+    }
+
+    invariant every spot, day in dates { is_latest(day, spot, newest_first) }
+
+    found = undated.intersection(sighting.spots)
+    prove every spot in found { is_latest(sighting.day, spot, newest_first) }
+    spec dated_before = dates
+    spec undated_before = undated
+    for spot in found {
+      invariant every other: Spot {
+        if found.has(other) and not _rest.has(other) {
+          dates.get(other) == sighting.day and not undated.has(other)
+        } else {
+          dates.get(other) == dated_before.get(other)
+            and undated.has(other) == undated_before.has(other)
+        }
+      }
+
+      dates[spot] = sighting.day
+      undated.swap_remove(spot)
+    }
   }
 
-  latest
+  prove every spot in spots { is_latest(dates.get(spot), spot, newest_first) }
+  dates
 }
 
 pub spec fn is_latest(last_seen: Day?, spot: Spot, sightings: [Sighting]) -> Bool {

@@ -9,8 +9,8 @@ import ./access { Role }
 import ./days { Day }
 import ./grid { Spot }
 import ./land {
-  are_fair_shares, are_mapped_alike, is_credit_for, is_latest, time_runs_out, Cell, Evidence, Land,
-  Sighting, Survey, Terms,
+  are_fair_shares, are_mapped_alike, is_credit_for, is_latest, latest_days, time_runs_out, Cell,
+  Evidence, Land, Sighting, Survey, Terms,
 }
 
 pub type Name = Text where not it.is_blank() and it.size <= 400, "must have 1 to 400 bytes of text"

@@ -20,7 +20,7 @@ pub fn add_routes(edit router: http.Router<Text>) {
   router.read("GET /properties/:id/visits", list)
   router.read("GET /visits/:id", show)
 
-  // This looks through every other visit, for each of the cells that lose their credit.
+  // This looks through every other visit to the same land.
   router.with(http.Options { cpu: 10s }, group => {
     group.write("POST /visits/:id/withdrawal", withdraw)
   })
