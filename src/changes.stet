@@ -9,6 +9,18 @@ spec fn State.saves_only(self, before: State, id: Str, row: Property?) -> Bool {
     and identical(@visits, before.visits)
 }
 
+// Whether each property that there was has the same name and owner, and the same terms unless it's
+// now divided.
+spec fn State.keeps_terms(self, before: State) -> Bool {
+  every id: Text {
+    if before.properties.row(id) is some(was) {
+      @properties.row(id)?.name == was.name
+        and @properties.row(id)?.owner == was.owner
+        and (@is_divided(id) or @land(id)?.terms == before.land(id)?.terms)
+    }
+  }
+}
+
 pub fn State.add_map(edit self, id: Str, name: Name, owner: Name, land: Land) -> Property {
   proved require every _, cell in land.cells { cell.last_seen is none }
   claim @saves_only(old self, id, result) and identical(@land(id), some(land))
@@ -79,8 +91,11 @@ pub fn State.add_visit(edit self, id: Str, report: Report, survey: Survey) -> (V
       and @visits.differs_only_at(old @visits, id)
       and identical(@land(report.property), some(land))
       and @properties.differs_only_at(old @properties, report.property)
-      and (old self).land(report.property)?.terms == land.terms
+      and @keeps_terms(old self)
       and visit.property == report.property
+      and visit.steward == report.steward
+      and visit.reported_at == report.at
+      and visit.notes == report.notes
       and visit.sighting.day == survey.sighting.day
       and visit.evidence == survey.evidence
       and visit.withdrawal is none
@@ -119,6 +134,7 @@ pub fn State.withdraw(edit self, id: Str, withdrawal: Withdrawal) -> Visit {
     identical(@visits.row(id), some(result))
       and @visits.differs_only_at(old @visits, id)
       and result.withdrawal == withdrawal
+      and @keeps_terms(old self)
   }
 
   claim if (old self).is_valid() { @is_valid() }
@@ -137,6 +153,7 @@ pub fn State.withdraw(edit self, id: Str, withdrawal: Withdrawal) -> Visit {
   spec visits = @visits
   for done, heir_id in heirs {
     invariant identical(@visits, visits) and only_redates(old self, self)
+    invariant @keeps_terms(old self)
     invariant every property: Text {
       every spot: Spot {
         if heirs[..done].has(property) and visit.sighting.spots.has(spot) {
@@ -175,12 +192,16 @@ pub fn State.divide(edit self, id: Str, shares: [Share], at: Moment) {
       @properties.row(share.id) is some(parcel)
         and parcel.name == share.name
         and parcel.owner == share.owner
+        and parcel.parent == id
+        and @land(share.id)?.terms == (old self).land(id)?.terms
+        and @land(share.id)?.monitored_from == (old self).land(id)?.monitored_from
         and every spot: Spot { (@cell(share.id, spot) is not none) == share.spots.has(spot) }
     }
   }
 
   claim if (old self).is_valid() { @is_valid() }
   claim @keeps_cells(old self)
+  claim @keeps_terms(old self)
 
   whole = error.found(@properties.get(id))
   was = whole.land()

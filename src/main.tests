@@ -487,6 +487,34 @@ fn visit_dates(client: TestClient, path: Str) -> Text {
   List.filled_by(reply.int_at("visits.size"), i => reply.text_at("visits.{i}.date")).join(" ")
 }
 
+test "a map and a visit read back as they were sent" with scenarios {
+  with_server(() => {
+    (sue, wes) = (let_in("sue", "staff"), let_in("wes", "steward"))
+    grid = `{"origin":{"x":7,"y":-9},"cell_meters":100}`
+    id = sue.post("/properties", farm.replace(`{"cell_meters": 100}`, grid)).text_at("id")
+    (kind, field, evidence) = each(
+      ("walks", "routes", `[[{"x":1,"y":2}],[{"x":3,"y":4},{"x":5,"y":6}]]`),
+      ("flights", "photographs", `[{"west":1,"south":2,"east":3,"north":4}]`),
+    )
+    body = "\{\"date\": \"2027-02-03\", \"notes\": \"A fence is down\", \"{field}\": {evidence}}"
+    visit_id = wes.post("/properties/{id}/{kind}", body).text_at("visit.id")
+
+    kill()
+    start([])
+    property = wes.get("/properties/{id}")
+    expect property.json_at("grid") == grid and property.text_at("owner") == "The Hills"
+    expect property.text_at("monitored_from") == "2027-01-01"
+    expect of_cells(wes, "/properties/{id}", "feature") == "boundary building interior boundary"
+    expect of_cells(wes, "/properties/{id}", "terrain") == "open open woods thicket"
+
+    saved = sue.get("/visits/{visit_id}")
+    expect saved.json_at(field) == evidence and saved.text_at("visit.notes") == "A fence is down"
+    expect saved.text_at("visit.property") == id and saved.text_at("visit.steward") == "wes"
+    expect saved.text_at("visit.date") == "2027-02-03"
+    expect saved.text_at("visit.reported_at").starts_with("2027-03-01T09:00")
+  })
+}
+
 test "a cell's history follows it through two divisions" with scenarios {
   with_server(() => {
     ada = log_in("ada")
