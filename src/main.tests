@@ -127,6 +127,20 @@ test "a new password replaces the old one" with scenarios {
   })
 }
 
+test "a session ends at a new password or a logout, but not at a wrong guess" with scenarios {
+  with_server(() => {
+    (phone, laptop) = (log_in("ada"), log_in("ada"))
+    change = `{"old_password": "ada password", "new_password": "a better one"}`
+    expect laptop.post("/password", change.replace("ada ", "wrong ")).status() == 403
+    expect phone.get("/properties").status() == 200
+
+    renewed = laptop.with_login(laptop.post("/password", change))
+    expect phone.get("/properties").status() == 401 and renewed.get("/properties").status() == 200
+    expect renewed.post("/logout", "").status() == 204
+    expect renewed.get("/properties").status() == 401
+  })
+}
+
 // ## Mapping
 
 test "staff map a property, and a retry after a crash gets the same one" with scenarios {
@@ -643,10 +657,20 @@ test "a property can be deleted only while it has no history" with scenarios {
 // Everyone who is let in shares everything, so a "customer" here is only a set of roles.
 fn set_up_people(name: Str) -> Customer {
   (staff, steward) = (let_in("{name}-staff", "staff"), let_in("{name}-steward", "steward"))
-  (admin, waiting) = (let_in("{name}-admin", "admin"), sign_up("{name}-waiting"))
+  var admin = let_in("{name}-admin", "admin"), waiting = sign_up("{name}-waiting")
   passwords =
     json.object().put("old_password", "{name}-spare password").put("new_password", "a better one")
   expect sign_up("{name}-spare").post("/password", passwords.finish()).status() == 200
+
+  // This leaves the password as it was, so the search can send it again.
+  same = "{name}-waiting password"
+  renewal = waiting.post(
+    "/password",
+    json.object().put("old_password", same).put("new_password", same).finish(),
+  )
+  expect renewal.status() == 200
+  waiting = waiting.with_login(renewal)
+
   path = map_farm(staff)
   expect withdraw(staff, walk_to(steward, path, "2027-02-01", 0)).status() == 200
   expect photograph(steward, path, "2027-02-02", 0, 400).status() == 201
