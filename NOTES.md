@@ -3,6 +3,12 @@
 ## Open questions
 SPEC.md is a short brief, so these were decided without the owner.
 
+- **How should an admin be removed?** Nobody can change an admin's role, not even a new admin from
+  `ADMIN_NAME`, so one who leaves the trust keeps full access. Admins could be allowed to demote each
+  other, but then one stolen password could shut out the rest. Until then, give people `staff`.
+- **Should people need an invitation to join?** Anyone can make 600 waiting accounts an hour from one
+  address, under any free name, and they stay in the list of members. Staff have to check who an
+  account belongs to before they let it in. A forgotten password needs a new account.
 - **Are coordinates in meters good enough?** Routes are whole meters east and north in the map's own
   projection, such as a UTM zone. A client converts from latitude and longitude.
 - **How much of a cell has to be in sight?** Its center. The distance is that of the cell's own
@@ -47,4 +53,5 @@ SPEC.md is a short brief, so these were decided without the owner.
   including one that was being measured when they changed.
 - A withdrawn visit stays in every list, marked with who withdrew it and why. That can't be undone,
   but the visit can be reported again. It still counts toward its steward's daily limit.
-- Accounts aren't deleted. To shut someone out, set their role to `waiting`.
+- Accounts aren't deleted. To shut out a steward or one of the staff, someone above them sets their
+  role to `waiting`. That doesn't affect the people whom they let in.

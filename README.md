@@ -40,10 +40,10 @@ Set `HOSTS` to its public names if it has any. In another shell:
       {"name": "West lot", "owner": "Kim", "cells": [{"column": 0, "row": 0}, {"column": 1, "row": 0}]},
       {"name": "East lot", "owner": "Lee", "cells": [{"column": 2, "row": 0}]}]}'
 
-Coordinates are whole meters east (`x`) and north (`y`) in a flat projection, such as a UTM zone.
-`origin` is the southwest corner of column 0, row 0. A cell's `feature` sets how often it has to be
-seen, and its `terrain` sets how far away its center can be seen from. It needs a visit on foot
-unless `needs_foot` is false.
+Coordinates are whole meters east (`x`) and north (`y`) in a flat projection, such as a UTM zone,
+and are within 20,000,000 of zero. `origin` is the southwest corner of column 0, row 0. A cell's
+`feature` sets how often it has to be seen, and its `terrain` sets how far away its center can be
+seen from. It needs a visit on foot unless `needs_foot` is false.
 
 ## Routes
 
@@ -76,14 +76,15 @@ Lists of members, properties and visits take `limit`, and `from`, which is the p
 A write that repeats an `Idempotency-Key` header isn't done twice. An error has `error` and `message`,
 and `field` if one is at fault.
 
-A property may have 20,000 cells, a walk 20,000 points, a flight 5,000 photographs and a division 200
-parcels. The slowest of those, the longest walk on the largest map, takes up to about 5 seconds. If
-staff change the sight distances meanwhile, it's measured again, and other writes don't wait for that.
+A property may have 20,000 cells, a walk 20,000 points, a flight 5,000 photographs and a division
+200 parcels. The slowest of those, the longest walk on the largest map, takes up to about 5 seconds.
+If staff change the sight distances meanwhile, it's measured again, and other writes don't wait for
+that.
 
 Visits are kept for good, so a steward may report only so much in a day (UTC). Each visit counts as
 500, plus its points or photographs, plus the cells that it's credited with, and one that would take
-the total past 500,000 gets 429 `daily_limit`. That's twelve of the largest walks on the largest map,
-or about 200 with 2,000 points each. Staff have no such limit.
+the total past 500,000 gets 429 `daily_limit`. That's twelve of the largest walks on the largest
+map, or about 200 with 2,000 points each. Staff have no such limit.
 
 ## What's proved
 
@@ -101,9 +102,10 @@ or about 200 with 2,000 points each. Staff have no such limit.
 
 **Of each change** (src/changes.stet): it saves the map, terms, visit, withdrawal or parcels that
 it's given. A visit, a withdrawal or a division changes no property's name, owner or terms, and
-parcels start with their parent's terms. It's refused only if its property is missing or divided, a visit is dated before
-monitoring began or was measured by other sight distances, a withdrawn visit is missing or was already withdrawn, a deleted map has a
-history, or a division isn't one that's accepted below.
+parcels start with their parent's terms. It's refused only if its property is missing or divided, a
+visit is dated before monitoring began or was measured by other sight distances, a withdrawn visit
+is missing or was already withdrawn, a deleted map has a history, or a division isn't one that's
+accepted below.
 
 **Of the land,** for every input (src/land.stet, src/sight.stet, src/grid.stet and src/patches.stet):
 
@@ -127,11 +129,13 @@ either of which saves nothing. They don't cover reading a request or writing its
 
 **Checked on every save** (src/state.stet), and not proved: only staff change an obligation or
 withdraw a visit, only people who are let in report one, a visit isn't dated in the future, a
-steward keeps to the daily limit, and a parcel is listed by its parent's division. The same checks repeat the rules about what's saved on
-the rows that changed, except that they don't measure routes or photographs again.
+steward keeps to the daily limit, and a parcel is listed by its parent's division. The same checks
+repeat the rules about what's saved on the rows that changed, except that they don't measure routes
+or photographs again.
 
-**Checked by the compiler** (package.stet): only the account routes admit people who haven't been
-let in. And no change measures a route or a photograph while other writers wait (src/main.stet).
+**Checked by the compiler:** only the account routes take `Anyone` or `SignedIn` as their caller
+(package.stet), though which role each of the others needs is only tested. No change measures a
+route or a photograph while other writers wait (src/main.stet).
 
 **Only tested:**
 
@@ -142,3 +146,4 @@ let in. And no change measures a route or a photograph while other writers wait 
   cell lists.
 - Who may call each route, and that no reply tells an outsider what's been mapped, visited or divided.
 - What happens in a crash, or when requests overlap.
+- That a withdrawal's work grows only in proportion to what's stored for that land.
