@@ -102,10 +102,10 @@ map, or about 200 with 2,000 points each. Staff have no such limit.
 
 **Of each change** (src/changes.stet): it saves the map, terms, visit, withdrawal or parcels that
 it's given. A visit, a withdrawal or a division changes no property's name, owner or terms, and
-parcels start with their parent's terms. It's refused only if its property is missing or divided, a
-visit is dated before monitoring began or was measured by other sight distances, a withdrawn visit
-is missing or was already withdrawn, a deleted map has a history, or a division isn't one that's
-accepted below.
+parcels start with their parent's terms. A change is refused only if its property is missing or
+divided, a visit is dated before monitoring began or was measured on another map or by other sight
+distances, a withdrawn visit is missing or was already withdrawn, a deleted map has a history, or a
+division isn't one that's accepted below.
 
 **Of the land,** for every input (src/land.stet, src/sight.stet, src/grid.stet and src/patches.stet):
 

@@ -59,7 +59,7 @@ proof fn no_point_is_nearer(way: Fraction, reach: Int, x: Int, y: Int, dx: Int, 
   along = x * dx + y * dy
   length_squared = dx * dx + dy * dy
   gap = square(w * x - n * dx) + square(w * y - n * dy)
-  square_nonnegative(dx)
+  square_nonnegative(dx)  // So the step's squared length isn't negative.
   if along <= 0 {
     // The start is nearest.
     prove gap
@@ -67,9 +67,9 @@ proof fn no_point_is_nearer(way: Fraction, reach: Int, x: Int, y: Int, dx: Int, 
         + 2 * (w * n * -along)
         + square(n * dx)
         + square(n * dy)
-    cancel_square(square(x) + square(y), square(reach), w)
+    cancel_square(square(x) + square(y), square(reach), w)  // This divides out `way.whole`.
   } else if along >= length_squared {
-    square_nonnegative((w - n) * dx)
+    square_nonnegative((w - n) * dx)  // Stopping short of the end only adds to the gap.
     square_nonnegative((w - n) * dy)
 
     // The end is nearest.
