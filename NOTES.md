@@ -1,26 +1,7 @@
 # Notes
 
 ## Open questions
-SPEC.md is a short brief, so these were decided without the owner.
-
-- **How should an admin be removed?** Nobody can change an admin's role, not even a new admin from
-  `ADMIN_NAME`, so one who leaves the trust keeps full access. Admins could be allowed to demote each
-  other, but then one stolen password could shut out the rest. Until then, give people `staff`.
-- **Should people need an invitation to join?** Anyone can make 600 waiting accounts an hour from one
-  address, under any free name, and they stay in the list of members. Staff have to check who an
-  account belongs to before they let it in. A forgotten password needs a new account.
-- **Are coordinates in meters good enough?** Routes are whole meters east and north in the map's own
-  projection, such as a UTM zone. A client converts from latitude and longitude.
-- **How much of a cell has to be in sight?** Its center. The distance is that of the cell's own
-  terrain, and what lies between it and the steward isn't considered.
-- **Should a long gap between two points of a route count as walked?** It does, as a straight line.
-  A steward who drove, or whose GPS was off, has to send separate routes.
-- **When is a cell that has never been seen due?** One interval after monitoring began, and not at once.
-- **Should staff be able to remap cells, as when a barn is built?** They can't yet. A map can be
-  deleted and drawn again until its first visit or division.
-- **Is a steward's daily limit right?** README.md gives it. Without one, a steward could fill the
-  server in seconds, and no visit can be removed to make room. Staff are trusted to have none.
-- **Does one server hold several trusts?** No. All of its stewards and staff see all of its properties.
+None.
 
 ## What must always hold
 1. A visit refreshes only the cells that it covers, so a quick walk can't put off the rest.
@@ -33,8 +14,21 @@ SPEC.md is a short brief, so these were decided without the owner.
 6. Only staff set or change an obligation, and nobody sees a property until staff let them in.
 7. A cell's date is that of the latest visit that was credited with it and hasn't been withdrawn.
 8. A steward stores only so much in a day, so that one can't quickly use up everyone's room.
+9. Only the head admin can lower an admin's role, and no request can lower the head admin's.
+10. Someone who has been shut out sees and changes no property, whatever role they had, and a restart
+    doesn't let them back in.
 
 ## Other rules
+- One server holds one trust. All of its stewards and staff see all of its properties.
+- Coordinates are whole meters in the map's own projection, so a client converts from latitude and
+  longitude.
+- A walk sees a cell when its center is in sight. The distance is that of the cell's own terrain, and
+  what lies between it and the steward isn't considered.
+- A route is walked in straight lines between its points, however far apart they are.
+- A cell that has never been seen is due one interval after monitoring began.
+- A map's cells are fixed from its first visit or division. Until then, it can be deleted and drawn
+  again.
+- A steward's daily limit is the one that README.md gives, and staff have none.
 - "Today" is the date in UTC. A visit's date may be ahead of that, if it has begun in some time zone.
 - A visit can't be dated before `monitored_from`, so set that early enough to enter old records.
 - A visit that's credited with no cells is still recorded.
@@ -53,5 +47,16 @@ SPEC.md is a short brief, so these were decided without the owner.
   including one that was being measured when they changed.
 - A withdrawn visit stays in every list, marked with who withdrew it and why. That can't be undone,
   but the visit can be reported again. It still counts toward its steward's daily limit.
-- Accounts aren't deleted. To shut out a steward or one of the staff, someone above them sets their
-  role to `waiting`. That doesn't affect the people whom they let in.
+- Joining needs no invitation. Staff check who an account belongs to before they let it in, and a
+  forgotten password needs a new account.
+- Accounts aren't deleted. To shut someone out, a person above them sets their role to `waiting`, and
+  for an admin that's the head admin. It applies from their next request, on the tokens that they
+  already hold. Their visits and withdrawals stay on record under their name, and the people whom
+  they let in keep their roles.
+- The head admin is the member whom `ADMIN_NAME` named at the latest start, matched as at a login, if
+  they were an admin once it had started. Otherwise there's none until the next start. No request
+  makes anyone head admin, and a start never changes an existing member's role or password.
+- The head admin may give any other admin any role. An ordinary admin who tries gets 403 `outranked`,
+  as does anyone who tries to change their own role or the head admin's. Stewards and waiting people
+  can't use that route at all, so they get 403 `forbidden` whoever they name.
+- The head admin's role is shown as `admin`. Only `GET /members` has `head`.
