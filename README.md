@@ -54,7 +54,7 @@ may do all that the ones before it may.
 |-|-|-|
 | `POST /join`, `POST /login` | anyone | Takes `name` and `password`, and returns a `token` |
 | `POST /logout`, `POST /password` | signed in | The second takes `old_password` and `new_password` |
-| `GET /members` | staff | Lists people and their roles |
+| `GET /members` | staff | Lists people and their roles. `head` is true for the head admin |
 | `PUT /members/:id/role` | staff | Sets the `role` of someone below the caller, up to the caller's own |
 | `POST /properties` | staff | Maps a property. `monitored_from` is today if it's left out |
 | `GET /properties` | steward | Lists current obligations, with the earliest `next_visit_by` first |

@@ -1,5 +1,7 @@
 // Who may do what. A server belongs to one land trust, and each role includes those before it.
 import json { Json }
+import settings
+import server/members { Member }
 import server/verbs
 
 const steward_level = 1
@@ -21,3 +23,14 @@ pub fn role_at(level: Int) -> Role {
 
 // A caller who has been let in, as a steward or anything above.
 pub type Steward = verbs.HasRole<Text, steward_level>
+
+// The admin who may change other admins' roles, if there is one. Whoever runs the server chooses
+// them at each start. It isn't saved and can't be edited, so no request can make anyone head admin.
+pub type HeadAdmin { pub readonly id: Text? }
+
+// `named` is the member whom ADMIN_NAME names, as they are once the server has started.
+pub fn HeadAdmin.new(named: Member?) -> HeadAdmin {
+  HeadAdmin { id: if named?.role == Role.admin.level { named?.id } else { none } }
+}
+
+pub fn head_admin() -> Frozen<HeadAdmin> { settings.Given<HeadAdmin>.get() }

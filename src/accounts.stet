@@ -48,21 +48,25 @@ fn change_password(caller: SignedIn<Text>, request: Request, body: NewPassword) 
   )
 }
 
-data MemberView is Json { id: Text, name: Text, role: Role }
+data ListedMember { id: Text, name: Text, role: Role, head: Bool }
 
-data MemberList { members: List<MemberView>, next: Text? }
+data MemberList { members: List<ListedMember>, next: Text? }
 MemberList is Json { writes_null = true }
 
 fn list_members(_: Staff<Text>, paging: Paging) -> MemberList {
   page = database.members().list(paging.from, paging.limit)
-  views = page.items.map(member => {
-    MemberView { id: member.id, name: member.name, role: access.role_at(member.role) }
+  views = page.items.map(member => ListedMember {
+    id: member.id,
+    name: member.name,
+    role: access.role_at(member.role),
+    head: access.head_admin().id == member.id,
   })
 
   MemberList { members: views, next: page.next }
 }
 
 data NewRole is Json { role: Role }
+data MemberView is Json { id: Text, name: Text, role: Role }
 
 // The library lets a caller change only those below them, and give no role above their own.
 fn set_role(caller: Staff<Text>, request: Request, id: Str, body: NewRole) -> Response {

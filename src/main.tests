@@ -141,6 +141,69 @@ test "a session ends at a new password or a logout, but not at a wrong guess" wi
   })
 }
 
+// ## The head admin
+
+// Lists each member's name and role in the order that they joined, with a * after the head admin.
+fn roles(staff: TestClient) -> Text {
+  listed = items_of<SentMember>(staff.get("/members"), "members")
+  listed.map(it => "{it.name} {it.role}" + if it.head { "*" } else { "" }).join(", ")
+}
+
+data SentMember is Json { name: Text, role: Text, head: Bool }
+
+fn restart_as(name: Str) {
+  start(["ADMIN_NAME={name}", "ADMIN_PASSWORD={name} password"])
+}
+
+test "the head admin is the admin who was named at the latest start" with scenarios {
+  with_server(() => {
+    (ada, _, _) = (log_in("ada"), let_in("bo", "admin"), let_in("sue", "staff"))
+    expect roles(ada) == "ada admin*, bo admin, sue staff"
+    restart_as("bo")
+    expect roles(ada) == "ada admin, bo admin*, sue staff"
+    restart_as("dee")
+    expect roles(ada) == "ada admin, bo admin, sue staff, dee admin*"
+
+    // An admin from before needs no password.
+    start(["ADMIN_NAME=ada", "ADMIN_PASSWORD="])
+    expect roles(ada) == "ada admin*, bo admin, sue staff, dee admin"
+  })
+}
+
+test "the head admin's name is matched as at a login" with scenarios {
+  with_server(() => {
+    (ada, _) = (log_in("ada"), let_in("zoë", "admin"))
+    for (name, matches) in [
+      ("ZOË", true),
+      (" zoë\t", true),
+      ("zoe\u{308}", true),
+      ("zoe", false),
+      ("zoë\u{a0}", false),
+    ] {
+      login = json.object().put("name", name).put("password", "zoë password").finish()
+      expect anonymous().post("/login", login).status() == if matches { 200 } else { 401 }
+      start(["ADMIN_NAME={name}", "ADMIN_PASSWORD="])
+      expect roles(ada) == "ada admin, zoë admin" + if matches { "*" } else { "" }
+    }
+  })
+}
+
+test "someone who is made an admin after the start isn't head until the next" with scenarios {
+  with_server(() => {
+    ada = log_in("ada")
+    role = each("nobody", "waiting", "steward", "staff")
+    if role != "nobody" { _ = let_in("bo", role) }
+    start(["ADMIN_NAME=bo", "ADMIN_PASSWORD="])
+    if role == "nobody" { _ = sign_up("bo") }
+    expect not roles(ada).contains("*")
+
+    expect set_role(ada, "bo", "admin").status() == 200
+    expect roles(ada) == "ada admin, bo admin"
+    start([])
+    expect roles(ada) == "ada admin, bo admin*"
+  })
+}
+
 // ## Mapping
 
 test "staff map a property, and a retry after a crash gets the same one" with scenarios {
