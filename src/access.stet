@@ -33,4 +33,9 @@ pub fn HeadAdmin.new(named: Member?) -> HeadAdmin {
   HeadAdmin { id: if named?.role == Role.admin.level { named?.id } else { none } }
 }
 
+// Whether the caller is the head admin, and the member is someone else.
+pub fn HeadAdmin.outranks(self, caller: Str, member: Str) -> Bool {
+  @id == caller and member != caller
+}
+
 pub fn head_admin() -> Frozen<HeadAdmin> { settings.Given<HeadAdmin>.get() }

@@ -68,11 +68,18 @@ fn list_members(_: Staff<Text>, paging: Paging) -> MemberList {
 data NewRole is Json { role: Role }
 data MemberView is Json { id: Text, name: Text, role: Role }
 
-// The library lets a caller change only those below them, and give no role above their own.
 fn set_role(caller: Staff<Text>, request: Request, id: Str, body: NewRole) -> Response {
   database.write(request, caller, (_, tx) => {
     member = error.found(tx.members.get(id))
-    members.set_role(edit tx, id, body.role.level, members.as_staff(caller), database)
+
+    // `as_staff` lets a caller change only those below them, and give no role above their own.
+    permission = if access.head_admin().outranks(tx.user_id, id) {
+      members.allowed_by_app()
+    } else {
+      members.as_staff(caller)
+    }
+
+    members.set_role(edit tx, id, body.role.level, permission, database)
     if body.role.level < member.role { tx.withhold_stored_responses(id) }
     http.json_of(200, MemberView { id, name: member.name, role: body.role })
   })

@@ -204,6 +204,85 @@ test "someone who is made an admin after the start isn't head until the next" wi
   })
 }
 
+fn is_outranked(reply: Reply) -> Bool {
+  reply.status() == 403 and reply.text_at("error") == "outranked"
+}
+
+test "a trust shuts out an admin, and its head admin changes from start to start" with scenarios {
+  with_server(() => {
+    (ada, bo, cy) = (log_in("ada"), let_in("bo", "admin"), let_in("cy", "admin"))
+    _ = let_in("sam", "steward")
+    path = map_farm(bo)
+    expect walk_to(bo, path, "2027-02-20", 0).status() == 201
+    expect roles(ada) == "ada admin*, bo admin, cy admin, sam steward"
+
+    expect is_outranked(set_role(bo, "cy", "waiting"))
+    expect is_outranked(set_role(bo, "ada", "waiting"))
+    expect is_outranked(set_role(bo, "bo", "staff"))
+    expect is_outranked(set_role(ada, "ada", "staff"))
+    expect roles(ada) == "ada admin*, bo admin, cy admin, sam steward"
+
+    shut_out = set_role(ada, "bo", "waiting")
+    expect shut_out.status() == 200
+    expect shut_out.body == "\{\"id\":\"{member_id("bo")}\",\"name\":\"bo\",\"role\":\"waiting\"}"
+    expect bo.get("/properties").status() == 403 and bo.get("/members").status() == 403
+    expect bo.post("/properties", farm).status() == 403
+    expect ada.get("{path}/visits").text_at("visits.0.steward") == "bo"
+    expect of_cells(ada, path, "last_seen") == "2027-02-20 null null null"
+
+    restart_as("bo")
+    expect roles(ada) == "ada admin, bo waiting, cy admin, sam steward"
+    expect is_outranked(set_role(ada, "cy", "staff"))
+    expect set_role(ada, "bo", "admin").status() == 200
+    expect is_outranked(set_role(bo, "ada", "waiting"))
+    expect roles(ada) == "ada admin, bo admin, cy admin, sam steward"
+
+    restart_as("CY")
+    expect roles(log_in("cy")) == "ada admin, bo admin, cy admin*, sam steward"
+    expect anonymous().post("/login", "name=cy&password=CY+password", :form).status() == 401
+    expect is_outranked(set_role(ada, "bo", "staff"))
+    expect set_role(cy, "ada", "steward").status() == 200
+    expect ada.get("/properties").status() == 200 and ada.post("/properties", farm).status() == 403
+
+    restart_as("dee")
+    dee = log_in("dee")
+    expect roles(dee) == "ada steward, bo admin, cy admin, sam steward, dee admin*"
+    for name in ["cy", "bo"] { expect set_role(dee, name, "waiting").status() == 200 }
+
+    // A scene can only empty a variable, so test/largest.stet starts without them.
+    start(["ADMIN_NAME=", "ADMIN_PASSWORD="])
+    expect roles(dee) == "ada steward, bo waiting, cy waiting, sam steward, dee admin"
+  })
+}
+
+test "who may give each role to whom" with scenarios {
+  with_server(() => {
+    (given, ada) = (each(Role.all), log_in("ada"))
+    for role in Role.all {
+      (actor, name) = (let_in(role.name, role.name), "other-{role.name}")
+      _ = sign_up(name)
+      for was in Role.all {
+        expect set_role(ada, name, was.name).text_at("role") == was.name
+        reply = set_role(actor, name, given.name)
+        is_allowed = role.level >= 2 and was.level < role.level and given.level <= role.level
+        refusal = if role.level >= 2 { "outranked" } else { "forbidden" }
+        expect reply.status() == if is_allowed { 200 } else { 403 }
+        expect is_allowed or reply.text_at("error") == refusal
+        expect roles(ada).ends_with("{name} {if is_allowed { given.name } else { was.name }}")
+        for untouchable in [role.name, "ada"] {
+          expect set_role(actor, untouchable, given.name).text_at("error") == refusal
+        }
+      }
+
+      expect set_role(ada, name, given.name).text_at("role") == given.name
+    }
+
+    expect is_outranked(set_role(ada, "ada", given.name))
+    expect ada.put("/members/nobody/role", `{"role": "waiting"}`).status() == 404
+    expect roles(ada).starts_with("ada admin*,")
+  })
+}
+
 // ## Mapping
 
 test "staff map a property, and a retry after a crash gets the same one" with scenarios {

@@ -17,17 +17,14 @@ const photographs = 5_000
 // Far from zero, so that the numbers in a body are as long as they can be.
 const origin = -19_000_000
 
-fn start() -> exec.Child {
+const first_admin: List<exec.Variable> = [
+  exec.Variable { name: "ADMIN_NAME", value: "ada" },
+  exec.Variable { name: "ADMIN_PASSWORD", value: "a long password" },
+]
+
+fn start(env: [exec.Variable]) -> exec.Child {
   program = settings.program("PROGRAM") else panic("PROGRAM isn't set")
-  options = exec.Start {
-    output: :pipe,
-    error: :inherit,
-    env: [
-      exec.Variable { name: "ADMIN_NAME", value: "ada" },
-      exec.Variable { name: "ADMIN_PASSWORD", value: "a long password" },
-    ],
-    overrides: exec.any_environment(),
-  }
+  options = exec.Start { output: :pipe, error: :inherit, env, overrides: exec.any_environment() }
 
   :started(server) = exec.start(program, options) else panic("the server didn't start")
   if Exec.stream(server, :output)?.next() is none { panic("the server didn't start") }
@@ -131,9 +128,13 @@ fn steward(admin: web.Client, url: Url) -> web.Client {
   web.Client { ..admin, auth: web.bearer_from_secret(joined.at("token").text(), url) }
 }
 
+fn count_head_admins(api: web.Client) -> Int {
+  get(api, "members", "/members").at("members").items().filter(it => it.at("head").bool()).size
+}
+
 fn main() {
   url = settings.url("URL") else panic("URL isn't set")
-  var api = web.Client { site: web.site(url), timeout: 120s }, server = start()
+  var api = web.Client { site: web.site(url), timeout: 120s }, server = start(first_admin)
   login = post(api, "log in", "/login", `{"name": "ada", "password": "a long password"}`)
   api.auth = web.bearer_from_secret(login.at("token").text(), url)
 
@@ -159,8 +160,11 @@ fn main() {
   first = divided.at("parcels").item(0).at("id").text()
   _ = post(api, "withdrawal", "/visits/{visit}/withdrawal", `{"reason": "a test"}`)
 
+  check_count(count_head_admins(api), 1)
+
   _ = exec.stop(server, :kill, 0s)
-  server = start()
+  server = start([])
+  check_count(count_head_admins(api), 0)
   check_count(get(api, "list", "/properties?limit=200").at("properties").items().count(), columns)
   check_count(get(api, "visits", "/properties/{first}/visits").at("visits").items().count(), 2)
   history = get(api, "history", "/properties/{first}/cells/0/0")
