@@ -4,7 +4,9 @@ import tasks
 import time
 import server/access_test { Customer }
 import server/request_search
-import server/scenarios { Reply, TestClient, anonymous, as_user, day, kill, start, wait }
+import server/scenarios {
+  Reply, TestClient, anonymous, as_user, day, kill, power_loss, start, wait,
+}
 import server/two_worlds
 import ./model { Intervals, Lot, Model, Place, Report, Sights, date }
 
@@ -280,6 +282,93 @@ test "who may give each role to whom" with scenarios {
     expect is_outranked(set_role(ada, "ada", given.name))
     expect ada.put("/members/nobody/role", `{"role": "waiting"}`).status() == 404
     expect roles(ada).starts_with("ada admin*,")
+  })
+}
+
+test "someone who is shut out stays out, whatever they retry and whoever a start names"
+    with scenarios {
+  with_server(() => {
+    (ada, bo) = (log_in("ada"), let_in("bo", each("steward", "staff", "admin")))
+    (path, retrying) = (map_farm(ada), bo.with_header("idempotency-key", "k"))
+    walk = walk_to(retrying, path, "2027-02-20", 0)
+    expect walk.status() == 201 and set_role(ada, "bo", "waiting").status() == 200
+    before = (ada.get(path).body, ada.get("{path}/visits").body)
+
+    for name in ["ada", "bo", " BO ", ""] {
+      for client in [bo, retrying, log_in("bo")] {
+        for reply in [
+          client.get(path),
+          client.get("/visits/{walk.text_at("visit.id")}"),
+          walk_to(client, path, "2027-02-20", 0),
+          client.patch(path, `{"owner": "Bo"}`),
+          withdraw(client, walk),
+          set_role(client, "bo", "admin"),
+        ] {
+          expect reply.status() == 403
+        }
+      }
+
+      power_loss()
+      restart_as(name)
+      expect roles(ada).replace("*", "") == "ada admin, bo waiting" and bo.get(path).status() == 403
+    }
+
+    expect (ada.get(path).body, ada.get("{path}/visits").body) == before
+  })
+}
+
+test "a head admin who has left is shut out by the next, and their work stays on record"
+    with scenarios {
+  with_server(() => {
+    ada = log_in("ada")
+    path = map_farm(ada)
+    expect withdraw(ada, walk_to(ada, path, "2027-02-20", 0)).status() == 200
+    restart_as("dee")
+    dee = log_in("dee")
+    expect set_role(dee, "ada", "waiting").status() == 200
+
+    restart_as("ada")  // As when the old settings come back by mistake.
+    expect roles(dee) == "ada waiting, dee admin" and ada.get(path).status() == 403
+    listed = dee.get("{path}/visits")
+    expect listed.text_at("visits.0.steward") == "ada"
+    expect listed.text_at("visits.0.withdrawal.by") == "ada"
+  })
+}
+
+test "an admin who fights being shut out gets nothing saved afterward" with scenarios {
+  with_server(() => {
+    (ada, bo, _) = (log_in("ada"), let_in("bo", "admin"), sign_up("pal"))
+    path = map_farm(ada)
+    paths = ["ada", "bo", "pal"].map(name => "/members/{member_id(name)}/role")
+    views = simulate(only: [], () => tasks.map_index(5, i => {
+      match i {
+        0 => {
+          expect ada.put(paths[1], `{"role": "waiting"}`).status() == 200
+          return (roles(ada), ada.get(path).text_at("owner"))
+        }
+        1 => expect bo.put(paths[0], `{"role": "waiting"}`).status() == 403
+        2 => expect bo.put(paths[1], `{"role": "admin"}`).status() == 403
+        3 => expect bo.put(paths[2], `{"role": "admin"}`).status() is 200 | 403
+        else => expect bo.patch(path, `{"owner": "Bo"}`).status() is 200 | 403
+      }
+
+      ("", "")
+    }))
+
+    // What the head admin saw just after shutting them out is final.
+    expect views[0] == (roles(ada), ada.get(path).text_at("owner"))
+    expect roles(ada).starts_with("ada admin*, bo waiting,")
+  })
+}
+
+test "whatever fails, an admin who was reported as shut out stays so" with scenarios {
+  with_server(() => {
+    (ada, bo) = (log_in("ada"), let_in("bo", "admin"))
+    path = "/members/{member_id("bo")}/role"
+    reply = simulate(() => ada.put(path, `{"role": "waiting"}`))
+    outcome = (roles(ada), bo.get("/properties").status())
+    expect outcome == ("ada admin*, bo waiting", 403)
+      or (outcome == ("ada admin*, bo admin", 200) and reply.end is not :status(200))
   })
 }
 
@@ -820,9 +909,12 @@ fn set_up_people(name: Str) -> Customer {
   expect steward.get("{parcel}/cells/0/0").status() == 200
   expect staff.patch(parcel, `{"owner": "Kim"}`).status() == 200
   expect staff.delete(map_farm(staff)).status() == 204
+  former = let_in("{name}-former", "admin")
+  expect set_role(log_in("ada"), "{name}-former", "waiting").status() == 200
   Customer {
-    people: [admin, staff, steward, waiting],
+    people: [admin, staff, steward, waiting, former],
     refused: [
+      (former, "/* except /join /login /logout /password /healthz"),
       (waiting, "/* except /join /login /logout /password /healthz"),
       (steward, "/members/*"),
       (
