@@ -30,12 +30,12 @@ pub type HeadAdmin { pub readonly id: Text? }
 
 // `named` is the member whom ADMIN_NAME names, as they are once the server has started.
 pub fn HeadAdmin.new(named: Member?) -> HeadAdmin {
-  HeadAdmin { id: if named?.role == Role.admin.level { named?.id } else { none } }
-}
+  claim match named {
+    some(member) if member.role == Role.admin.level => result.id == member.id
+    else => result.id is none
+  }
 
-// Whether the caller is the head admin, and the member is someone else.
-pub fn HeadAdmin.outranks(self, caller: Str, member: Str) -> Bool {
-  @id == caller and member != caller
+  HeadAdmin { id: if named?.role == Role.admin.level { named?.id } else { none } }
 }
 
 pub fn head_admin() -> Frozen<HeadAdmin> { settings.Given<HeadAdmin>.get() }

@@ -4,6 +4,7 @@ import json { Json }
 import server/account
 import server/http { Anyone, NoLimit, Request, Response, SignedIn, Staff }
 import server/members
+import server/saved_state { Tx }
 import server/verbs { Verbs }
 import ./access { Role }
 import ./paging { Paging }
@@ -71,16 +72,32 @@ data MemberView is Json { id: Text, name: Text, role: Role }
 fn set_role(caller: Staff<Text>, request: Request, id: Str, body: NewRole) -> Response {
   database.write(request, caller, (_, tx) => {
     member = error.found(tx.members.get(id))
-
-    // `as_staff` lets a caller change only those below them, and give no role above their own.
-    permission = if access.head_admin().outranks(tx.user_id, id) {
-      members.allowed_by_app()
-    } else {
-      members.as_staff(caller)
-    }
-
-    members.set_role(edit tx, id, body.role.level, permission, database)
+    give_role(edit tx, caller, id, body.role)
     if body.role.level < member.role { tx.withhold_stored_responses(id) }
     http.json_of(200, MemberView { id, name: member.name, role: body.role })
   })
+}
+
+pub fn give_role(edit tx: Tx, caller: Staff<Text>, id: Str, role: Role) {
+  // Only the head admin changes an admin's role.
+  claim before members.set_role(_, changed, _, _, _) {
+    if (old tx).members.get(changed)?.role == Role.admin.level {
+      any access.head_admin() returned head { head.id == (old tx).user_id }
+    }
+  }
+
+  // Nobody changes the head admin's, so a trust can't lose them to a request.
+  claim before members.set_role(_, changed, _, _, _) {
+    any access.head_admin() returned head { head.id != changed }
+  }
+
+  head = access.head_admin()
+  is_admin = tx.members.get(id)?.role == Role.admin.level
+  if head.id == id or (is_admin and head.id != tx.user_id) {
+    fail error.new(403, code: "outranked")
+  }
+
+  // `as_staff` covers only those below the caller, and no role above the caller's own.
+  permission = if is_admin { members.allowed_by_app() } else { members.as_staff(caller) }
+  members.set_role(edit tx, id, role.level, permission, database)
 }

@@ -24,6 +24,9 @@ import ./visits
 claim never uses sight.is_in_sight except [visits.measure]
 claim never uses Footprint.shows_all_of except [visits.measure]
 
+// So what `give_role` claims is true of every route.
+claim never uses members.set_role except [accounts.give_role]
+
 fn add_routes(edit router: http.Router<Text>) {
   accounts.add_routes(edit router)
   properties.add_routes(edit router)
