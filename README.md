@@ -45,6 +45,36 @@ and are within 20,000,000 of zero. `origin` is the southwest corner of column 0,
 `feature` sets how often it has to be seen, and its `terrain` sets how far away its center can be
 seen from. It needs a visit on foot unless `needs_foot` is false.
 
+**Stewards: a route counts as walked in a straight line from each point to the next,** however far
+apart they are. If you drove part of the way, or your GPS was off, end the route there and start
+another. Otherwise cells that you never saw will be credited.
+
+## Removing an admin
+
+The head admin is the admin whom `ADMIN_NAME` named when the server last started, and `GET /members`
+shows them with `head` true. Only they can change another admin's role, and nobody can change theirs.
+To shut out an admin who has left, or whose password is stolen, the head admin finds their `id` in
+that list and sends:
+
+    api /members/$ID/role -X PUT --json '{"role": "waiting"}'
+
+That applies from their next request, even on tokens that they already hold, and a restart doesn't
+undo it. Their visits and withdrawals stay on record. Anyone whom they let in keeps their role, so
+look through the list for accounts that they may have made for themselves. If a password was stolen,
+have its owner join under a new name, since letting the old account back in lets the thief in too.
+
+**If the head admin is the one who left,** whoever runs the server has to choose another:
+
+1. Restart it with `ADMIN_NAME` set to another admin, who keeps their own password. Or set it to a
+   name that no member has, with an `ADMIN_PASSWORD`, which adds a new admin. That's the safer way if
+   the old head may have demoted the others.
+2. Have that person check that `GET /members` shows them with `head` true.
+3. The old head is now an ordinary admin, so the new one shuts them out as above.
+
+Keep the new `ADMIN_NAME` for every later start. If it's unset, or names a member who isn't an admin,
+there's no head admin until the next start. A start never changes an existing member's role or
+password.
+
 ## Routes
 
 People who join are `waiting` until they're given a role: `steward`, `staff` or `admin`. Each role
@@ -55,7 +85,7 @@ may do all that the ones before it may.
 | `POST /join`, `POST /login` | anyone | Takes `name` and `password`, and returns a `token` |
 | `POST /logout`, `POST /password` | signed in | The second takes `old_password` and `new_password` |
 | `GET /members` | staff | Lists people and their roles. `head` is true for the head admin |
-| `PUT /members/:id/role` | staff | Sets the `role` of someone below the caller, up to the caller's own |
+| `PUT /members/:id/role` | staff | Sets the `role` of someone below the caller, up to the caller's own. The head admin is above the other admins |
 | `POST /properties` | staff | Maps a property. `monitored_from` is today if it's left out |
 | `GET /properties` | steward | Lists current obligations, with the earliest `next_visit_by` first |
 | `GET /properties/:id` | steward | Shows its terms and deadline, or its parcels if it was divided |
@@ -122,7 +152,12 @@ division isn't one that's accepted below.
 - A division is accepted exactly when it names two or more parcels, none empty, that share out all of
   the property's cells and no others.
 
-**Where the proofs stop.** They take the store's word for its tables, indexes and saving. They follow
+**Of admins,** for every route (src/accounts.stet and src/access.stet): only the head admin changes an
+admin's role, and nobody changes the head admin's. The member who is found by `ADMIN_NAME` at a start
+is head admin exactly if they're an admin then. Finding them is only tested.
+
+**Where the proofs stop.** They take the store's word for its tables, indexes and saving, and the
+accounts library's for who is calling, and that only its `set_role` changes a role. They follow
 a store from when it was empty, so they assume that rows from an earlier version kept these rules,
 and nothing rereads those. They don't rule out a panic, or a refusal by one of the checks below,
 either of which saves nothing. They don't cover reading a request or writing its reply.
@@ -135,7 +170,8 @@ or photographs again.
 
 **Checked by the compiler:** only the account routes take `Anyone` or `SignedIn` as their caller
 (package.stet), though which role each of the others needs is only tested. No change measures a
-route or a photograph while other writers wait (src/main.stet).
+route or a photograph while other writers wait (src/main.stet). Only src/main.stet can choose a head
+admin (package.stet).
 
 **Only tested:**
 
@@ -145,5 +181,8 @@ route or a photograph while other writers wait (src/main.stet).
 - Which overdue cells go together in a patch, the order of each list, and which visits a parcel or a
   cell lists.
 - Who may call each route, and that no reply tells an outsider what's been mapped, visited or divided.
+- That the head admin can give another admin any role, and who may change the roles below admin.
+- That someone who has been shut out sees and changes no property, even by a retry or after a restart,
+  and that a start changes nobody's role or password.
 - What happens in a crash, or when requests overlap.
 - That a withdrawal's work grows only in proportion to what's stored for that land.
