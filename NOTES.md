@@ -5,44 +5,67 @@ None.
 
 ## What must always hold
 1. A visit refreshes only the cells that it covers, so a quick walk can't put off the rest.
-2. An aerial photograph never satisfies a cell that needs a visit on foot.
+2. An aerial photograph never satisfies a cell that needs a visit on foot. However a map is revised,
+   no flight dates such a cell.
 3. A property's deadline is never later than the day that any of its cells is due, and every overdue
    cell is reported.
 4. Dividing a property puts every cell in exactly one new parcel, with its history intact, and gives
    nobody more time.
 5. A recorded visit is never lost or rewritten.
 6. Only staff set or change an obligation, and nobody sees a property until staff let them in.
-7. A cell's date is that of the latest visit that was credited with it and hasn't been withdrawn.
+7. A cell's date is that of the latest visit that was credited with it and hasn't been withdrawn. If
+   it needs a visit on foot, only walks count.
 8. A steward stores only so much in a day, so that one can't quickly use up everyone's room.
 9. Only the head admin can lower an admin's role, and no request can lower the head admin's.
 10. Someone who has been shut out sees and changes no property, whatever role they had, and a restart
     doesn't let them back in.
+11. A property's cells are always those that it started with, plus its recorded revisions in order,
+    and no revision is ever rewritten.
+12. No cell is in two parcels, and releasing one and adding it back never restarts its clock.
 
 ## Other rules
 - One server holds one trust. All of its stewards and staff see all of its properties.
 - Coordinates are whole meters in the map's own projection, so a client converts from latitude and
   longitude.
+- Columns and rows run from -65,535 to 65,535, so land may be west or south of the origin.
 - A walk sees a cell when its center is in sight. The distance is that of the cell's own terrain, and
   what lies between it and the steward isn't considered.
 - A route is walked in straight lines between its points, however far apart they are.
-- A cell that has never been seen is due one interval after monitoring began.
-- A map's cells are fixed from its first visit or division. Until then, it can be deleted and drawn
-  again.
+- Each cell has its own `monitored_from`, which is the property's unless a revision added it. Until
+  it's seen, it's due one interval after that, and a visit dated earlier isn't credited with it.
+- A map with no visits and no division can be deleted, and its revisions go with it.
+- A revision's `monitored_from` can't be before the property's own, or in the future, which is judged
+  as for a visit's date. A bad one gets 400 even if no cell would take it. If it's left out, it's
+  today, or the property's own if that's ahead of UTC.
+- A revision ignores a cell that's already exactly so. It gets 400 if it names a place twice, releases
+  a cell that the property lacks, changes nothing, or would leave no cells or over 20,000. Only one
+  with none of those faults gets 409 `taken`, for adding a cell that another current parcel of the
+  same original map has.
+- A changed cell keeps its visits and its place in the list of cells, and its new feature's interval
+  applies at once. Added cells go at the end of that list.
+- Flights that were credited with a cell stay in its history while it needs a visit on foot, and count
+  again if it stops needing one.
+- Recorded visits never gain or lose credit. A new one is credited by the map as it stands when it's
+  saved, even if that changed while it was being measured.
+- A released cell that's added again, to any parcel of the same original map, comes back with its
+  standing visits and its first `monitored_from`, whatever the request says.
+- A property lists only its own revisions, also once it's divided.
 - A steward's daily limit is the one that README.md gives, and staff have none.
 - "Today" is the date in UTC. A visit's date may be ahead of that, if it has begun in some time zone.
-- A visit can't be dated before `monitored_from`, so set that early enough to enter old records.
+- A visit can't be dated before its property's `monitored_from`, so set that early enough to enter old
+  records.
 - A visit that's credited with no cells is still recorded.
 - A photograph has to show the whole of a cell. Two that each show half don't add up.
 - A patch is overdue cells that touch at a side or a corner. It's due when its earliest cell was, and
   needs a visit on foot if any of its cells does.
 - `?on=` refuses a date in the past.
-- A parcel starts with its parent's grid, intervals, sight distances and `monitored_from`. Its cells
-  needn't touch, and it can be divided again.
+- A parcel starts with its parent's grid, intervals, sight distances and `monitored_from`, and each
+  cell keeps its own. Its cells needn't touch, and it can be divided again.
 - A visit counts for one property. A walk that crosses two parcels is reported to each.
 - A divided property gets 409 `divided` for anything about its cells. A visit from before the division
   that's reported after it goes to the parcels.
-- A parcel lists its own visits, and earlier ones that were credited with any of its cells. A divided
-  property lists only its own.
+- A parcel lists its own visits, and any others that were credited with a cell that it has now. A
+  divided property lists only its own.
 - New intervals apply at once. New sight distances apply only to walks that are saved afterward,
   including one that was being measured when they changed.
 - A withdrawn visit stays in every list, marked with who withdrew it and why. That can't be undone,
