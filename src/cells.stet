@@ -6,7 +6,7 @@ import server/http { Request }
 import server/verbs { Verbs }
 import ./access { Steward }
 import ./days
-import ./grid { Spot }
+import ./grid { Line, Spot }
 import ./land { Cell, Feature, Land, Terrain }
 import ./paging { Paging }
 import ./patches
@@ -59,8 +59,8 @@ fn history(
   _: Steward,
   request: Request,
   id: Str,
-  column: u16,
-  row: u16,
+  column: Line,
+  row: Line,
   paging: Paging,
 ) -> History {
   database.read(request, state => {

@@ -7,16 +7,19 @@ pub type Coordinate = Int where -20_000_000 <= it <= 20_000_000
 // x runs east, and y runs north.
 pub data Point is Json { x: Coordinate, y: Coordinate }
 
+// A column or a row. It's negative for land that's west or south of the origin.
+pub type Line = i32 where -65_535 <= it <= 65_535
+
 // A cell's place in its grid. Columns run east from the origin, and rows run north.
-pub data Spot is Json { column: u16, row: u16 }
+pub data Spot is Json { column: Line, row: Line }
 
 // Corners count, since a boundary that runs across the grid at an angle touches only at those.
 pub fn Spot.neighbors(self) -> List<Spot> {
   var found = List<Spot>()
   for east in -1..=1 {
     for north in -1..=1 {
-      column = u16.of(Int(@column) + east) else continue
-      row = u16.of(Int(@row) + north) else continue
+      column = Line.of(Int(@column) + east) else continue
+      row = Line.of(Int(@row) + north) else continue
       if east != 0 or north != 0 { found.push(Spot { column, row }) }
     }
   }

@@ -5,7 +5,7 @@ import json { Json }
 import time { DayNumber }
 import server/store
 import ./days { Day }
-import ./grid { Footprint, Grid, Spot, is_inside }
+import ./grid { Footprint, Grid, Line, Spot, is_inside }
 import ./sight { Route, Sight }
 
 // What a cell has on it, which sets how often it has to be seen.
@@ -37,8 +37,8 @@ pub Land is Equal
 
 // A cell as staff map it. Unless they say otherwise, a photograph won't do for it.
 pub data MappedCell is Json {
-  column: u16,
-  row: u16,
+  column: Line,
+  row: Line,
   feature: Feature,
   terrain: Terrain,
   needs_foot: Bool = true,

@@ -1,12 +1,12 @@
 import ./grid { Point }
 import ./samples { land_of, woods }
 
-fn spot(column: u16) -> Spot { Spot { column, row: 0 } }
-fn share(columns: [u16]) -> Set<Spot> { Set.of(columns.map(column => spot(column))) }
+fn spot(column: Line) -> Spot { Spot { column, row: 0 } }
+fn share(columns: [Line]) -> Set<Spot> { Set.of(columns.map(column => spot(column))) }
 fn strip() -> Land { land_of([woods(0, 0), woods(2, 0), woods(4, 0)]) }
 
 // Stands at the center of one cell.
-fn Land.walk_to(self, day: Day, column: u16) -> Sighting {
+fn Land.walk_to(self, day: Day, column: Line) -> Sighting {
   @sighting(day, :walk([[Point { x: 10 * Int(column) + 5, y: 5 }]]))
 }
 

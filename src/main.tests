@@ -393,7 +393,8 @@ test "a map that makes no sense is refused, with the field at fault" with scenar
     for (body, field) in [
       (farm.replace(`"column": 1`, `"column": 0`), "cells"),
       (farm.cut_text(`"cells"`).0 + `"cells": []}`, "cells"),
-      (farm.replace(`"column": 1`, `"column": -1`), "cells[1].column"),
+      (farm.replace(`"column": 1`, `"column": -65536`), "cells[1].column"),
+      (farm.replace(`"row": 0`, `"row": 65536`), "cells[0].row"),
       (farm.replace(`"boundary": 30`, `"boundary": 0`), "revisit_days.boundary"),
       (farm.replace("2027-01-01", "2027-03-02"), "monitored_from"),
       (farm.replace("2027-01-01", "1899-12-31"), "monitored_from"),
@@ -402,6 +403,25 @@ test "a map that makes no sense is refused, with the field at fault" with scenar
       reply = ada.post("/properties", body)
       expect reply.status() == 400 and reply.text_at("field") == field
     }
+  })
+}
+
+test "land may be west and south of the origin" with scenarios {
+  with_server(() => {
+    ada = log_in("ada")
+    body = farm
+      .replace(`"column": 1, "row": 0`, `"column": -65535, "row": -65535`)
+      .replace(`"column": 2, "row": 0`, `"column": -1, "row": -1`)
+    path = "/properties/" + ada.post("/properties", body).text_at("id")
+    expect ada.get("{path}/overdue").json_at("patches.0.cells")
+      == `[{"column":0,"row":0},{"column":-1,"row":-1}]`
+
+    _ = ada.post("{path}/walks", walk_body("2027-02-01", -6_553_450, [(-6_553_450, -6_553_450)]))
+    photo = `{"west": -100, "south": -100, "east": 0, "north": 0}`
+    _ = ada.post("{path}/flights", "\{\"date\": \"2027-02-02\", \"photographs\": [{photo}]}")
+    expect of_cells(ada, path, "last_seen") == "null 2027-02-01 2027-02-02 null"
+    expect ada.get("{path}/cells/-65535/-65535").text_at("cell.last_seen") == "2027-02-01"
+    expect ada.get("{path}/cells/-65536/0").status() == 404
   })
 }
 

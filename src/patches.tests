@@ -40,5 +40,6 @@ test "cells that touch at a corner are one patch" {
 }
 
 test "the grid doesn't wrap around at its edges" {
-  expect Spot { column: 0, row: 65_535 }.neighbors().size == 3
+  expect Spot { column: -65_535, row: 65_535 }.neighbors().size == 3
+  expect Spot { column: 0, row: 0 }.neighbors().size == 8
 }

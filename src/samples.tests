@@ -2,7 +2,7 @@
 import ./grid { Grid, Spot }
 import ./land { Feature, Land, MappedCell, RevisitDays, SightMeters, Terms, Terrain }
 
-pub type Near = u16 where it <= 5
+pub type Near = i32 where -2 <= it <= 5
 
 pub data SampleCell {
   column: Near,

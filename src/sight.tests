@@ -30,5 +30,6 @@ test "the furthest coordinates don't overflow" {
   far = each(-20_000_000, 20_000_000)
   grid = Grid { origin: Point { x: far, y: -far }, cell_meters: 1_000 }
   route = route_of([(-far, -far), (far, far), (-far, far)])
-  expect not is_in_sight(grid, Spot { column: 65_535, row: 65_535 }, 10_000, route)
+  spot = Spot { column: each(-65_535, 65_535), row: each(-65_535, 65_535) }
+  expect not is_in_sight(grid, spot, 10_000, route)
 }

@@ -1,7 +1,7 @@
 // These break each rule in `State.rules` on purpose. The routes never do, so nothing else would
 // notice if one were weakened.
 import tasks
-import ./grid { Coordinate, Footprint, Grid, Point }
+import ./grid { Coordinate, Footprint, Grid, Line, Point }
 import ./land { Cell, MappedCell }
 import ./samples { SampleCell, land_of, woods }
 import ./sight { Route }
@@ -29,7 +29,7 @@ fn State.put_division(edit self, parcels: [Property]) {
 }
 
 // A visit to the center of one cell.
-fn visit_to(column: u16, day: Day) -> Visit {
+fn visit_to(column: Line, day: Day) -> Visit {
   evidence = Evidence.walk([[Point { x: 10 * Int(column) + 5, y: 5 }]])
   Visit {
     property: "farm",
@@ -291,8 +291,8 @@ test "a withdrawal isn't undone, and rewrites nothing else" {
 // Part of a map of 200 by 100 cells of 1 m, row by row. They all accept a photograph.
 fn part_of_largest(first: Size, size: Size) -> Land {
   mapped = List.filled_by(size, i => MappedCell {
-    column: u16((first + i) % 200),
-    row: u16((first + i) / 200),
+    column: i32((first + i) % 200),
+    row: i32((first + i) / 200),
     feature: :interior,
     terrain: :woods,
     needs_foot: false,
