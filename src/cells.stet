@@ -25,6 +25,7 @@ data CellView {
   feature: Feature,
   terrain: Terrain,
   needs_foot: Bool,
+  monitored_from: time.Date,
   last_seen: time.Date?,
   due: time.Date,
 }
@@ -38,6 +39,7 @@ fn view(land: Land, spot: Spot, cell: Cell) -> CellView {
     feature: cell.feature,
     terrain: cell.terrain,
     needs_foot: cell.needs_foot,
+    monitored_from: days.date_of(land.start_of(cell)),
     last_seen: cell.last_seen.map(day => days.date_of(day)),
     due: days.date_of(land.due(cell)),
   }

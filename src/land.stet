@@ -21,7 +21,14 @@ pub data SightMeters is Json { open: Sight, woods: Sight, thicket: Sight }
 
 pub data Terms { revisit_days: RevisitDays, sight_meters: SightMeters }
 
-pub data Cell { feature: Feature, terrain: Terrain, needs_foot: Bool, last_seen: Day? = none }
+// Only a cell that a revision added has a `monitored_from`. The others share their land's.
+pub data Cell {
+  feature: Feature,
+  terrain: Terrain,
+  needs_foot: Bool,
+  last_seen: Day? = none,
+  monitored_from: Day? = none,
+}
 
 // Only this module can change the cells, so its claims cover all that can happen to one.
 pub type Land {
@@ -106,15 +113,18 @@ pub fn Land.unvisited(self) -> Land {
   land
 }
 
-// Whether both have the same cells on the same ground, whatever their terms and visits.
+// Whether both have the same cells on the same ground since the same days, whatever their terms and
+// visits.
 pub fn Land.has_same_map(self, other: Land) -> Bool {
   claim result == are_mapped_alike(self, other)
 
-  @grid == other.grid and @unvisited().cells == other.unvisited().cells
+  @grid == other.grid
+    and @monitored_from == other.monitored_from
+    and @unvisited().cells == other.unvisited().cells
 }
 
 pub spec fn are_mapped_alike(a: Land, b: Land) -> Bool {
-  a.grid == b.grid and every spot: Spot {
+  a.grid == b.grid and a.monitored_from == b.monitored_from and every spot: Spot {
     if a.cells.get(spot) is some(cell) {
       b.cells.get(spot) is some(other) and other == Cell { ..cell, last_seen: other.last_seen }
     } else {
@@ -133,16 +143,27 @@ fn RevisitDays.of(self, feature: Feature) -> Interval {
   }
 }
 
+// The day that this cell's monitoring began.
+pub fn Land.start_of(self, cell: Cell) -> Day {
+  claim result == first_day(self, cell)
+
+  cell.monitored_from else @monitored_from
+}
+
+pub spec fn first_day(land: Land, cell: Cell) -> Day {
+  if cell.monitored_from is some(day) { day } else { land.monitored_from }
+}
+
 // The last day on which this cell can be seen in time.
 pub fn Land.due(self, cell: Cell) -> DayNumber {
   claim result == time_runs_out(self, cell)
 
-  (cell.last_seen else @monitored_from) + @terms.revisit_days.of(cell.feature)
+  (cell.last_seen else @start_of(cell)) + @terms.revisit_days.of(cell.feature)
 }
 
 // The claims use this, and not `due`, so that a slip in either one fails the proof.
 pub spec fn time_runs_out(land: Land, cell: Cell) -> Int {
-  start = if cell.last_seen is some(day) { day } else { land.monitored_from }
+  start = if cell.last_seen is some(day) { day } else { first_day(land, cell) }
   match cell.feature {
     :boundary => start + land.terms.revisit_days.boundary
     :building => start + land.terms.revisit_days.building
@@ -196,15 +217,18 @@ pub fn Land.sighting(self, day: Day, evidence: Evidence) -> Sighting {
     if cell.needs_foot and result.spots.has(spot) { evidence is :walk(_) }
   }
 
-  seen = @cells.filter((spot, cell) => @is_shown(evidence, spot, cell))
+  seen = @cells.filter((spot, cell) => @start_of(cell) <= day and @is_shown(evidence, spot, cell))
   Sighting { day, spots: Frozen.of(Set.of(seen.keys())) }
 }
 
-// Whether a sighting has all of the cells that this evidence shows, and no others.
+// Whether a sighting has all of the cells that this evidence shows and that were being monitored on
+// its day, and no others.
 pub spec fn is_credit_for(sighting: Sighting, land: Land, evidence: Evidence) -> Bool {
   every spot: Spot {
     sighting.spots.has(spot)
-      == (land.cells.get(spot) is some(cell) and shows(land, evidence, spot, cell))
+      == (land.cells.get(spot) is some(cell)
+        and first_day(land, cell) <= sighting.day
+        and shows(land, evidence, spot, cell))
   }
 }
 
@@ -276,7 +300,7 @@ pub fn Land.record(edit self, sighting: Sighting) {
   claim every spot, cell in old @cells {
     @cells.get(spot) is some(now)
       and (sighting.spots.has(spot) or time_runs_out(self, now) == time_runs_out(old self, cell))
-      and (sighting.day < @monitored_from
+      and (sighting.day < first_day(self, cell)
         or time_runs_out(self, now) >= time_runs_out(old self, cell))
   }
 

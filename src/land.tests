@@ -24,6 +24,14 @@ test "a survey holds until the sight distances change" {
   expect Survey(land, 7, survey.evidence).sighting.spots.keys() == [spot(0), spot(2)]
 }
 
+test "a cell's own start sets when it's due and which visits count, also in a parcel" {
+  var whole = strip()
+  whole.cells[spot(2)].monitored_from = 8
+  land = each(whole, whole.divide([share([0]), share([2, 4])])[1])
+  expect land.due(land.cells[spot(2)]) == 38 and land.due(land.cells[spot(4)]) == 30
+  expect land.walk_to(7, 2).spots.is_empty() and land.walk_to(8, 2).spots.has(spot(2))
+}
+
 test "each parcel has its own deadline, from its own cells' history" {
   var whole = strip()
   whole.record(whole.walk_to(7, 2))

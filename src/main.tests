@@ -441,6 +441,7 @@ test "each cell is due after its own interval, and the first sets the deadline" 
     expect of_cells(ada, path, "due") == "2027-01-31 2027-04-01 2027-02-20 2027-01-31"
     expect of_cells(ada, path, "last_seen") == "null null null null"
     expect of_cells(ada, path, "needs_foot") == "true true false true"
+    expect of_cells(ada, path, "monitored_from") == "2027-01-01 2027-01-01 2027-01-01 2027-01-01"
     expect ada.get(path).text_at("next_visit_by") == "2027-01-31"
     expect ada.get(path).int_at("overdue_count") == 3
   })

@@ -272,7 +272,9 @@ fn State.may_credit(self, visit: Visit) -> Bool {
   visit.root == property.root
     and visit.sighting.day >= land.monitored_from
     and visit.sighting.spots.all(spot => {
-      land.cells.get(spot) is some(cell) and (visit.evidence is :walk(_) or not cell.needs_foot)
+      land.cells.get(spot) is some(cell)
+        and visit.sighting.day >= land.start_of(cell)
+        and (visit.evidence is :walk(_) or not cell.needs_foot)
     })
 }
 

@@ -135,9 +135,7 @@ spec fn State.keeps_cells(self, before: State) -> Bool {
   every id: Text {
     if before.land(id) is some(was) {
       if @land(id) is some(now) {
-        @root_of(id) == before.root_of(id)
-          and are_mapped_alike(was, now)
-          and now.monitored_from == was.monitored_from
+        @root_of(id) == before.root_of(id) and are_mapped_alike(was, now)
       } else if @is_divided(id) {
         @has_passed_on(before, id, was)
       } else {
@@ -155,6 +153,7 @@ spec fn State.has_passed_on(self, before: State, id: Str, was: Land) -> Bool {
       @root_of(parcel) == before.root_of(id)
         and @land(parcel) is some(now)
         and now.grid == was.grid
+        and now.monitored_from == was.monitored_from
         and now.cells.get(spot) == cell
         and time_runs_out(now, cell) == time_runs_out(was, cell)
     }
