@@ -147,8 +147,7 @@ pub fn State.withdraw(edit self, id: Str, withdrawal: Withdrawal) -> Visit {
   visit.withdrawal = withdrawal
   @visits.put(id, visit)
 
-  others = @standing_around(visit.root)
-  dates = latest_days(visit.sighting.spots, others)
+  dates = @dates_around(visit.root, visit.sighting.spots)
   heirs = @monitored_around(visit.root)
   spec visits = @visits
   for done, heir_id in heirs {
@@ -157,7 +156,7 @@ pub fn State.withdraw(edit self, id: Str, withdrawal: Withdrawal) -> Visit {
     invariant every property: Text {
       every spot: Spot {
         if heirs[..done].has(property) and visit.sighting.spots.has(spot) {
-          is_redated(self, property, spot, others)
+          is_redated(self, property, spot, dates)
         } else {
           @cell(property, spot) == (old self).cell(property, spot)
         }
@@ -168,12 +167,12 @@ pub fn State.withdraw(edit self, id: Str, withdrawal: Withdrawal) -> Visit {
     :monitored(was) = heir.standing else panic("only a monitored property is in that index")
     if not was.cells.any((spot, _) => visit.sighting.spots.has(spot)) { continue }
     var land = copy was
-    land.withdraw(visit.sighting, dates)
+    land.redate(visit.sighting.spots, dates)
     @properties.put(heir_id, Property { ..heir, standing: :monitored(land) })
   }
 
   prove if (old self).is_valid() { @is_valid() } by {
-    withdrawal_keeps_valid(old self, self, id, visit, others)
+    withdrawal_keeps_valid(old self, self, id, visit, dates)
   }
 
   visit

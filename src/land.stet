@@ -311,19 +311,26 @@ pub fn Land.record(edit self, sighting: Sighting) {
   }
 }
 
-// Takes back a visit's credit. Each of its cells gets its day from `dates`, or has none.
-pub fn Land.withdraw(edit self, withdrawn: Sighting, dates: Map<Spot, Day>) {
+// When some cells were last seen, going by walks alone and by visits of any kind.
+pub data Dates { walked: Map<Spot, Day>, seen: Map<Spot, Day> }
+
+pub fn Dates.of(self, spot: Spot, needs_foot: Bool) -> Day? {
+  if needs_foot { @walked.get(spot) } else { @seen.get(spot) }
+}
+
+// Gives each of these cells its day from `dates`, or none.
+pub fn Land.redate(edit self, spots: Set<Spot>, dates: Dates) {
   claim identical(self, Land { ..old self, cells: @cells })
   claim every spot: Spot {
-    if (old @cells).get(spot) is some(was) and withdrawn.spots.has(spot) {
-      @cells.get(spot) == Cell { ..was, last_seen: dates.get(spot) }
+    if (old @cells).get(spot) is some(was) and spots.has(spot) {
+      @cells.get(spot) == Cell { ..was, last_seen: dates.of(spot, was.needs_foot) }
     } else {
       @cells.get(spot) == (old @cells).get(spot)
     }
   }
 
   for spot, edit cell in @cells {
-    if withdrawn.spots.has(spot) { cell.last_seen = dates.get(spot) }
+    if spots.has(spot) { cell.last_seen = dates.of(spot, cell.needs_foot) }
   }
 }
 

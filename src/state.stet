@@ -10,7 +10,7 @@ import ./days { Day }
 import ./grid { Spot }
 import ./land {
   are_fair_shares, are_mapped_alike, is_credit_for, is_latest, latest_days, time_runs_out, Cell,
-  Evidence, Land, Sighting, Survey, Terms,
+  Dates, Evidence, Land, Sighting, Survey, Terms,
 }
 
 pub type Name = Text where not it.is_blank() and it.size <= 400, "must have 1 to 400 bytes of text"
@@ -130,9 +130,10 @@ fn State.monitored_around(self, root: Str) -> List<Text> {
   @properties.all_with_key(it => it.root, root).keys()
 }
 
-// The credit of each visit around `root` that hasn't been withdrawn, with the newest first.
-fn State.standing_around(self, root: Str) -> List<Sighting> {
-  claim @are_standing(root, result)
+// The credit of each visit around `root` that hasn't been withdrawn, with the newest first. For
+// cells that need a visit on foot, it's only that of the walks.
+fn State.standing_around(self, root: Str, needs_foot: Bool) -> List<Sighting> {
+  claim @are_standing(root, needs_foot, result)
 
   ids = @visits_around(root).keys()
   prove every id in ids { @visits.row(id)?.root == root }
@@ -141,20 +142,41 @@ fn State.standing_around(self, root: Str) -> List<Sighting> {
   }
 
   ids.filter_map(id => {
-    @visits.read(id, visit => if visit.withdrawal is none { some(visit.sighting) } else { none })
-      else panic("it has just been found")
+    @visits.read(id, visit => {
+      counts = visit.withdrawal is none and (visit.evidence is :walk(_) or not needs_foot)
+      if counts { some(visit.sighting) } else { none }
+    }) else panic("it has just been found")
   })
 }
 
-spec fn State.are_standing(self, root: Str, sightings: [Sighting]) -> Bool {
+spec fn State.are_standing(self, root: Str, needs_foot: Bool, sightings: [Sighting]) -> Bool {
   (every id: Text {
-    if @standing_credit(id, root) is some(credit) {
+    if @standing_credit(id, root, needs_foot) is some(credit) {
       any sighting in sightings { identical(sighting, credit) }
     }
   })
     and every sighting in sightings {
-      any id: Text { identical(@standing_credit(id, root), some(sighting)) }
+      any id: Text {
+        identical(@standing_credit(id, root, needs_foot), some(sighting))
+      }
     }
+}
+
+// When each of these cells was last seen, whichever parcel of `root` had it then.
+fn State.dates_around(self, root: Str, spots: Set<Spot>) -> Dates {
+  claim @are_dates_of(root, spots, result)
+
+  Dates {
+    walked: latest_days(spots, @standing_around(root, needs_foot: true)),
+    seen: latest_days(spots, @standing_around(root, needs_foot: false)),
+  }
+}
+
+spec fn State.are_dates_of(self, root: Str, spots: Set<Spot>, dates: Dates) -> Bool {
+  every spot in spots {
+    @is_last_seen(root, spot, true, dates.walked.get(spot))
+      and @is_last_seen(root, spot, false, dates.seen.get(spot))
+  }
 }
 
 pub const database = saved_state.Database<State>.new()
@@ -219,7 +241,11 @@ pub State is saved_state.Stored {
     tx.guard_rule("a visit refreshes only the cells that it covers", only_covered)
 
     dates_follow = changed.all(visit => {
-      if visit.withdrawal is none { after.has_counted(visit) } else { after.has_discounted(visit) }
+      if visit.withdrawal is none {
+        after.has_counted(visit)
+      } else {
+        after.has_redated(visit.root, visit.sighting.spots)
+      }
     })
 
     tx.guard_rule("a cell has the date of its latest standing visit", dates_follow)
@@ -296,22 +322,30 @@ fn State.has_counted(self, visit: Visit) -> Bool {
   spots.all(spot => land.cells.get(spot)?.last_seen is some(seen) and seen >= day)
 }
 
-// Whether each of this visit's cells, in whichever parcel has it now, is dated by the other visits.
-fn State.has_discounted(self, withdrawn: Visit) -> Bool {
-  var dates = Map<Spot, Day>(), undated = copy withdrawn.sighting.spots.value
-  for other in @standing_around(withdrawn.root) {
-    for spot in undated.intersection(other.spots) {
-      dates[spot] = other.day
+// Whether each of these cells, in whichever parcel has it now, is dated by the visits that count.
+fn State.has_redated(self, root: Str, spots: Set<Spot>) -> Bool {
+  walked = days_found(spots, @standing_around(root, needs_foot: true))
+  seen = days_found(spots, @standing_around(root, needs_foot: false))
+  @monitored_around(root).all(id => {
+    some(:monitored(land)) = @properties.get(id)?.standing else return false
+    land.cells.all((spot, cell) => {
+      not spots.has(spot)
+        or cell.last_seen == if cell.needs_foot { walked.get(spot) } else { seen.get(spot) }
+    })
+  })
+}
+
+// The day of the first sighting in the list that has each of these cells.
+fn days_found(spots: Set<Spot>, sightings: [Sighting]) -> Map<Spot, Day> {
+  var dates = Map<Spot, Day>(), undated = copy spots
+  for sighting in sightings {
+    for spot in undated.intersection(sighting.spots) {
+      dates[spot] = sighting.day
       _ = undated.swap_remove(spot)
     }
   }
 
-  @monitored_around(withdrawn.root).all(id => {
-    some(:monitored(land)) = @properties.get(id)?.standing else return false
-    land.cells.all((spot, cell) => {
-      not withdrawn.sighting.spots.has(spot) or cell.last_seen == dates.get(spot)
-    })
-  })
+  dates
 }
 
 // Whether a new property is a map with no dates, or a parcel that its parent's division lists.

@@ -273,6 +273,31 @@ test "a withdrawal gives each of its cells the date of the latest visit that sti
     .contains("latest")
 }
 
+// A flight from day 7, when column 2 would still accept a photograph.
+fn earlier_flight() -> Visit {
+  Visit {
+    ..visit_to(2, 7),
+    evidence: :aerial([Footprint { west: 0, south: 0, east: 50, north: 10 }]),
+  }
+}
+
+test "a withdrawal dates a cell that needs a visit on foot by its walks alone" {
+  var before = State {}
+  (early, late) = (visit_to(2, 3), visit_to(2, 9))
+  before.put_land("farm", after_visits([early, late]))
+  for i, visit in [early, earlier_flight(), late] { before.visits.put("visit {i}", visit) }
+
+  expect broken_from(before, :staff, state => {
+    _ = state.withdraw("visit 2", Withdrawal { by: "x", at: Moment.epoch(), reason: "y" })
+    expect error.found(state.properties.get("farm")).land() == after_visits([early])
+  }) == ""
+
+  expect broken_from(before, :staff, state => {
+    state.visits.put("visit 2", withdrawn(late))
+    state.put_land("farm", after_visits([earlier_flight()]))
+  }).contains("latest")
+}
+
 test "a withdrawal isn't undone, and rewrites nothing else" {
   var before = State {}
   before.put_land("farm", whole())

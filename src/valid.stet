@@ -3,7 +3,7 @@
 part of state
 
 spec fn State.is_valid(self) -> Bool {
-  @roots_exist() and @cells_are_unshared() and @dates_are_latest() and @flights_respect_foot()
+  @roots_exist() and @cells_are_unshared() and @dates_are_latest()
 }
 
 pub proof fn new_state_is_valid() { claim State {}.is_valid() }
@@ -58,43 +58,49 @@ spec fn State.dates_are_latest(self) -> Bool {
 
 spec fn State.has_right_date(self, id: Str, spot: Spot) -> Bool {
   if @cell(id, spot) is some(cell) and @root_of(id) is some(root) {
-    @is_last_seen(root, spot, cell.last_seen)
+    @is_last_seen(root, spot, cell.needs_foot, cell.last_seen)
   }
 }
 
-// Whether this is the latest of the standing visits that were credited with a cell, or none if
-// there are no such visits.
-spec fn State.is_last_seen(self, root: Str, spot: Spot, last_seen: Day?) -> Bool {
+// Whether this is the latest of the standing visits that were credited with a cell and count for
+// it, or none if there are no such visits.
+spec fn State.is_last_seen(self, root: Str, spot: Spot, needs_foot: Bool, last_seen: Day?) -> Bool {
   (every id: Text {
-    if @day_credited(id, root, spot) is some(day) { last_seen is some(latest) and day <= latest }
-  }) and (last_seen is none or any id: Text { @day_credited(id, root, spot) == last_seen })
+    if @day_credited(id, root, spot, needs_foot) is some(day) {
+      last_seen is some(latest) and day <= latest
+    }
+  })
+    and (last_seen is none
+      or any id: Text { @day_credited(id, root, spot, needs_foot) == last_seen })
 }
 
-spec fn State.day_credited(self, id: Str, root: Str, spot: Spot) -> Day? {
-  if @standing_credit(id, root) is some(credit) and credit.spots.has(spot) {
+spec fn State.day_credited(self, id: Str, root: Str, spot: Spot, needs_foot: Bool) -> Day? {
+  if @standing_credit(id, root, needs_foot) is some(credit) and credit.spots.has(spot) {
     credit.day
   } else {
     none
   }
 }
 
-// A visit's credit, if it's for land that was mapped as `root` and hasn't been withdrawn.
-spec fn State.standing_credit(self, id: Str, root: Str) -> Sighting? {
+// A visit's credit, if it's for land that was mapped as `root` and hasn't been withdrawn. A flight
+// has none to give a cell that needs a visit on foot.
+spec fn State.standing_credit(self, id: Str, root: Str, needs_foot: Bool) -> Sighting? {
   visit = @visits.row(id) else return none
+  if needs_foot and visit.evidence is :aerial(_) { return none }
   if visit.root == root and visit.withdrawal is none { visit.sighting } else { none }
 }
 
-// No flight has credit for a cell that needs a visit on foot, in whichever parcel has it now.
-spec fn State.flights_respect_foot(self) -> Bool {
-  every id: Text {
-    if @visits.row(id) is some(visit) and visit.evidence is :aerial(_) {
-      every property: Text {
-        every spot: Spot {
-          if @root_of(property) == visit.root and visit.sighting.spots.has(spot) {
-            @cell(property, spot)?.needs_foot != true
-          }
-        }
-      }
+// No flight dates a cell that needs a visit on foot, whatever that cell needed when it was flown.
+pub proof fn only_walks_date_a_cell_that_needs_foot(state: State, id: Str, spot: Spot) {
+  require state.is_valid()
+  claim if state.cell(id, spot) is some(cell) and cell.needs_foot and cell.last_seen is some(day) {
+    any visit_id: Text {
+      state.visits.row(visit_id) is some(visit)
+        and visit.evidence is :walk(_)
+        and visit.withdrawal is none
+        and visit.root == state.root_of(id)
+        and visit.sighting.day == day
+        and visit.sighting.spots.has(spot)
     }
   }
 }

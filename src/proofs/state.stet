@@ -15,12 +15,13 @@ proof fn other_cells_keep_dates(
   visit: Visit,
   root: Str,
   spot: Spot,
-  last_seen: Day?,
+  cell: Cell,
 ) {
-  require only_saves(before, after, id, visit), before.day_credited(id, root, spot) is none
+  require only_saves(before, after, id, visit)
+  require before.day_credited(id, root, spot, cell.needs_foot) is none
   require visit.root != root or not visit.sighting.spots.has(spot)
-  require before.is_last_seen(root, spot, last_seen)
-  claim after.is_last_seen(root, spot, last_seen)
+  require before.is_last_seen(root, spot, cell.needs_foot, cell.last_seen)
+  claim after.is_last_seen(root, spot, cell.needs_foot, cell.last_seen)
 }
 
 proof fn later_date_wins(
@@ -29,15 +30,17 @@ proof fn later_date_wins(
   id: Str,
   visit: Visit,
   spot: Spot,
-  last_seen: Day?,
+  cell: Cell,
 ) {
   require only_saves(before, after, id, visit), before.visits.row(id) is none
   require visit.withdrawal is none, visit.sighting.spots.has(spot)
-  require before.is_last_seen(visit.root, spot, last_seen)
+  require visit.evidence is :walk(_) or not cell.needs_foot
+  require before.is_last_seen(visit.root, spot, cell.needs_foot, cell.last_seen)
   claim after.is_last_seen(
     visit.root,
     spot,
-    max(visit.sighting.day, last_seen else visit.sighting.day),
+    cell.needs_foot,
+    max(visit.sighting.day, cell.last_seen else visit.sighting.day),
   )
 }
 
@@ -84,40 +87,33 @@ proof fn visit_keeps_valid(before: State, after: State, id: Str, visit: Visit) {
   claim after.is_valid()
 
   prove after.cells_are_unshared()
-  prove after.flights_respect_foot()
   prove every property: Text {
     every spot: Spot { after.has_right_date(property, spot) }
   } by {
     if before.cell(property, spot) is some(was) and before.root_of(property) is some(root) {
       if root == visit.root and visit.sighting.spots.has(spot) {
-        later_date_wins(before, after, id, visit, spot, was.last_seen)
+        later_date_wins(before, after, id, visit, spot, was)
       } else {
-        other_cells_keep_dates(before, after, id, visit, root, spot, was.last_seen)
+        other_cells_keep_dates(before, after, id, visit, root, spot, was)
       }
     }
   }
 }
 
-// Whether a cell has been dated again from the standing visits.
-spec fn is_redated(state: State, id: Str, spot: Spot, standing: [Sighting]) -> Bool {
-  if state.cell(id, spot) is some(cell) { is_latest(cell.last_seen, spot, standing) }
+// Whether a cell has been dated again from `dates`.
+spec fn is_redated(state: State, id: Str, spot: Spot, dates: Dates) -> Bool {
+  if state.cell(id, spot) is some(cell) { cell.last_seen == dates.of(spot, cell.needs_foot) }
 }
 
-proof fn withdrawal_keeps_valid(
-  before: State,
-  after: State,
-  id: Str,
-  visit: Visit,
-  standing: [Sighting],
-) {
+proof fn withdrawal_keeps_valid(before: State, after: State, id: Str, visit: Visit, dates: Dates) {
   require before.is_valid(), only_redates(before, after), only_saves(before, after, id, visit)
   require before.visits.row(id) is some(was)
     and identical(visit, Visit { ..was, withdrawal: visit.withdrawal })
-  require after.are_standing(visit.root, standing)
+  require after.are_dates_of(visit.root, visit.sighting.spots, dates)
   require every property: Text {
     every spot: Spot {
       if before.root_of(property) == visit.root and visit.sighting.spots.has(spot) {
-        is_redated(after, property, spot, standing)
+        is_redated(after, property, spot, dates)
       } else {
         after.cell(property, spot) == before.cell(property, spot)
       }
@@ -126,14 +122,13 @@ proof fn withdrawal_keeps_valid(
 
   claim after.is_valid()
 
-  prove after.flights_respect_foot()
   prove every property: Text {
     every spot: Spot { after.has_right_date(property, spot) }
   } by {
     if after.cell(property, spot) is some(cell) and before.root_of(property) is some(root) {
       // The visit's own cells have been dated again, so only the others need a reason.
       if root != visit.root or not visit.sighting.spots.has(spot) {
-        other_cells_keep_dates(before, after, id, visit, root, spot, cell.last_seen)
+        other_cells_keep_dates(before, after, id, visit, root, spot, cell)
       }
     }
   }
