@@ -51,6 +51,10 @@ pub data MappedCell is Json {
   needs_foot: Bool = true,
 }
 
+pub fn MappedCell.spot(self) -> Spot { Spot { column: @column, row: @row } }
+
+pub const max_cells = 20_000
+
 pub type BadMap = no_cells | repeated(Spot)
 
 pub fn Land.new(grid: Grid, monitored_from: Day, terms: Terms, mapped: [MappedCell]) -> Land {
@@ -377,6 +381,163 @@ pub spec fn is_latest(last_seen: Day?, spot: Spot, sightings: [Sighting]) -> Boo
       and every sighting in sightings { not sighting.spots.has(spot) or sighting.day <= day }
   } else {
     every sighting in sightings { not sighting.spots.has(spot) }
+  }
+}
+
+// ## Revision
+
+// What staff ask for. `monitored_from` is for the cells that it adds.
+pub data Proposal { cells: List<MappedCell>, release: List<Spot>, monitored_from: Day }
+
+pub fn Proposal.spots(self) -> List<Spot> { @cells.map(given => given.spot()) + @release }
+
+pub type BadRevision =
+  | too_early
+  | repeated(Spot)
+  | not_mapped(Spot)
+  | no_change
+  | no_cells
+  | too_many_cells
+
+pub spec fn is_acceptable(land: Land, proposal: Proposal) -> Bool {
+  Proposal { cells, release, monitored_from } = proposal
+  kept = land.cells.count((spot, _) => not release.has(spot))
+  added = cells.count(given => not land.cells.has(given.spot()))
+  monitored_from >= land.monitored_from
+    and are_distinct(cells.map(given => given.spot()) + release)
+    and (every spot in release { land.cells.has(spot) })
+    and (not release.is_empty() or any given in cells { not is_already_so(land, given) })
+    and 1 <= kept + added <= 20_000
+}
+
+spec fn are_distinct(spots: [Spot]) -> Bool {
+  every i in 0..spots.size {
+    every j in 0..i { spots[i] != spots[j] }
+  }
+}
+
+spec fn is_already_so(land: Land, given: MappedCell) -> Bool {
+  land.cells.get(given.spot()) is some(cell) and is_as_given(cell, given)
+}
+
+spec fn is_as_given(cell: Cell, given: MappedCell) -> Bool {
+  cell.feature == given.feature
+    and cell.terrain == given.terrain
+    and cell.needs_foot == given.needs_foot
+}
+
+// Whether `now` has the cells that were given, lacks those released, and has the rest as they were.
+pub spec fn is_as_proposed(
+  was: Land,
+  now: Land,
+  proposal: Proposal,
+  starts: Map<Spot, Day>,
+) -> Bool {
+  (every given in proposal.cells {
+    now.cells.get(given.spot()) is some(cell)
+      and is_as_given(cell, given)
+      and cell.monitored_from
+        == if was.cells.get(given.spot()) is some(earlier) {
+          earlier.monitored_from
+        } else {
+          some(starts.get(given.spot()) else proposal.monitored_from)
+        }
+  })
+    and (every spot in proposal.release { not now.cells.has(spot) })
+    and every spot: Spot {
+      proposal.release.has(spot)
+        or (any given in proposal.cells { given.spot() == spot })
+        or now.cells.get(spot) == was.cells.get(spot)
+    }
+}
+
+// `starts` has the first `monitored_from` of any cell that's coming back. This leaves the dates as
+// they were, so the cells that it changes still have to go through `redate`.
+pub fn Land.revised(self, proposal: Proposal, starts: Map<Spot, Day>) -> Land {
+  claim succeeds == is_acceptable(self, proposal)
+  claim if succeeds { identical(result, Land { ..self, cells: result.cells }) }
+  claim if succeeds { is_as_proposed(self, result, proposal, starts) }
+  claim if succeeds {
+    every spot, cell in result.cells { cell.last_seen == @cells.get(spot)?.last_seen }
+  }
+
+  if proposal.monitored_from < @monitored_from { fail BadRevision.too_early }
+  if first_repeat(proposal.spots()) is some(spot) { fail BadRevision.repeated(spot) }
+  for spot in proposal.release {
+    if not @cells.has(spot) { fail BadRevision.not_mapped(spot) }
+  }
+
+  released = Set.of(proposal.release)
+  var cells = @cells.filter((spot, _) => not released.has(spot))
+  for given in proposal.cells {
+    MappedCell { feature, terrain, needs_foot, .. } = given
+    spot = given.spot()
+    cells[spot] = if @cells.get(spot) is some(was) {
+      Cell { ..was, feature, terrain, needs_foot }
+    } else {
+      monitored_from = starts.get(spot) else proposal.monitored_from
+      Cell { feature, terrain, needs_foot, monitored_from }
+    }
+  }
+
+  if cells == @cells { fail BadRevision.no_change }
+  if cells.is_empty() { fail BadRevision.no_cells }
+  if cells.size > max_cells { fail BadRevision.too_many_cells }
+  Land { ..self, cells }
+}
+
+fn first_repeat(spots: [Spot]) -> Spot? {
+  claim (result is none) == are_distinct(spots)
+
+  var earlier = Set<Spot>()
+  for spot in spots {
+    if not earlier.add(spot) { return spot }
+  }
+
+  none
+}
+
+// All that a map says about one cell, apart from its visits.
+pub data Mapping { feature: Feature, terrain: Terrain, needs_foot: Bool, monitored_from: Day }
+
+pub fn Land.mapping_at(self, spot: Spot) -> Mapping? {
+  claim result == mapping_in(self, spot)
+
+  cell = try @cells.get(spot)
+  Cell { feature, terrain, needs_foot, .. } = cell
+  Mapping { feature, terrain, needs_foot, monitored_from: @start_of(cell) }
+}
+
+pub spec fn mapping_in(land: Land, spot: Spot) -> Mapping? {
+  cell = land.cells.get(spot) else return none
+  Mapping {
+    feature: cell.feature,
+    terrain: cell.terrain,
+    needs_foot: cell.needs_foot,
+    monitored_from: first_day(land, cell),
+  }
+}
+
+// What a revision did at one place. Each side is none if there's no cell.
+pub data Change { before: Mapping?, after: Mapping? }
+
+pub fn Land.changes_since(self, was: Land) -> Map<Spot, Change> {
+  claim are_changes_between(result, was, self)
+
+  var changes = Map<Spot, Change>()
+  for spot in was.cells.keys() + @cells.keys() {
+    (before, after) = (was.mapping_at(spot), @mapping_at(spot))
+    if before != after { changes[spot] = Change { before, after } }
+  }
+
+  changes
+}
+
+// Whether these are all of the places where two maps differ, with what each map has there.
+pub spec fn are_changes_between(changes: Map<Spot, Change>, was: Land, now: Land) -> Bool {
+  every spot: Spot {
+    (before, after) = (mapping_in(was, spot), mapping_in(now, spot))
+    changes.get(spot) == if before == after { none } else { some(Change { before, after }) }
   }
 }
 

@@ -55,3 +55,51 @@ test "a division says what's wrong with it" {
     ..,
   })
 }
+
+fn given(column: Line, terrain: Terrain) -> MappedCell {
+  MappedCell { column, row: 0, feature: :interior, terrain }
+}
+
+fn proposal(cells: [MappedCell], release: [Line]) -> Proposal {
+  Proposal { cells, release: release.map(column => spot(column)), monitored_from: 5 }
+}
+
+test "a revision keeps the order of cells, and lists only the places that differ" {
+  asked = proposal([given(-1, :open), given(4, :thicket), given(2, :woods), given(7, :open)], [0])
+  revised = strip().revised(asked, Map.of_pairs([(spot(7), Day(3)), (spot(4), Day(3))]))
+  expect revised.cells.map((at, cell) => (Int(at.column), Int(revised.start_of(cell))))
+    == [(2, 0), (4, 0), (-1, 5), (7, 3)]
+
+  changes = revised.changes_since(strip())
+  expect Set.of(changes.keys()) == share([-1, 0, 4, 7])
+  expect changes[spot(-1)].before is none and changes[spot(0)].after is none
+  expect changes[spot(4)].before?.terrain == :woods and changes[spot(4)].after?.terrain == :thicket
+}
+
+test "a revision says what's wrong with it" {
+  (whole, starts, new) = (strip(), Map<Spot, Day>(), given(1, :open))
+  for (asked, problem) in [
+    (Proposal { ..proposal([new], []), monitored_from: -1 }, BadRevision.too_early),
+    (proposal([new, new], []), BadRevision.repeated(spot(1))),
+    (proposal([], [2, 2]), BadRevision.repeated(spot(2))),
+    (proposal([given(2, :woods)], [2]), BadRevision.repeated(spot(2))),
+    (proposal([new], [3]), BadRevision.not_mapped(spot(3))),
+    (proposal([], []), BadRevision.no_change),
+    (proposal([given(2, :woods)], []), BadRevision.no_change),
+    (proposal([], [0, 2, 4]), BadRevision.no_cells),
+  ] {
+    _ = whole.revised(asked, starts) catch e {
+      expect e == problem
+      continue
+    }
+
+    panic("it should have been refused")
+  }
+}
+
+test "a revision may replace every cell, and fill a map but not overfill it" {
+  (whole, starts) = (strip(), Map<Spot, Day>())
+  added = List.filled_by(20_000, i => given(i32(-1 - i), :open))
+  expect whole.revised(proposal(added, [0, 2, 4]), starts).cells.size == 20_000
+  expect whole.revised(proposal(added, [0, 2]), starts) fails BadRevision.too_many_cells
+}

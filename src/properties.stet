@@ -8,10 +8,8 @@ import ./access { Steward }
 import ./days { Day }
 import ./paging { Paging }
 import ./grid { Grid }
-import ./land { BadMap, Land, MappedCell, RevisitDays, SightMeters, Terms }
+import ./land { max_cells, BadMap, Land, MappedCell, RevisitDays, SightMeters, Terms }
 import ./state { database, Division, Name, Property }
-
-pub const max_cells = 20_000
 
 pub fn add_routes(edit router: http.Router<Text>) {
   router.read("GET /properties", list)
@@ -88,7 +86,7 @@ fn list(_: Steward, request: Request, paging: Paging) -> PropertyList {
   })
 }
 
-type MappedCells = List<MappedCell> where it.size <= max_cells
+pub type MappedCells = List<MappedCell> where it.size <= max_cells
 
 data NewProperty is Json {
   name: Name,
