@@ -2,7 +2,7 @@
 // it's accepted and what it saves, since a server that refused everything would keep the rules too.
 part of state
 
-// Whether one property's row is all that has changed.
+// Whether one property's row is all that has changed of the properties and the visits.
 spec fn State.saves_only(self, before: State, id: Str, row: Property?) -> Bool {
   identical(@properties.row(id), row)
     and @properties.differs_only_at(before.properties, id)
@@ -54,7 +54,7 @@ pub fn State.amend(edit self, id: Str, name: Name, owner: Name, terms: Terms) ->
   property
 }
 
-// This is for a map that was drawn wrong.
+// This is for a map that was drawn wrong. Its revisions go with it.
 pub fn State.remove_map(edit self, id: Str) {
   claim succeeds
     == ((old self).land(id) is not none
@@ -62,6 +62,13 @@ pub fn State.remove_map(edit self, id: Str) {
       and every visit: Text { (old @visits).row(visit)?.root != id })
 
   claim if succeeds { @saves_only(old self, id, none) }
+  claim if succeeds {
+    every revision: Text {
+      was = (old @revisions).row(revision)
+      identical(@revisions.row(revision), if was?.property == id { none } else { was })
+    }
+  }
+
   claim if (old self).is_valid() { @is_valid() }
 
   property = error.found(@properties.get(id))
@@ -69,6 +76,7 @@ pub fn State.remove_map(edit self, id: Str) {
     fail error.conflict("this property has a history, so it has to be kept", code: "has_history")
   }
 
+  for revision in @revisions_of(id).keys() { @revisions.remove(revision) }
   @properties.remove(id)
 }
 
@@ -176,6 +184,74 @@ pub fn State.withdraw(edit self, id: Str, withdrawal: Withdrawal) -> Visit {
   }
 
   visit
+}
+
+// ## Revision
+
+// Who revises which property, when and why.
+pub data Order { property: Text, by: Text, at: Moment, reason: Text }
+
+// Another parcel of the same map has this cell.
+pub data Taken { spot: Spot }
+
+// Returns the revision and its property, as they were saved.
+pub fn State.revise(edit self, id: Str, order: Order, proposal: Proposal) -> (Revision, Property) {
+  claim succeeds
+    == ((old self).land(order.property) is some(was)
+      and (old self).root_of(order.property) is some(root)
+      and is_acceptable(was, proposal)
+      and every given in proposal.cells {
+        (old self).is_free_for(order.property, root, given.spot())
+      })
+
+  claim if succeeds {
+    (revision, property) = result
+    identical(@revisions.row(id), some(revision))
+      and @revisions.differs_only_at(old @revisions, id)
+      and identical(@properties.row(order.property), some(property))
+      and @properties.differs_only_at(old @properties, order.property)
+      and @keeps_terms(old self)
+      and revision.property == order.property
+      and revision.by == order.by
+      and revision.at == order.at
+      and revision.reason == order.reason
+  }
+
+  claim if succeeds and (old self).land(order.property) is some(was) {
+    @land(order.property) is some(now)
+      and is_as_proposed(
+        was,
+        now,
+        proposal,
+        (old self).released_around(result.0.root, proposal.given_spots()),
+      )
+  }
+
+  claim if (old self).is_valid() { @is_valid() }
+
+  var property = error.found(@properties.get(order.property))
+  (was, root, given) = (property.land(), copy property.root, proposal.given_spots())
+  var land = was.revised(proposal, @released_around(root, given))
+  if @taken_around(root, order.property, given) is some(spot) { fail Taken { spot } }
+
+  changes = land.changes_since(was)
+  spots = Set.of(changes.keys())
+  land.redate(spots, @dates_around(root, spots))
+  property.standing = :monitored(land)
+
+  Order { by, at, reason, .. } = order
+  revision = Revision {
+    property: order.property,
+    root,
+    by,
+    at,
+    reason,
+    changes: Frozen.of(changes),
+  }
+
+  @properties.put(order.property, property)
+  @revisions.insert(id, revision)
+  (revision, property)
 }
 
 // ## Division

@@ -389,7 +389,7 @@ pub spec fn is_latest(last_seen: Day?, spot: Spot, sightings: [Sighting]) -> Boo
 // What staff ask for. `monitored_from` is for the cells that it adds.
 pub data Proposal { cells: List<MappedCell>, release: List<Spot>, monitored_from: Day }
 
-pub fn Proposal.spots(self) -> List<Spot> { @cells.map(given => given.spot()) + @release }
+pub fn Proposal.given_spots(self) -> Set<Spot> { Set.of(@cells.map(given => given.spot())) }
 
 pub type BadRevision =
   | too_early
@@ -462,7 +462,8 @@ pub fn Land.revised(self, proposal: Proposal, starts: Map<Spot, Day>) -> Land {
   }
 
   if proposal.monitored_from < @monitored_from { fail BadRevision.too_early }
-  if first_repeat(proposal.spots()) is some(spot) { fail BadRevision.repeated(spot) }
+  named = proposal.cells.map(given => given.spot()) + proposal.release
+  if first_repeat(named) is some(spot) { fail BadRevision.repeated(spot) }
   for spot in proposal.release {
     if not @cells.has(spot) { fail BadRevision.not_mapped(spot) }
   }

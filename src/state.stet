@@ -9,8 +9,9 @@ import ./access { Role }
 import ./days { Day }
 import ./grid { Spot }
 import ./land {
-  are_fair_shares, are_mapped_alike, is_credit_for, is_latest, latest_days, time_runs_out, Cell,
-  Dates, Evidence, Land, Sighting, Survey, Terms,
+  are_changes_between, are_fair_shares, are_mapped_alike, first_day, is_acceptable, is_as_proposed,
+  is_credit_for, latest_days, mapping_in, time_runs_out, Cell, Change, Dates, Evidence, Land,
+  Proposal, Sighting, Survey, Terms,
 }
 
 pub type Name = Text where not it.is_blank() and it.size <= 400, "must have 1 to 400 bytes of text"
@@ -85,10 +86,31 @@ pub VisitIndexes is store.Indexes<Text, Visit> {
   }
 }
 
+// `root` is its property's, so a cell that one parcel released is known when another adds it.
+pub data Revision {
+  property: Text,
+  root: Text,
+  by: Text,
+  at: Moment,
+  reason: Text,
+  changes: Frozen<Map<Spot, Change>>,
+}
+
+pub data RevisionIndexes { property: store.Index<Text>, root: store.Index<Text> }
+
+pub RevisionIndexes is store.Indexes<Text, Revision> {
+  fn add_keys(edit self, _id: Text, revision: Revision) {
+    @property.add(revision.property)
+    @root.add(revision.root)
+  }
+}
+
 pub type State {
   pub readonly properties: store.Table<Text, Property, store.InMemory, PropertyIndexes> =
     store.Table(),
   pub readonly visits: store.Table<Text, Visit, store.InMemory, VisitIndexes> = store.Table(),
+  pub readonly revisions: store.Table<Text, Revision, store.InMemory, RevisionIndexes> =
+    store.Table(),
 }
 
 pub State is store.Tables
@@ -179,6 +201,64 @@ spec fn State.are_dates_of(self, root: Str, spots: Set<Spot>, dates: Dates) -> B
   }
 }
 
+// One property's own revisions, with the last made first.
+pub fn State.revisions_of(
+  self,
+  property: Str,
+) -> store.Iter<Text, Revision, store.InMemory, store.ByIndex<Text>> {
+  from self
+  claim not result.has_started
+
+  @revisions.all_with_key(it => it.property, property).reversed()
+}
+
+// The first `monitored_from` of each of these cells that a parcel of `root` has ever released.
+fn State.released_around(self, root: Str, spots: Set<Spot>) -> Map<Spot, Day> {
+  claim every spot in spots { @is_released_start(root, spot, result.get(spot)) }
+
+  var starts = Map<Spot, Day>()
+  for id in @revisions.all_with_key(it => it.root, root).keys() {
+    revision = @revisions.get(id) else panic("it has just been found")
+    for spot, change in revision.changes {
+      if change.after is none and change.before is some(released) and spots.has(spot) {
+        starts[spot] = released.monitored_from
+      }
+    }
+  }
+
+  starts
+}
+
+spec fn State.is_released_start(self, root: Str, spot: Spot, start: Day?) -> Bool {
+  if start is none {
+    every id: Text { @start_released(id, root, spot) is none }
+  } else {
+    any id: Text { @start_released(id, root, spot) == start }
+  }
+}
+
+// One of these cells that's in a parcel of `root` other than `id`, if any is.
+fn State.taken_around(self, root: Str, id: Str, spots: Set<Spot>) -> Spot? {
+  claim (result is none) == every spot in spots { @is_free_for(id, root, spot) }
+
+  for other in @monitored_around(root) {
+    if other == id { continue }
+    parcel = @properties.get(other) else panic("it has just been found")
+    :monitored(land) = parcel.standing else panic("only a monitored property is in that index")
+    for spot, _ in land.cells {
+      if spots.has(spot) { return spot }
+    }
+  }
+
+  none
+}
+
+spec fn State.is_free_for(self, id: Str, root: Str, spot: Spot) -> Bool {
+  every other: Text {
+    other == id or @root_of(other) != root or @cell(other, spot) is none
+  }
+}
+
 pub const database = saved_state.Database<State>.new()
 
 pub State is saved_state.Stored {
@@ -186,7 +266,8 @@ pub State is saved_state.Stored {
 
   // This runs after every change, whichever route made it. If a rule is broken, nothing is saved.
   fn rules(before: State, after: State, edit tx: Tx) {
-    State { properties, visits } = after  // A new table won't compile until it's listed here.
+    // A new table won't compile until it's listed here.
+    State { properties, visits, revisions } = after
 
     only_staff = tx.role >= Role.staff.level
       or properties.all_changes(before.properties, (_, was, now) => {
@@ -226,12 +307,29 @@ pub State is saved_state.Stored {
     )
     tx.guard_rule("a visit isn't dated in the future", has_happened)
 
-    only_covered = properties.all_changes(before.properties, (_, was, now) => {
+    var revised = List<Revision>()
+    revisions_stand = revisions.all_changes(before.revisions, (id, was, now) => {
+      if was is some(earlier) { return now is none and not properties.has(earlier.property) }
+      revision = now else return false
+      revised.push(revision)
+      after.revisions_of(revision.property).limit(1).keys() == [id]
+    })
+
+    tx.guard_rule("revisions are kept in order, and never rewritten", revisions_stand)
+
+    are_true = revised.all(revision => after.has_applied(revision, before))
+    tx.guard_rule("a revision records just what changed on its map", are_true)
+
+    may_be_added = revised.all(revision => after.may_take_in(revision, before))
+    tx.guard_rule("an added cell is in no other parcel, and keeps its clock", may_be_added)
+
+    only_covered = properties.all_changes(before.properties, (id, was, now) => {
       (some(:monitored(earlier)), some(:monitored(later))) =
         (was?.standing, now?.standing) else return true
       later.cells.all((spot, cell) => {
         last_seen = earlier.cells.get(spot)?.last_seen
         cell.last_seen == last_seen
+          or revised.any(revision => revision.property == id and revision.changes.has(spot))
           or changed.any(
             visit => visit.root == now?.root and explains(visit, spot, last_seen, cell.last_seen)
           )
@@ -248,12 +346,15 @@ pub State is saved_state.Stored {
       }
     })
 
-    tx.guard_rule("a cell has the date of its latest standing visit", dates_follow)
+    are_redated =
+      revised.all(revision => after.has_redated(revision.root, Set.of(revision.changes.keys())))
+    tx.guard_rule("a cell has the date of its latest standing visit", dates_follow and are_redated)
 
     cells_stay = properties.all_changes(before.properties, (id, was, now) => {
       match (was?.standing, now?.standing) {
         (none, _) => true  // The next rule is for these.
-        (some(:monitored(earlier)), some(:monitored(later))) => earlier.has_same_map(later)
+        (some(:monitored(earlier)), some(:monitored(later))) =>
+          revised.any(revision => revision.property == id) or earlier.has_same_map(later)
         (some(:monitored(whole)), some(:divided(division))) => after.shares_out(id, whole, division)
         (some(:monitored(_)), none) => was?.root == id and not after.has_visits(id)
         (some(:divided(_)), _) => false
@@ -278,6 +379,8 @@ pub State is saved_state.Stored {
       proved require after.credits_exactly(before)
       proved require after.keeps_visits(before)
       proved require after.keeps_divisions(before)
+      proved require after.keeps_revisions(before)
+      proved require after.records_exactly(before)
       proved require if before.is_valid() { after.is_valid() }
       proved require if before.is_valid() { after.keeps_cells(before) }
     }
@@ -346,6 +449,31 @@ fn days_found(spots: Set<Spot>, sightings: [Sighting]) -> Map<Spot, Day> {
   }
 
   dates
+}
+
+// Whether a new revision's changes are all that's different about its property's map.
+fn State.has_applied(self, revision: Revision, before: State) -> Bool {
+  property = @properties.get(revision.property) else return false
+  (some(:monitored(was)), :monitored(now)) =
+    (before.properties.get(revision.property)?.standing, property.standing) else return false
+  revision.root == property.root
+    and now.grid == was.grid
+    and now.monitored_from == was.monitored_from
+    and not revision.changes.is_empty()
+    and revision.changes.value == now.changes_since(was)
+}
+
+// Whether the cells that a new revision gives are in no other parcel, and have the `monitored_from`
+// that they had before, if they've ever had one.
+fn State.may_take_in(self, revision: Revision, before: State) -> Bool {
+  spots = Set.of(revision.changes.filter((_, change) => change.after is not none).keys())
+  starts = before.released_around(revision.root, spots)
+  @taken_around(revision.root, revision.property, spots) is none
+    and revision.changes.all((spot, change) => {
+      now = change.after else return true
+      first = change.before?.monitored_from else starts.get(spot)
+      first is none or first == now.monitored_from
+    })
 }
 
 // Whether a new property is a map with no dates, or a parcel that its parent's division lists.

@@ -313,6 +313,146 @@ test "a withdrawal isn't undone, and rewrites nothing else" {
   }).contains("never lost")
 }
 
+// ## Revisions
+
+// Gives one cell of woods, and releases others.
+fn proposal(column: Line, needs_foot: Bool, release: [Line] = []) -> Proposal {
+  Proposal {
+    cells: [MappedCell { column, row: 0, feature: :interior, terrain: :woods, needs_foot }],
+    release: release.map(released => Spot { column: released, row: 0 }),
+    monitored_from: 8,
+  }
+}
+
+fn State.land_now(self, id: Str) -> Land { error.found(@properties.get(id)).land() }
+
+// Saves a property's new land with a true record, but without any of `revise`'s care.
+fn State.put_revision(edit self, id: Str, property: Str, land: Land) {
+  changes = Frozen.of(land.changes_since(@land_now(property)))
+  @revisions.put(id, Revision {
+    property,
+    root: "farm",
+    by: "x",
+    at: Moment.epoch(),
+    reason: "y",
+    changes,
+  })
+
+  _ = @properties.update(property, row => { row.standing = :monitored(land) })
+}
+
+fn State.revise_as(edit self, id: Str, property: Str, asked: Proposal) {
+  _ = @revise(id, Order { property, by: "x", at: Moment.epoch(), reason: "y" }, asked)
+}
+
+// The visited farm, once it has gained column 1 and released column 0.
+fn revised_farm() -> State {
+  var state = State {}
+  state.put_land("farm", visited())
+  state.visits.put("first", first_visit())
+  state.revise_as("b", "farm", proposal(1, true, [0]))
+  state
+}
+
+test "only staff revise a map" {
+  expect broken_by(:staff, state => state.revise_as("a", "farm", proposal(1, true))) == ""
+  expect broken_by(:steward, state => state.revise_as("a", "farm", proposal(1, true)))
+    .contains("only staff set")
+}
+
+test "revisions are kept in order, and never rewritten" {
+  before = revised_farm()
+  reworded = Revision { ..error.found(before.revisions.get("b")), reason: "z" }
+  expect broken_from(before, :admin, state => state.revisions.put("b", reworded))
+    .contains("in order")
+  expect broken_from(before, :admin, state => state.revisions.remove("b")).contains("in order")
+  expect broken_from(before, :admin, state => state.revise_as("c", "farm", proposal(3, true))) == ""
+  expect broken_from(before, :admin, state => state.revise_as("a", "farm", proposal(3, true)))
+    .contains("in order")
+}
+
+test "a revision records just what changed on its map" {
+  other = visited().revised(proposal(3, true), Map())
+  for land in [visited(), other, stretched().revised(proposal(1, true), Map())] {
+    expect broken_by(:admin, state => {
+      state.revise_as("a", "farm", proposal(1, true))
+      state.put_land("farm", land)
+    }).contains("just what changed")
+  }
+
+  expect broken_by(:admin, state => state.put_revision("a", "farm", visited()))
+    .contains("just what changed")
+  expect broken_by(:admin, state => state.put_land("farm", other)).contains("exactly one")
+  expect broken_by(:admin, state => {
+    state.revise_as("a", "farm", proposal(1, true))
+    _ = state.revisions.update("a", revision => { revision.root = "elsewhere" })
+  }).contains("just what changed")
+}
+
+test "a cell that comes back has its first start and its visits" {
+  before = revised_farm()
+  expect broken_from(before, :staff, state => {
+    state.revise_as("c", "farm", proposal(0, true, [1]))
+    expect state.land_now("farm").mapping_at(Spot { column: 0, row: 0 })?.monitored_from == 0
+    expect state.land_now("farm").cells[Spot { column: 0, row: 0 }].last_seen == 5
+  }) == ""
+
+  restarted = before.land_now("farm").revised(proposal(0, true), Map())
+  expect broken_from(before, :admin, state => state.put_revision("c", "farm", restarted))
+    .contains("keeps its clock")
+
+  starts = Map.of_pairs([(Spot { column: 0, row: 0 }, Day(0))])
+  undated = before.land_now("farm").revised(proposal(0, true), starts)
+  expect broken_from(before, :admin, state => state.put_revision("c", "farm", undated))
+    .contains("latest")
+}
+
+test "an added cell is in no other parcel" {
+  var before = State {}
+  before.put_division(halves(whole()).map(land => parcel(land)))
+  for (column, rule) in [(1, ""), (2, "an added cell is in no other parcel, and keeps its clock")] {
+    land = before.land_now("parcel 0").revised(proposal(i32(column), true), Map())
+    expect broken_from(before, :admin, state => state.put_revision("a", "parcel 0", land)) == rule
+  }
+}
+
+test "a cell that comes to need a visit on foot loses a flight's date" {
+  var before = State {}
+  flight = Visit { ..visit_to(4, 7), evidence: earlier_flight().evidence }
+  before.put_land("farm", after_visits([flight]))
+  before.visits.put("flight", flight)
+  expect broken_from(before, :staff, state => state.revise_as("a", "farm", proposal(4, true))) == ""
+
+  flown = before.land_now("farm").revised(proposal(4, true), Map())
+  expect broken_from(before, :admin, state => state.put_revision("a", "farm", flown))
+    .contains("latest")
+}
+
+test "a visit isn't credited with a cell from before that was added" {
+  before = revised_farm()
+  sighting = land_of([woods(1, 0)]).sighting(each(7, 8), visit_to(1, 0).evidence)
+  var land = before.land_now("farm")
+  land.record(sighting)
+  broken = broken_from(before, :steward, state => {
+    state.visits.put("next", Visit { ..visit_to(1, 0), sighting })
+    state.put_land("farm", land)
+  })
+
+  expect if sighting.day == 8 { broken == "" } else { broken.contains("can satisfy") }
+}
+
+test "a deleted map's revisions go with it, and no other's do" {
+  var before = revised_farm()
+  before.put_land("new", whole())
+  before.revise_as("c", "new", proposal(1, true))
+  expect broken_from(before, :staff, state => {
+    state.remove_map("new")
+    expect state.revisions.all().keys() == ["b"]
+  }) == ""
+}
+
+// ## The largest map
+
 // Part of a map of 200 by 100 cells of 1 m, row by row. They all accept a photograph.
 fn part_of_largest(first: Size, size: Size) -> Land {
   mapped = List.filled_by(size, i => MappedCell {

@@ -3,7 +3,7 @@
 part of state
 
 spec fn State.is_valid(self) -> Bool {
-  @roots_exist() and @cells_are_unshared() and @dates_are_latest()
+  @roots_exist() and @cells_are_unshared() and @dates_are_latest() and @clocks_never_restart()
 }
 
 pub proof fn new_state_is_valid() { claim State {}.is_valid() }
@@ -23,7 +23,7 @@ spec fn State.is_divided(self, id: Str) -> Bool {
 
 spec fn State.root_of(self, id: Str) -> Text? { @properties.row(id)?.root }
 
-// So a new map can't inherit another's visits or parcels.
+// So a new map can't inherit another's visits, revisions or parcels.
 spec fn State.roots_exist(self) -> Bool {
   (every id: Text {
     if @properties.row(id) is some(property) {
@@ -32,6 +32,9 @@ spec fn State.roots_exist(self) -> Bool {
   })
     and every id: Text {
       if @visits.row(id) is some(visit) { @properties.row(visit.root) is not none }
+    }
+    and every id: Text {
+      if @revisions.row(id) is some(revision) { @root_of(revision.property) == revision.root }
     }
 }
 
@@ -105,6 +108,37 @@ pub proof fn only_walks_date_a_cell_that_needs_foot(state: State, id: Str, spot:
   }
 }
 
+// A cell that was ever released is monitored from the same day as it was then, in whichever parcel
+// has it now, and at each other time that it was released.
+spec fn State.clocks_never_restart(self) -> Bool {
+  every id: Text {
+    every spot: Spot {
+      if @revisions.row(id) is some(revision)
+          and @start_released(id, revision.root, spot) is some(start) {
+        @has_only_start(revision.root, spot, start)
+      }
+    }
+  }
+}
+
+spec fn State.has_only_start(self, root: Str, spot: Spot, start: Day) -> Bool {
+  (every id: Text {
+    if @root_of(id) == root and @land(id) is some(land) and land.cells.get(spot) is some(cell) {
+      first_day(land, cell) == start
+    }
+  })
+    and every id: Text {
+      if @start_released(id, root, spot) is some(other) { other == start }
+    }
+}
+
+// A cell's `monitored_from`, if this revision released it from land that was mapped as `root`.
+spec fn State.start_released(self, id: Str, root: Str, spot: Spot) -> Day? {
+  revision = @revisions.row(id) else return none
+  change = revision.changes.get(spot) else return none
+  if revision.root == root and change.after is none { change.before?.monitored_from } else { none }
+}
+
 // ## What a change may do
 
 // Whether each new visit is credited with just the cells of its property that its evidence shows.
@@ -135,13 +169,45 @@ spec fn State.keeps_divisions(self, before: State) -> Bool {
   }
 }
 
-// Whether each property still has its cells, or has passed them to its parcels, or was a map that
-// nobody had visited.
+// Whether each revision is as it was, or has gone along with its map.
+spec fn State.keeps_revisions(self, before: State) -> Bool {
+  every id: Text {
+    if before.revisions.row(id) is some(was) {
+      identical(@revisions.row(id), some(was))
+        or (@revisions.row(id) is none and @properties.row(was.property) is none)
+    }
+  }
+}
+
+spec fn State.is_new_revision(self, before: State, id: Str, property: Str) -> Bool {
+  before.revisions.row(id) is none and @revisions.row(id)?.property == property
+}
+
+// Whether each new revision is its property's only one, and lists just what's different on its map.
+spec fn State.records_exactly(self, before: State) -> Bool {
+  every id: Text {
+    if before.revisions.row(id) is none and @revisions.row(id) is some(revision) {
+      before.land(revision.property) is some(was)
+        and @land(revision.property) is some(now)
+        and now.grid == was.grid
+        and now.monitored_from == was.monitored_from
+        and are_changes_between(revision.changes, was, now)
+        and every other: Text {
+          other == id or not @is_new_revision(before, other, revision.property)
+        }
+    }
+  }
+}
+
+// Whether each property still has its cells, or has a revision that says what became of them, or
+// has passed them to its parcels, or was a map that nobody had visited.
 spec fn State.keeps_cells(self, before: State) -> Bool {
   every id: Text {
     if before.land(id) is some(was) {
       if @land(id) is some(now) {
-        @root_of(id) == before.root_of(id) and are_mapped_alike(was, now)
+        @root_of(id) == before.root_of(id)
+          and (are_mapped_alike(was, now)
+            or any revision: Text { @is_new_revision(before, revision, id) })
       } else if @is_divided(id) {
         @has_passed_on(before, id, was)
       } else {
