@@ -84,7 +84,7 @@ pub fn State.remove_map(edit self, id: Str) {
 
 pub data Report { property: Text, steward: Text, at: Moment, notes: Text }
 
-// The sight distances have changed since the visit was measured.
+// The sight distances or the map have changed since the visit was measured.
 pub data StaleSurvey {}
 
 // Returns the visit as it was saved, and the land with its new dates.

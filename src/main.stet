@@ -15,6 +15,7 @@ import ./cells
 import ./divisions
 import ./grid { Footprint }
 import ./properties
+import ./revisions
 import ./sight
 import ./state { database }
 import ./visits
@@ -32,6 +33,7 @@ fn add_routes(edit router: http.Router<Text>) {
   properties.add_routes(edit router)
   cells.add_routes(edit router)
   visits.add_routes(edit router)
+  revisions.add_routes(edit router)
   divisions.add_routes(edit router)
   router.health("/healthz", () => true)
 }

@@ -113,10 +113,14 @@ test "someone who isn't let in can't tell what's been mapped, visited or divided
     _ = worlds.secretly(owner: ada, outsiders, () => {
       _ = ada.post("/properties", farm.replace("Hill Farm", "Hidden Acres"))
       _ = walk_to(ada, path, "2027-03-01", 3)
-      divide(ada, path, [[0], [1, 2, 3]])
+      _ = revise(ada, path, [square(4, "building", "open")])
+      divide(ada, path, [[0], [1, 2, 3, 4]])
     })
 
-    for outsider in outsiders { _ = photograph(outsider, path, "2027-03-01", 0, 400) }
+    for outsider in outsiders {
+      _ = photograph(outsider, path, "2027-03-01", 0, 400)
+      _ = revise(outsider, path, [], [4])
+    }
   })
 }
 
@@ -904,6 +908,173 @@ test "a property can be deleted only while it has no history" with scenarios {
   })
 }
 
+// ## Revisions
+
+// A cell in row 0, which leaves out `needs_foot` unless it's false.
+fn square(column: Int, feature: Str, terrain: Str, needs_foot: Bool = true) -> Text {
+  given = json.object()
+    .put("column", column)
+    .put("row", 0)
+    .put("feature", feature)
+    .put("terrain", terrain)
+  if needs_foot { given.finish() } else { given.put("needs_foot", false).finish() }
+}
+
+// Leaves out whichever of `cells`, `release` and `monitored_from` are empty.
+fn revise(
+  client: TestClient,
+  path: Str,
+  cells: [Text],
+  release: [Int] = [],
+  since: Str = "",
+) -> Reply {
+  var body = "\{\"reason\": \"a new survey\""
+  if not cells.is_empty() { body.add(", \"cells\": [{cells.join(", ")}]") }
+  if not release.is_empty() {
+    spots = release.map(column => "\{\"column\": {column}, \"row\": 0}")
+    body.add(", \"release\": [{spots.join(", ")}]")
+  }
+
+  if since != "" { body.add(", \"monitored_from\": \"{since}\"") }
+  client.post("{path}/revisions", body + "}")
+}
+
+fn counts(reply: Reply, at: Str = "revision") -> List<Int> {
+  ["added", "changed", "released"].map(field => reply.int_at("{at}.{field}"))
+}
+
+// A cell's `monitored_from`, `last_seen` and `due`.
+fn dates_of(client: TestClient, path: Str, column: Int) -> Text {
+  reply = client.get("{path}/cells/{column}/0")
+  dates = ["monitored_from", "last_seen", "due"].map(field => reply.json_at("cell.{field}"))
+  dates.join(" ").replace(`"`, "")
+}
+
+fn credited(client: TestClient, recorded: Reply) -> List<Int> {
+  saved = client.get("/visits/{recorded.text_at("visit.id")}")
+  List.filled_by(saved.int_at("credited.size"), i => saved.int_at("credited.{i}.column")).sorted()
+}
+
+const changing_farm = """
+  \{"name": "Farm", "owner": "Kim", "monitored_from": "2025-01-01", "grid": \{"cell_meters": 100},
+   "revisit_days": \{"boundary": 365, "building": 180, "interior": 730},
+   "sight_meters": \{"open": 100, "woods": 30, "thicket": 10},
+   "cells": [
+    \{"column": 0, "row": 0, "feature": "boundary", "terrain": "open"},
+    \{"column": 1, "row": 0, "feature": "interior", "terrain": "woods", "needs_foot": false},
+    \{"column": 2, "row": 0, "feature": "interior", "terrain": "woods", "needs_foot": false}]}
+  """
+
+test "a farm gains a barn and some land, and then a lot line moves" with scenarios {
+  with_server(() => {
+    (ada, wes) = (log_in("ada"), let_in("wes", "steward"))
+    path = "/properties/" + ada.post("/properties", changing_farm).text_at("id")
+    walk = wes.post("{path}/walks", walk_body("2026-03-01", 50, [(-100, 150)]))
+    flight = photograph(wes, path, "2026-09-01", 0, 300)
+    expect credited(wes, walk) == [0, 1] and credited(wes, flight) == [1, 2]
+    expect flight.text_at("next_visit_by") == "2027-03-01"
+
+    // Two cells come to need a visit on foot, and then one stops.
+    (fence, barn) = (square(0, "boundary", "open"), square(1, "building", "woods"))
+    built = revise(ada, path, [fence, barn, square(2, "interior", "open")])
+    expect built.status() == 201 and counts(built) == [0, 2, 0]
+    expect built.text_at("property.next_visit_by") == "2026-08-28"
+    expect dates_of(wes, path, 1) == "2025-01-01 2026-03-01 2026-08-28"
+    expect dates_of(wes, path, 2) == "2025-01-01 null 2027-01-01"
+    expect credited(wes, walk) == [0, 1] and credited(wes, flight) == [1, 2]
+
+    expect revise(ada, path, [square(2, "interior", "open", needs_foot: false)]).status() == 201
+    expect dates_of(wes, path, 2) == "2025-01-01 2026-09-01 2028-08-31"
+
+    // Land is added to the west.
+    strip = square(-1, "boundary", "open")
+    expect revise(ada, path, [strip], since: "2026-06-01").status() == 201
+    expect dates_of(wes, path, -1) == "2026-06-01 null 2027-06-01"
+    expect of_cells(wes, path, "monitored_from") == "2025-01-01 2025-01-01 2025-01-01 2026-06-01"
+    expect credited(wes, wes.post("{path}/walks", walk_body("2026-05-31", 50, [(-50, -50)]))) == [0]
+
+    // Two cells leave, and come back.
+    smaller = revise(ada, path, [], [-1, 1])
+    expect smaller.int_at("property.cell_count") == 2
+    expect smaller.text_at("property.next_visit_by") == "2027-05-31"
+    expect wes.get("{path}/cells/1/0").status() == 404
+    expect counts(revise(ada, path, [strip, barn], since: "2026-12-01")) == [2, 0, 0]
+    expect dates_of(wes, path, -1) == "2026-06-01 null 2027-06-01"
+    expect dates_of(wes, path, 1) == "2025-01-01 2026-03-01 2026-08-28"
+
+    (before, field) = (wes.get("{path}/cells").body, square(3, "interior", "open"))
+    for refused in [
+      revise(ada, path, [field], [9]),
+      revise(ada, path, [square(2, "interior", "thicket")], [2]),
+      revise(ada, path, [fence]),
+      revise(ada, path, [], [-1, 0, 1, 2]),
+      revise(ada, path, [field], since: "2024-12-31"),
+      revise(ada, path, [square(-65_536, "interior", "open")]),
+    ] {
+      expect refused.status() == 400
+    }
+
+    expect revise(wes, path, [field]).status() == 403
+    expect wes.get("{path}/cells").body == before
+
+    // The barn moves from one parcel to the other.
+    division = divide(ada, path, [[-1, 0], [1, 2]])
+    (west, east) = (parcel_path(division, 0), parcel_path(division, 1))
+    (too_late, too_soon) = (revise(ada, path, [field]), revise(ada, west, [barn]))
+    expect too_late.status() == 409 and too_late.text_at("error") == "divided"
+    expect too_soon.status() == 409 and too_soon.text_at("error") == "taken"
+    expect visit_dates(wes, "{west}/visits") == "2026-05-31 2026-03-01"
+    expect revise(ada, east, [], [1]).status() == 201 and revise(ada, west, [barn]).status() == 201
+    expect dates_of(wes, west, 1) == "2025-01-01 2026-03-01 2026-08-28"
+    expect visit_dates(wes, "{west}/visits") == "2026-09-01 2026-05-31 2026-03-01"
+    expect dates_of(wes, west, -1) == "2026-06-01 null 2027-06-01"
+
+    // The flight doesn't fill the gap that a withdrawal leaves.
+    expect withdraw(ada, walk).status() == 200
+    expect dates_of(wes, west, 1) == "2025-01-01 null 2025-06-30"
+    expect wes.get(west).text_at("next_visit_by") == "2025-06-30"
+    expect dates_of(wes, west, 0) == "2025-01-01 2026-05-31 2027-05-31"
+    expect credited(wes, wes.post("{west}/walks", walk_body("2026-06-01", 50, [(-50, -50)])))
+      == [-1, 0]
+  })
+}
+
+test "a revision that makes no sense is refused, with the field at fault" with scenarios {
+  with_server(() => {
+    ada = log_in("ada")
+    (path, field) = (map_farm(ada), square(4, "interior", "open"))
+    for (reply, at_fault) in [
+      (ada.post("{path}/revisions", "\{\"cells\": [{field}]}"), "reason"),
+      (ada.post("{path}/revisions", "\{\"reason\": \" \", \"cells\": [{field}]}"), "reason"),
+      (revise(ada, path, [field], since: "2027-03-02"), "monitored_from"),
+      (revise(ada, path, [], [0], since: "2026-12-31"), "monitored_from"),
+      (revise(ada, path, [], [4]), "release"),
+      (revise(ada, path, [], [65_536]), "release[0].column"),
+    ] {
+      expect reply.status() == 400 and reply.text_at("field") == at_fault
+    }
+
+    expect revise(ada, path, []).text_at("message") == "this revision changes nothing"
+    expect revise(ada, path, [field, field]).text_at("message") == "column 4, row 0 is named twice"
+    expect revise(ada, "/properties/none", [field]).status() == 404
+    expect of_cells(ada, path, "column") == "0 1 2 3"
+  })
+}
+
+test "an added cell is monitored from today, or from its map's start if that's later"
+    with scenarios {
+  with_server(() => {
+    ada = log_in("ada")
+    wait(2h)  // It's now 2 March in the earliest time zone.
+    for (mapped, expected) in [("2027-01-01", "2027-03-01"), ("2027-03-02", "2027-03-02")] {
+      path =
+        "/properties/" + ada.post("/properties", farm.replace("2027-01-01", mapped)).text_at("id")
+      expect revise(ada, path, [square(4, "interior", "open")]).status() == 201
+      expect dates_of(ada, path, 4).starts_with(expected)
+    }
+  })
+}
+
 // ## Every route
 
 // Everyone who is let in shares everything, so a "customer" here is only a set of roles.
@@ -929,6 +1100,13 @@ fn set_up_people(name: Str) -> Customer {
   parcel = parcel_path(divide(staff, path, [[0, 1], [2, 3]]), 0)
   expect steward.get("{parcel}/cells/0/0").status() == 200
   expect staff.patch(parcel, `{"owner": "Kim"}`).status() == 200
+  added = [
+    square(-1, "building", "open"),
+    square(-2, "boundary", "thicket"),
+    square(-3, "interior", "woods", needs_foot: false),
+  ]
+
+  expect revise(staff, parcel, added, [1]).status() == 201
   expect staff.delete(map_farm(staff)).status() == 204
   former = let_in("{name}-former", "admin")
   expect set_role(log_in("ada"), "{name}-former", "waiting").status() == 200

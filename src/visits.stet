@@ -90,7 +90,7 @@ fn show(_: Steward, request: Request, id: Str) -> VisitDetails {
 data VisitList { visits: List<VisitView>, next: Text? }
 VisitList is Json { writes_null = true }
 
-// A parcel inherits the earlier visits that were credited with any of its cells.
+// A parcel also lists any other visit that was credited with a cell that it has now.
 fn list(_: Steward, request: Request, id: Str, paging: Paging) -> VisitList {
   database.read(request, state => {
     property = error.found(state.properties.get(id))
@@ -137,7 +137,7 @@ fn add_visit(
 ) -> Response {
   day = days.past_day("date", date, Clock.now())
 
-  // This goes around again only if staff have just changed the sight distances.
+  // This goes around again only if staff have just changed the sight distances or the map.
   loop {
     surveyed = measure(request, id, day, evidence)
     return save_visit(steward, request, id, notes, surveyed) catch e {
@@ -191,11 +191,11 @@ pub fn measure(request: Request, id: Str, day: Day, evidence: Evidence) -> Surve
   })
 }
 
-fn caller_name(tx: Tx) -> Text {
+pub fn caller_name(tx: Tx) -> Text {
   tx.members.get(tx.user_id)?.name else panic("a signed-in caller is a member")
 }
 
-type Reason = Notes where not it.is_blank(), "can't be blank"
+pub type Reason = Notes where not it.is_blank(), "can't be blank"
 data NewWithdrawal is Json { reason: Reason }
 
 fn withdraw(caller: Staff<Text>, request: Request, id: Str, new: NewWithdrawal) -> Response {

@@ -1,0 +1,107 @@
+// The routes that revise a property's map, and show what each revision did.
+import error
+import json { Json }
+import time
+import server/http { Created, Reply, Request, Response, Staff }
+import server/verbs { Verbs }
+import ./days
+import ./grid { Spot }
+import ./land { max_cells, BadRevision, Proposal }
+import ./properties { MappedCells, PropertyView }
+import ./state { database, Order, Revision, Taken }
+import ./visits { caller_name, Reason }
+
+pub fn add_routes(edit router: http.Router<Text>) {
+  // This may replace a whole map, and looks through all that's stored for the same land.
+  router.with(http.Options { max_body: 6_000_000, cpu: 10s }, group => {
+    group.write("POST /properties/:id/revisions", revise)
+  })
+}
+
+data RevisionView is Json {
+  id: Text,
+  property: Text,
+  by: Text,
+  at: Moment,
+  reason: Text,
+  added: Int,
+  changed: Int,
+  released: Int,
+}
+
+fn view(id: Str, revision: Revision) -> RevisionView {
+  Revision { property, by, at, reason, changes, .. } = revision
+  added = changes.count((_, change) => change.before is none)
+  released = changes.count((_, change) => change.after is none)
+  RevisionView {
+    id,
+    property,
+    by,
+    at,
+    reason,
+    added,
+    changed: changes.size - added - released,
+    released,
+  }
+}
+
+type ReleasedCells = List<Spot> where it.size <= max_cells
+
+data NewRevision is Json {
+  reason: Reason,
+  cells: MappedCells = [],
+  release: ReleasedCells = [],
+  monitored_from: time.Date?,
+}
+
+data Revised is Json { revision: RevisionView, property: PropertyView }
+
+fn revise(caller: Staff<Text>, request: Request, id: Str, new: NewRevision) -> Response {
+  database.write(request, caller, (state, tx) => {
+    today = days.today(tx.now)
+    earliest = error.found(state.properties.get(id)).land().monitored_from
+    monitored_from = match new.monitored_from {
+      some(date) => days.past_day("monitored_from", date, tx.now)
+      none => max(today, earliest)  // A map drawn in a time zone ahead of UTC may start tomorrow.
+    }
+
+    proposal = Proposal { cells: new.cells, release: new.release, monitored_from }
+    order = Order { property: id, by: caller_name(tx), at: tx.now, reason: new.reason }
+    revision_id = tx.new_id()
+    (revision, property) = state.revise(revision_id, order, proposal) catch e {
+      fail match e {
+        BadRevision(problem) => revision_error(problem)
+        Taken(taken) => taken_error(taken.spot)
+        error.Error(other) => other
+      }
+    }
+
+    reply = Revised {
+      revision: view(revision_id, revision),
+      property: properties.view(id, property, today),
+    }
+
+    Created(reply).respond()
+  })
+}
+
+fn revision_error(problem: BadRevision) -> error.Error {
+  match problem {
+    :too_early =>
+      error.with_field(error.bad_request("that date is before monitoring began"), "monitored_from")
+    :repeated(spot) => error.bad_request("column {spot.column}, row {spot.row} is named twice")
+    :not_mapped(spot) => error.with_field(
+      error.bad_request("column {spot.column}, row {spot.row} isn't in this property"),
+      "release",
+    )
+    :no_change => error.bad_request("this revision changes nothing")
+    :no_cells =>
+      error.with_field(error.bad_request("a property needs at least one cell"), "release")
+    :too_many_cells =>
+      error.with_field(error.bad_request("a property can't have over 20,000 cells"), "cells")
+  }
+}
+
+fn taken_error(spot: Spot) -> error.Error {
+  error.conflict("column {spot.column}, row {spot.row} is in another parcel", code: "taken")
+}
