@@ -1036,6 +1036,44 @@ test "a farm gains a barn and some land, and then a lot line moves" with scenari
     expect dates_of(wes, west, 0) == "2025-01-01 2026-05-31 2027-05-31"
     expect credited(wes, wes.post("{west}/walks", walk_body("2026-06-01", 50, [(-50, -50)])))
       == [-1, 0]
+
+    kill()
+    start([])
+    listed = wes.get("{path}/revisions")
+    expect List.filled_by(listed.int_at("revisions.size"), i => counts(listed, "revisions.{i}"))
+      == [[2, 0, 0], [0, 0, 2], [1, 0, 0], [0, 1, 0], [0, 2, 0]]
+    expect [west, east].all(parcel => wes.get("{parcel}/revisions").int_at("revisions.size") == 1)
+
+    second = wes.get("/revisions/{listed.text_at("revisions.1.id")}")
+    expect second.json_at("revision") == smaller.json_at("revision")
+    expect second.text_at("revision.by") == "ada" and second.int_at("changes.size") == 2
+    expect second.json_at("changes.0")
+      == `{"column":-1,"row":0,"before":`
+        + `{"feature":"boundary","terrain":"open","needs_foot":true},"after":null}`
+    expect second.json_at("changes.1")
+      == `{"column":1,"row":0,"before":`
+        + `{"feature":"building","terrain":"woods","needs_foot":true},"after":null}`
+  })
+}
+
+test "a revision reads back as it was sent, until its map is deleted" with scenarios {
+  with_server(() => {
+    (sue, wes) = (let_in("sue", "staff"), let_in("wes", "steward"))
+    (path, other_farm) = (map_farm(sue), map_farm(sue))
+    field = square(4, "interior", "open")
+    (made, other) = (revise(sue, path, [field]), revise(sue, other_farm, [field]))
+    revision_path = "/revisions/{made.text_at("revision.id")}"
+    saved = wes.get(revision_path)
+    expect "/properties/" + saved.text_at("revision.property") == path
+    expect saved.text_at("revision.by") == "sue"
+      and saved.text_at("revision.reason") == "a new survey"
+    expect saved.text_at("revision.at").starts_with("2027-03-01T09:00")
+    expect saved.json_at("changes.0.before") == "null"
+    expect made.json_at("property") == wes.get(path).body
+
+    expect sue.delete(path).status() == 204
+    expect wes.get(revision_path).status() == 404 and wes.get("{path}/revisions").status() == 404
+    expect wes.get("/revisions/{other.text_at("revision.id")}").status() == 200
   })
 }
 
@@ -1106,7 +1144,8 @@ fn set_up_people(name: Str) -> Customer {
     square(-3, "interior", "woods", needs_foot: false),
   ]
 
-  expect revise(staff, parcel, added, [1]).status() == 201
+  revision = revise(staff, parcel, added, [1]).text_at("revision.id")
+  expect steward.get("/revisions/{revision}").status() == 200
   expect staff.delete(map_farm(staff)).status() == 204
   former = let_in("{name}-former", "admin")
   expect set_role(log_in("ada"), "{name}-former", "waiting").status() == 200

@@ -4,14 +4,19 @@ import json { Json }
 import time
 import server/http { Created, Reply, Request, Response, Staff }
 import server/verbs { Verbs }
+import ./access { Steward }
 import ./days
 import ./grid { Spot }
-import ./land { max_cells, BadRevision, Proposal }
+import ./land { max_cells, BadRevision, Feature, Mapping, Proposal, Terrain }
+import ./paging { Paging }
 import ./properties { MappedCells, PropertyView }
 import ./state { database, Order, Revision, Taken }
 import ./visits { caller_name, Reason }
 
 pub fn add_routes(edit router: http.Router<Text>) {
+  router.read("GET /properties/:id/revisions", list)
+  router.read("GET /revisions/:id", show)
+
   // This may replace a whole map, and looks through all that's stored for the same land.
   router.with(http.Options { max_body: 6_000_000, cpu: 10s }, group => {
     group.write("POST /properties/:id/revisions", revise)
@@ -43,6 +48,46 @@ fn view(id: Str, revision: Revision) -> RevisionView {
     changed: changes.size - added - released,
     released,
   }
+}
+
+data RevisionList { revisions: List<RevisionView>, next: Text? }
+RevisionList is Json { writes_null = true }
+
+fn list(_: Steward, request: Request, id: Str, paging: Paging) -> RevisionList {
+  database.read(request, state => {
+    _ = error.found(state.properties.get(id))
+    page = state.revisions_of(id).page(paging.from, paging.limit, view)
+    RevisionList { revisions: page.items, next: page.next }
+  })
+}
+
+data MappingView { feature: Feature, terrain: Terrain, needs_foot: Bool }
+
+fn view_of_side(side: Mapping?) -> MappingView? {
+  Mapping { feature, terrain, needs_foot, .. } = try side
+  MappingView { feature, terrain, needs_foot }
+}
+
+data ChangeView { column: Int, row: Int, before: MappingView?, after: MappingView? }
+ChangeView is Json { writes_null = true }
+
+data RevisionDetails is Json { revision: RevisionView, changes: List<ChangeView> }
+
+fn show(_: Steward, request: Request, id: Str) -> RevisionDetails {
+  database.read(request, state => {
+    revision = error.found(state.revisions.get(id))
+    changes = revision.changes.map((spot, change) => ChangeView {
+      column: spot.column,
+      row: spot.row,
+      before: view_of_side(change.before),
+      after: view_of_side(change.after),
+    })
+
+    RevisionDetails {
+      revision: view(id, revision),
+      changes: changes.sorted_by(it => (it.column, it.row)),
+    }
+  })
 }
 
 type ReleasedCells = List<Spot> where it.size <= max_cells
