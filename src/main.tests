@@ -1113,6 +1113,69 @@ test "an added cell is monitored from today, or from its map's start if that's l
   })
 }
 
+test "a walk is credited by the map that stands when it's saved" with scenarios {
+  with_server(() => {
+    ada = log_in("ada")
+    path = map_farm(ada)
+    replies = simulate(only: [], () => tasks.map_index(2, i => {
+      if i == 0 {
+        revise(ada, path, [square(4, "boundary", "open")], [0], since: "2027-01-01")
+      } else {
+        ada.post("{path}/walks", walk_body("2027-03-01", 50, [(0, 500)]))
+      }
+    }))
+
+    // The revision's count of overdue cells shows which of the two was saved first.
+    outcome = (replies[0].int_at("property.overdue_count"), credited(ada, replies[1]))
+    expect outcome == (1, [0, 1, 2, 3]) or outcome == (3, [1, 2, 3, 4])
+    expect visit_dates(ada, "{path}/visits") == "2027-03-01"
+  })
+}
+
+test "a flight and a withdrawal don't date a cell that's just come to need a walk" with scenarios {
+  with_server(() => {
+    ada = log_in("ada")
+    path = map_farm(ada)
+    _ = walk_to(ada, path, "2027-02-01", 2)
+    mistake = walk_to(ada, path, "2027-02-03", 2)
+    replies = simulate(only: [], () => tasks.map_index(3, i => match i {
+      0 => revise(ada, path, [square(2, "building", "woods")])
+      1 => photograph(ada, path, "2027-02-02", 0, 400)
+      else => withdraw(ada, mistake)
+    }))
+
+    expect replies.map(reply => reply.status()) == [201, 201, 200]
+    expect of_cells(ada, path, "last_seen") == "null null 2027-02-01 null"
+  })
+}
+
+test "of two parcels that add a cell at once, one gets it" with scenarios {
+  with_server(() => {
+    (ada, field) = (log_in("ada"), square(4, "interior", "open"))
+    division = divide(ada, map_farm(ada), [[0, 1], [2, 3]])
+    parcels = [0, 1].map(i => parcel_path(division, i))
+    replies = simulate(only: [], () => tasks.map_index(2, i => revise(ada, parcels[i], [field])))
+    outcome = (replies.map(reply => reply.status()), parcels.map(it => of_cells(ada, it, "column")))
+    expect outcome == ([201, 409], ["0 1 4", "2 3"]) or outcome == ([409, 201], ["0 1", "2 3 4"])
+  })
+}
+
+test "whatever fails, a revision is saved with its record or not at all, and only once"
+    with scenarios {
+  with_server(() => {
+    ada = log_in("ada")
+    (path, retrying) = (map_farm(ada), ada.with_header("idempotency-key", "k"))
+    field = square(4, "interior", "open")
+    reply = simulate(() => revise(retrying, path, [field], [0]))
+    outcome = (of_cells(ada, path, "column"), ada.get("{path}/revisions").int_at("revisions.size"))
+    expect outcome == ("1 2 3 4", 1)
+      or (outcome == ("0 1 2 3", 0) and reply.end is not :status(201))
+
+    expect revise(retrying, path, [field], [0]).status() == 201
+    expect ada.get("{path}/revisions").int_at("revisions.size") == 1
+  })
+}
+
 // ## Every route
 
 // Everyone who is let in shares everything, so a "customer" here is only a set of roles.
