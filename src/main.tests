@@ -8,7 +8,7 @@ import server/scenarios {
   Reply, TestClient, anonymous, as_user, day, kill, power_loss, start, wait,
 }
 import server/two_worlds
-import ./model { Intervals, Lot, Model, Place, Report, Sights, date }
+import ./model { Intervals, Lot, Model, Place, Report, Sights, Square, date, square_at }
 
 fn with_server(scenario: fn()) {
   scenarios.run(main, settings: ["ADMIN_NAME=ada", "ADMIN_PASSWORD=ada password"], scenario)
@@ -1245,6 +1245,22 @@ type Pick = Int where 0 <= it <= 4
 // The furthest back is before monitoring began.
 type DaysAgo = Int where 0 <= it <= 11
 
+type Third = Int where 0 <= it <= 2
+data Kind { feature: Third, terrain: Third, needs_foot: Bool }
+
+fn Kind.at(self, place: Place) -> Square {
+  Square {
+    column: place.column,
+    row: place.row,
+    feature: ["boundary", "building", "interior"][@feature],
+    terrain: ["open", "woods", "thicket"][@terrain],
+    needs_foot: @needs_foot,
+  }
+}
+
+// A place with no kind is released.
+type Edits = List<(Place, Kind?)> where it.size <= 4
+
 type Step =
   | map
   | walk(Pick, DaysAgo, Place, Place)
@@ -1252,18 +1268,21 @@ type Step =
   | withdraw(Pick)
   | divide(Pick, Place)
   | amend(Pick, Intervals, Sights)
+  | revise(Pick, DaysAgo?, Edits)
+  | move(Pick, DaysAgo, Place, Kind)
   | delete(Pick)
   | wait_a_day
   | restart
 
 type Steps = List<Step> where 12 <= it.size <= 30
 
-// The server and the model, side by side. `lots` and `visits` are the server's ids for the model's.
+// The server and the model, side by side. The lists have the server's ids for the model's numbers.
 type Trial {
   ada: TestClient,
   plain: Model = Model {},
   lots: List<Text> = [],
   visits: List<Text> = [],
+  revisions: List<Text> = [],
 }
 
 fn picked(pick: Pick, among: [Text]) -> Int { among.size - 1 - pick % among.size }
@@ -1288,7 +1307,7 @@ fn Trial.take_step(edit self, step: Step) {
       (lot, route) = (picked(pick, @lots), model.route(first, last))
       places = @plain.lots[lot].seen_from(route)
       @report(
-        Report { lot, day: @plain.today - ago, places },
+        Report { lot, day: @plain.today - ago, is_walk: true, places },
         "walks",
         json.object().put("routes", [route]),
       )
@@ -1297,7 +1316,7 @@ fn Trial.take_step(edit self, step: Step) {
       (lot, photo) = (picked(pick, @lots), model.photograph(first, last))
       places = @plain.lots[lot].seen_in(photo)
       @report(
-        Report { lot, day: @plain.today - ago, places },
+        Report { lot, day: @plain.today - ago, is_walk: false, places },
         "flights",
         json.object().put("photographs", [photo]),
       )
@@ -1315,6 +1334,16 @@ fn Trial.take_step(edit self, step: Step) {
       if @expect_status(lot, @ada.patch(@path(lot), body.finish()), 200) {
         @plain.lots[lot] = Lot { ..@plain.lots[lot], intervals, sights }
       }
+    }
+    :revise(pick, ago, edits) => {
+      given = edits.filter_map(((place, kind)) => kind.map(it => it.at(place)))
+      release = edits.filter(((_, kind)) => kind is none).map(((place, _)) => place)
+      @revise(picked(pick, @lots), given, release, ago)
+    }
+    :move(pick, ago, place, kind) => {
+      lot = picked(pick, @lots)
+      if @plain.holder(lot, place) is some(holder) { @revise(holder, [], [place], none) }
+      @revise(lot, [kind.at(place)], [], ago)
     }
     :delete(pick) => {
       lot = picked(pick, @lots)
@@ -1350,8 +1379,18 @@ fn Trial.map(edit self) {
   @plain.lots.push(lot)
 }
 
-fn Trial.report(edit self, report: Report, kind: Str, take evidence: json.Writer) {
-  lot = report.lot
+fn Trial.revise(edit self, lot: Int, given: [Square], release: [Place], ago: DaysAgo?) {
+  since = @plain.today - (ago else 0)
+  var body = json.object().put("reason", "a survey").put("cells", given).put("release", release)
+  if ago is not none { body = body.put("monitored_from", date(since)) }
+  reply = @ada.post("{@path(lot)}/revisions", body.finish())
+  status = @plain.revise(lot, given, release, since)
+  if @expect_status(lot, reply, status) { @revisions.push(reply.text_at("revision.id")) }
+}
+
+fn Trial.report(edit self, take report: Report, kind: Str, take evidence: json.Writer) {
+  (lot, visited) = (report.lot, report.day)
+  report.places.retain(place => @plain.start(lot, place) <= visited)
   reply = @ada.post("{@path(lot)}/{kind}", evidence.put("date", date(report.day)).finish())
   if @expect_status(lot, reply, if report.day < model.monitored_from { 400 } else { 201 }) {
     @visits.push(reply.text_at("visit.id"))
@@ -1393,7 +1432,18 @@ data SentProperty is Json {
   next_visit_by: time.Date,
 }
 
-data SentCell is Json { column: Int, row: Int, last_seen: time.Date?, due: time.Date }
+data SentKind is Json { feature: Text, terrain: Text, needs_foot: Bool }
+data SentChange is Json { column: Int, row: Int, before: SentKind?, after: SentKind? }
+data SentRevision is Json { id: Text, added: Int, changed: Int, released: Int }
+
+data SentCell is Json {
+  column: Int,
+  row: Int,
+  monitored_from: time.Date,
+  last_seen: time.Date?,
+  due: time.Date,
+}
+
 data SentPatch is Json { due: time.Date, days_overdue: Int, needs_foot: Bool, cells: Set<Place> }
 data SentWithdrawal is Json {}
 
@@ -1448,13 +1498,15 @@ fn Trial.compare_visits(self, path: Str, expected: [Int]) {
 
 fn Trial.compare_cells(self, lot: Int) {
   squares = @plain.lots[lot].squares
-  expect items_of<SentCell>(@ada.get("{@path(lot)}/cells"), "cells")
-    == squares.map(square => SentCell {
-      column: square.column,
-      row: square.row,
-      last_seen: @plain.last_seen(lot, square).map(seen => date(seen)),
-      due: date(@plain.due(lot, square)),
-    })
+  reply = @ada.get("{@path(lot)}/cells")
+  expect items_of<Square>(reply, "cells") == squares
+  expect items_of<SentCell>(reply, "cells") == squares.map(square => SentCell {
+    column: square.column,
+    row: square.row,
+    monitored_from: date(@plain.start(lot, square.place())),
+    last_seen: @plain.last_seen(lot, square).map(seen => date(seen)),
+    due: date(@plain.due(lot, square)),
+  })
 
   for square in squares {
     @compare_visits(
@@ -1462,6 +1514,40 @@ fn Trial.compare_cells(self, lot: Int) {
       @plain.history(lot, square.place()),
     )
   }
+}
+
+fn kind_at(squares: [Square], place: Place) -> SentKind? {
+  Square { feature, terrain, needs_foot, .. } = try square_at(squares, place)
+  SentKind { feature, terrain, needs_foot }
+}
+
+fn changes_of(revised: model.Revised) -> List<SentChange> {
+  places = Set.of((revised.before + revised.after).map(square => square.place())).keys()
+  sides = places.map(place => SentChange {
+    column: place.column,
+    row: place.row,
+    before: kind_at(revised.before, place),
+    after: kind_at(revised.after, place),
+  })
+
+  sides.filter(it => it.before != it.after).sorted_by(it => (it.column, it.row))
+}
+
+fn Trial.compare_revisions(self, lot: Int) {
+  var expected = List<SentRevision>()
+  for i, revised in reverse @plain.revisions {
+    if revised.lot != lot { continue }
+    changes = changes_of(revised)
+    expect items_of<SentChange>(@ada.get("/revisions/{@revisions[i]}"), "changes") == changes
+    expected.push(SentRevision {
+      id: @revisions[i],
+      added: changes.count(it => it.before is none),
+      changed: changes.count(it => it.before is not none and it.after is not none),
+      released: changes.count(it => it.after is none),
+    })
+  }
+
+  expect @list<SentRevision>("{@path(lot)}/revisions", "revisions") == expected
 }
 
 // Patches that were due on the same day may come in either order.
@@ -1498,6 +1584,7 @@ fn compare_with_model(steps: [Step]) {
   for lot, Lot { fate, .. } in plain.lots {
     if fate != :deleted {
       trial.compare_visits("{trial.path(lot)}/visits", plain.visits(lot))
+      trial.compare_revisions(lot)
     }
   }
 

@@ -1,6 +1,7 @@
 // A plain model of the service, written from SPEC.md and NOTES.md, and sharing no code with it. It
 // only remembers what was reported, and works out each date and list from that when it's asked.
-// Its days count from 2027-03-01, and its properties and visits are numbered as they're added.
+// Its days count from 2027-03-01, and its properties, visits and revisions are numbered as they're
+// added.
 import json { Json }
 import time
 
@@ -8,7 +9,7 @@ pub fn date(day: Int) -> time.Date { time.Date.from_day_number(20_878 + day) }
 
 pub const monitored_from = -10
 
-pub type Column = Int where 0 <= it <= 3
+pub type Column = Int where -1 <= it <= 3
 pub type Row = Int where 0 <= it <= 2
 pub data Place is Json { column: Column, row: Row }
 
@@ -100,12 +101,72 @@ pub fn Lot.seen_in(self, photo: Rectangle) -> List<Place> {
   seen.map(square => square.place())
 }
 
-pub data Report { lot: Int, day: Int, places: List<Place>, is_withdrawn: Bool = false }
+pub data Report {
+  lot: Int,
+  day: Int,
+  is_walk: Bool,
+  places: List<Place>,
+  is_withdrawn: Bool = false,
+}
 
-pub data Model { today: Int = 0, lots: List<Lot> = [], reports: List<Report> = [] }
+// A lot's squares on each side of one revision, and the day that it gave for added ones.
+pub data Revised { lot: Int, before: List<Square>, after: List<Square>, since: Int }
 
-fn Model.comes_from(self, lot: Int, other: Int) -> Bool {
-  lot == other or (@lots[lot].parent is some(parent) and @comes_from(parent, other))
+pub fn square_at(squares: [Square], place: Place) -> Square? {
+  squares.first_where(square => square.place() == place)
+}
+
+pub data Model {
+  today: Int = 0,
+  lots: List<Lot> = [],
+  reports: List<Report> = [],
+  revisions: List<Revised> = [],
+}
+
+fn Model.original(self, lot: Int) -> Int {
+  if @lots[lot].parent is some(parent) { @original(parent) } else { lot }
+}
+
+fn Model.are_related(self, lot: Int, other: Int) -> Bool { @original(lot) == @original(other) }
+
+// The current parcel of this lot's original map that has a place, if any does.
+pub fn Model.holder(self, lot: Int, place: Place) -> Int? {
+  List.filled_by(@lots.size, i => i).first_where(other => {
+    @are_related(lot, other)
+      and @lots[other].fate == :monitored
+      and square_at(@lots[other].squares, place) is not none
+  })
+}
+
+// Goes by the first time that a place was in any part of this lot's original map.
+pub fn Model.start(self, lot: Int, place: Place) -> Int {
+  if square_at(farm_squares(), place) is not none { return monitored_from }
+  first = @revisions.first_where(
+    it => @are_related(lot, it.lot) and square_at(it.after, place) is not none
+  )
+  first?.since else panic("only a revision adds a square")
+}
+
+// Returns the status that it should get, and only revises the lot if that's 201.
+pub fn Model.revise(edit self, lot: Int, given: [Square], release: [Place], since: Int) -> Int {
+  before = copy @lots[lot].squares
+  named = given.map(square => square.place()) + release
+  added = given.filter(square => square_at(before, square.place()) is none)
+  kept = before.filter(square => not release.has(square.place()))
+  after = kept.map(square => square_at(given, square.place()) else square) + added
+  is_bad = Set.of(named).size < named.size
+    or release.any(place => square_at(before, place) is none)
+    or after == before
+    or after.is_empty()
+    or since < monitored_from
+  if is_bad { return 400 }
+  if added.any(square => @holder(lot, square.place()) is not none) { return 409 }
+  if @lots[lot].fate == :monitored {
+    @lots[lot].squares = after
+    @revisions.push(Revised { lot, before, after, since })
+  }
+
+  201
 }
 
 // The newest come first, and within a day, the last to be reported.
@@ -115,26 +176,26 @@ fn Model.reports_where(self, keeps: fn(Report) -> Bool) -> List<Int> {
 }
 
 pub fn Model.history(self, lot: Int, place: Place) -> List<Int> {
-  @reports_where(report => @comes_from(lot, report.lot) and report.places.has(place))
+  @reports_where(report => @are_related(lot, report.lot) and report.places.has(place))
 }
 
 pub fn Model.visits(self, lot: Int) -> List<Int> {
   @reports_where(
     report => report.lot == lot
       or (@lots[lot].fate == :monitored
-        and @comes_from(lot, report.lot)
+        and @are_related(lot, report.lot)
         and @lots[lot].squares.any(square => report.places.has(square.place())))
   )
 }
 
 pub fn Model.last_seen(self, lot: Int, square: Square) -> Int? {
   standing = @history(lot, square.place()).filter(i => not @reports[i].is_withdrawn)
-  standing.map(i => @reports[i].day).max()
+  standing.filter(i => @reports[i].is_walk or not square.needs_foot).map(i => @reports[i].day).max()
 }
 
 pub fn Model.due(self, lot: Int, square: Square) -> Int {
   intervals = @lots[lot].intervals
-  (@last_seen(lot, square) else monitored_from) + match square.feature {
+  (@last_seen(lot, square) else @start(lot, square.place())) + match square.feature {
     "boundary" => intervals.boundary
     "building" => intervals.building
     else => intervals.interior
