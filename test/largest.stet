@@ -98,6 +98,21 @@ fn division() -> Text {
   "\{\"parcels\": {parcels}}"
 }
 
+// A whole map's worth of cells, as far southwest as they can be.
+fn far_spot(i: Int) -> Text {
+  "\"column\": {i % columns - 65_535}, \"row\": {i / columns - 65_535}"
+}
+
+// Releases every cell of a full map and adds as many others, with the longest reason.
+fn replacement(given: fn(Int) -> Text, released: fn(Int) -> Text) -> Text {
+  mapped = list_of(cells, i => {
+    "\{{given(i)}, \"feature\": \"interior\", \"terrain\": \"thicket\", \"needs_foot\": false}"
+  })
+
+  release = list_of(cells, i => "\{{released(i)}}")
+  "\{\"reason\": \"{"x".repeat(10_000)}\", \"cells\": {mapped}, \"release\": {release}}"
+}
+
 // Changes a sight distance while the slowest walk is being measured, and keeps writing until that's
 // saved. `usual` is how long the walk takes by itself, and no write may wait for half of that.
 fn write_during_walk(api: web.Client, id: Str, usual: Duration) {
@@ -156,6 +171,11 @@ fn main() {
     post(wes, "fullest walk", "/properties/{id}/walks", fullest_walk()).at("visit").at("id").text()
   check_count(get(api, "visit", "/visits/{visit}").at("credited").items().count(), cells)
 
+  _ = post(api, "revision", "/properties/{id}/revisions", replacement(far_spot, spot))
+  restored = post(api, "second revision", "/properties/{id}/revisions", replacement(spot, far_spot))
+  revision = restored.at("revision").at("id").text()
+  check_count(restored.at("revision").at("added").int(), cells)
+
   divided = post(api, "division", "/properties/{id}/division", division())
   first = divided.at("parcels").item(0).at("id").text()
   _ = post(api, "withdrawal", "/visits/{visit}/withdrawal", `{"reason": "a test"}`)
@@ -167,6 +187,11 @@ fn main() {
   check_count(count_head_admins(api), 0)
   check_count(get(api, "list", "/properties?limit=200").at("properties").items().count(), columns)
   check_count(get(api, "visits", "/properties/{first}/visits").at("visits").items().count(), 2)
+  check_count(
+    get(api, "revisions", "/properties/{id}/revisions").at("revisions").items().count(),
+    2,
+  )
+  check_count(get(api, "changes", "/revisions/{revision}").at("changes").items().count(), 2 * cells)
   history = get(api, "history", "/properties/{first}/cells/0/0")
   if history.at("cell").at("last_seen").text() != "2020-05-01" { panic("the withdrawal is lost") }
 
