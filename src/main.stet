@@ -55,7 +55,11 @@ fn main() {
 
   // Check the settings first, since opening the data may upgrade it, and that can't be undone.
   http_config.validate(host)
-  with saved_state.Store = database.open() {
+
+  // A withdrawal rewrites each parcel that has one of its cells, and revisions let each of those
+  // grow to a full map. So the usual limit on one change could make a visit impossible to withdraw.
+  with saved_state.Store =
+      database.open(saved_state.Options { max_change_bytes: system.no_limit }) {
     members.add_admin_from_env("ADMIN_NAME", "ADMIN_PASSWORD", database, role: Role.admin.level)
     head = HeadAdmin(if admin_name is some(name) { database.members().by_name(name) } else { none })
     with settings.Given = settings.give(head) {
