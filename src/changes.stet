@@ -65,7 +65,11 @@ pub fn State.remove_map(edit self, id: Str) {
   claim if succeeds {
     every revision: Text {
       was = (old @revisions).row(revision)
-      identical(@revisions.row(revision), if was?.property == id { none } else { was })
+      if was?.property == id {
+        @revisions.row(revision) is none
+      } else {
+        identical(@revisions.row(revision), was)
+      }
     }
   }
 
@@ -76,7 +80,24 @@ pub fn State.remove_map(edit self, id: Str) {
     fail error.conflict("this property has a history, so it has to be kept", code: "has_history")
   }
 
-  for revision in @revisions_of(id).keys() { @revisions.remove(revision) }
+  own = @revisions_of(id).keys()
+  prove every revision: Text {
+    own.has(revision) == (@revisions.row(revision)?.property == id)
+  }
+
+  for done, revision in own {
+    invariant identical(@properties, old @properties) and identical(@visits, old @visits)
+    invariant every other: Text {
+      if own[..done].has(other) {
+        @revisions.row(other) is none
+      } else {
+        identical(@revisions.row(other), (old @revisions).row(other))
+      }
+    }
+
+    @revisions.remove(revision)
+  }
+
   @properties.remove(id)
 }
 
@@ -236,7 +257,26 @@ pub fn State.revise(edit self, id: Str, order: Order, proposal: Proposal) -> (Re
 
   changes = land.changes_since(was)
   spots = Set.of(changes.keys())
-  land.redate(spots, @dates_around(root, spots))
+  dates = @dates_around(root, spots)
+  spec undated = land
+  land.redate(spots, dates)
+  spec now = land
+  prove every spot: Spot { mapping_in(now, spot) == mapping_in(undated, spot) }
+  prove if @is_valid() {
+    every spot, cell in now.cells { @is_last_seen(root, spot, cell.needs_foot, cell.last_seen) }
+  } by {
+    prove every spot, cell in now.cells {
+      @is_last_seen(root, spot, cell.needs_foot, cell.last_seen)
+    } by {
+      if spots.has(spot) {
+        prove cell.last_seen == dates.of(spot, cell.needs_foot)
+      } else {
+        prove mapping_in(was, spot) == mapping_in(now, spot)
+        prove @has_right_date(order.property, spot)
+      }
+    }
+  }
+
   property.standing = :monitored(land)
 
   Order { by, at, reason, .. } = order
@@ -251,6 +291,10 @@ pub fn State.revise(edit self, id: Str, order: Order, proposal: Proposal) -> (Re
 
   @properties.put(order.property, property)
   @revisions.insert(id, revision)
+  prove if (old self).is_valid() { @is_valid() } by {
+    revision_keeps_valid(old self, self, id, revision, was, now)
+  }
+
   (revision, property)
 }
 

@@ -433,22 +433,32 @@ pub spec fn is_as_proposed(
   proposal: Proposal,
   starts: Map<Spot, Day>,
 ) -> Bool {
-  (every given in proposal.cells {
-    now.cells.get(given.spot()) is some(cell)
-      and is_as_given(cell, given)
-      and cell.monitored_from
-        == if was.cells.get(given.spot()) is some(earlier) {
-          earlier.monitored_from
-        } else {
-          some(starts.get(given.spot()) else proposal.monitored_from)
-        }
-  })
+  (every given in proposal.cells { is_placed(was, now.cells, given, proposal, starts) })
     and (every spot in proposal.release { not now.cells.has(spot) })
     and every spot: Spot {
       proposal.release.has(spot)
         or (any given in proposal.cells { given.spot() == spot })
         or now.cells.get(spot) == was.cells.get(spot)
     }
+}
+
+// Whether `cells` has one as it was given. It keeps its start if the land has it, or else gets any
+// that it had before it was released, or else the proposal's.
+spec fn is_placed(
+  was: Land,
+  cells: Map<Spot, Cell>,
+  given: MappedCell,
+  proposal: Proposal,
+  starts: Map<Spot, Day>,
+) -> Bool {
+  cells.get(given.spot()) is some(cell)
+    and is_as_given(cell, given)
+    and cell.monitored_from
+      == if was.cells.get(given.spot()) is some(earlier) {
+        earlier.monitored_from
+      } else {
+        some(starts.get(given.spot()) else proposal.monitored_from)
+      }
 }
 
 // `starts` has the first `monitored_from` of any cell that's coming back. This leaves the dates as
@@ -468,9 +478,24 @@ pub fn Land.revised(self, proposal: Proposal, starts: Map<Spot, Day>) -> Land {
     if not @cells.has(spot) { fail BadRevision.not_mapped(spot) }
   }
 
+  prove every i, given in proposal.cells { named[i] == given.spot() }
+  prove every i, spot in proposal.release { named[proposal.cells.size + i] == spot }
+  prove every given in proposal.cells { not proposal.release.has(given.spot()) }
   released = Set.of(proposal.release)
   var cells = @cells.filter((spot, _) => not released.has(spot))
-  for given in proposal.cells {
+  spec kept = cells.size
+  prove kept == @cells.count((spot, _) => not released.has(spot))
+  prove every spot: Spot { released.has(spot) == proposal.release.has(spot) }
+  prove kept == @cells.count((spot, _) => not proposal.release.has(spot))
+  for done, given in proposal.cells {
+    invariant every i in 0..done { is_placed(self, cells, proposal.cells[i], proposal, starts) }
+    invariant every spot, cell in cells { cell.last_seen == @cells.get(spot)?.last_seen }
+    invariant cells.size == kept + proposal.cells[..done].count(each => not @cells.has(each.spot()))
+    invariant every spot: Spot {
+      (any i in 0..done { proposal.cells[i].spot() == spot })
+        or cells.get(spot) == if released.has(spot) { none } else { @cells.get(spot) }
+    }
+
     MappedCell { feature, terrain, needs_foot, .. } = given
     spot = given.spot()
     cells[spot] = if @cells.get(spot) is some(was) {
@@ -481,6 +506,30 @@ pub fn Land.revised(self, proposal: Proposal, starts: Map<Spot, Day>) -> Land {
     }
   }
 
+  prove every spot in proposal.release { not cells.has(spot) }
+  prove if not proposal.release.is_empty() {
+    not cells.has(proposal.release[0]) and @cells.has(proposal.release[0])
+  }
+
+  prove if cells == @cells { proposal.release.is_empty() }
+  prove if cells == @cells {
+    every given in proposal.cells { is_already_so(self, given) }
+  }
+
+  prove if proposal.release.is_empty()
+      and every given in proposal.cells { is_already_so(self, given) } {
+    cells == @cells
+  } by {
+    prove every i in 0..proposal.cells.size {
+      cells.get(proposal.cells[i].spot()) == @cells.get(proposal.cells[i].spot())
+    }
+
+    prove every spot: Spot { cells.get(spot) == @cells.get(spot) }
+  }
+
+  prove cells.size
+    == @cells.count((spot, _) => not proposal.release.has(spot))
+      + proposal.cells.count(given => not @cells.has(given.spot()))
   if cells == @cells { fail BadRevision.no_change }
   if cells.is_empty() { fail BadRevision.no_cells }
   if cells.size > max_cells { fail BadRevision.too_many_cells }
@@ -526,7 +575,13 @@ pub fn Land.changes_since(self, was: Land) -> Map<Spot, Change> {
   claim are_changes_between(result, was, self)
 
   var changes = Map<Spot, Change>()
-  for spot in was.cells.keys() + @cells.keys() {
+  spots = was.cells.keys() + @cells.keys()
+  for done, spot in spots {
+    invariant every other: Spot {
+      changes.get(other)
+        == if spots[..done].has(other) { change_at(other, was, self) } else { none }
+    }
+
     (before, after) = (was.mapping_at(spot), @mapping_at(spot))
     if before != after { changes[spot] = Change { before, after } }
   }
@@ -536,10 +591,12 @@ pub fn Land.changes_since(self, was: Land) -> Map<Spot, Change> {
 
 // Whether these are all of the places where two maps differ, with what each map has there.
 pub spec fn are_changes_between(changes: Map<Spot, Change>, was: Land, now: Land) -> Bool {
-  every spot: Spot {
-    (before, after) = (mapping_in(was, spot), mapping_in(now, spot))
-    changes.get(spot) == if before == after { none } else { some(Change { before, after }) }
-  }
+  every spot: Spot { changes.get(spot) == change_at(spot, was, now) }
+}
+
+spec fn change_at(spot: Spot, was: Land, now: Land) -> Change? {
+  (before, after) = (mapping_in(was, spot), mapping_in(now, spot))
+  if before == after { none } else { Change { before, after } }
 }
 
 // ## Division

@@ -9,7 +9,7 @@ import ./access { Role }
 import ./days { Day }
 import ./grid { Spot }
 import ./land {
-  are_changes_between, are_fair_shares, are_mapped_alike, first_day, is_acceptable, is_as_proposed,
+  are_changes_between, are_fair_shares, are_mapped_alike, is_acceptable, is_as_proposed,
   is_credit_for, latest_days, mapping_in, time_runs_out, Cell, Change, Dates, Evidence, Land,
   Proposal, Sighting, Survey, Terms,
 }
@@ -217,9 +217,32 @@ fn State.released_around(self, root: Str, spots: Set<Spot>) -> Map<Spot, Day> {
   claim every spot in spots { @is_released_start(root, spot, result.get(spot)) }
 
   var starts = Map<Spot, Day>()
-  for id in @revisions.all_with_key(it => it.root, root).keys() {
+  ids = @revisions.all_with_key(it => it.root, root).keys()
+  prove every id: Text { ids.has(id) == (@revisions.row(id)?.root == root) }
+  for done, id in ids {
+    invariant every spot, start in starts {
+      any other: Text { @start_released(other, root, spot) == start }
+    }
+
+    invariant every i in 0..done {
+      every spot in spots {
+        starts.has(spot) or @start_released(ids[i], root, spot) is none
+      }
+    }
+
     revision = @revisions.get(id) else panic("it has just been found")
+    spec earlier = starts
     for spot, change in revision.changes {
+      invariant every other: Spot {
+        if spots.has(other)
+            and not _rest.has(other)
+            and @start_released(id, root, other) is some(start) {
+          starts.get(other) == start
+        } else {
+          starts.get(other) == earlier.get(other)
+        }
+      }
+
       if change.after is none and change.before is some(released) and spots.has(spot) {
         starts[spot] = released.monitored_from
       }
@@ -241,7 +264,12 @@ spec fn State.is_released_start(self, root: Str, spot: Spot, start: Day?) -> Boo
 fn State.taken_around(self, root: Str, id: Str, spots: Set<Spot>) -> Spot? {
   claim (result is none) == every spot in spots { @is_free_for(id, root, spot) }
 
-  for other in @monitored_around(root) {
+  parcels = @monitored_around(root)
+  for done, other in parcels {
+    invariant every i in 0..done {
+      every spot in spots { parcels[i] == id or @cell(parcels[i], spot) is none }
+    }
+
     if other == id { continue }
     parcel = @properties.get(other) else panic("it has just been found")
     :monitored(land) = parcel.standing else panic("only a monitored property is in that index")

@@ -123,13 +123,15 @@ spec fn State.clocks_never_restart(self) -> Bool {
 
 spec fn State.has_only_start(self, root: Str, spot: Spot, start: Day) -> Bool {
   (every id: Text {
-    if @root_of(id) == root and @land(id) is some(land) and land.cells.get(spot) is some(cell) {
-      first_day(land, cell) == start
-    }
+    if @root_of(id) == root and @start_in(id, spot) is some(current) { current == start }
   })
     and every id: Text {
       if @start_released(id, root, spot) is some(other) { other == start }
     }
+}
+
+spec fn State.start_in(self, id: Str, spot: Spot) -> Day? {
+  if @land(id) is some(land) { mapping_in(land, spot)?.monitored_from } else { none }
 }
 
 // A cell's `monitored_from`, if this revision released it from land that was mapped as `root`.

@@ -1,4 +1,4 @@
-// Why a visit, a withdrawal and a division keep the State valid.
+// Why a visit, a withdrawal, a revision and a division keep the State valid.
 part of state
 
 // Whether `visit` is the only visit that differs between two states.
@@ -50,7 +50,9 @@ spec fn only_redates(before: State, after: State) -> Bool {
     after.properties.row(id)?.root == before.properties.row(id)?.root
       and after.properties.row(id)?.parent == before.properties.row(id)?.parent
       and after.is_divided(id) == before.is_divided(id)
+      and after.land(id)?.monitored_from == before.land(id)?.monitored_from
   })
+    and identical(after.revisions, before.revisions)
     and every id: Text {
       every spot: Spot {
         if before.cell(id, spot) is some(was) {
@@ -60,6 +62,17 @@ spec fn only_redates(before: State, after: State) -> Bool {
         }
       }
     }
+}
+
+proof fn redating_keeps_clocks(before: State, after: State) {
+  require before.clocks_never_restart(), only_redates(before, after)
+  claim after.clocks_never_restart()
+
+  prove every id: Text {
+    every spot: Spot { after.start_in(id, spot) == before.start_in(id, spot) }
+  } by {
+    prove (after.cell(id, spot) is none) == (before.cell(id, spot) is none)
+  }
 }
 
 proof fn visit_keeps_valid(before: State, after: State, id: Str, visit: Visit) {
@@ -86,6 +99,8 @@ proof fn visit_keeps_valid(before: State, after: State, id: Str, visit: Visit) {
 
   claim after.is_valid()
 
+  redating_keeps_clocks(before, after)
+  prove after.roots_exist()
   prove after.cells_are_unshared()
   prove every property: Text {
     every spot: Spot { after.has_right_date(property, spot) }
@@ -122,6 +137,8 @@ proof fn withdrawal_keeps_valid(before: State, after: State, id: Str, visit: Vis
 
   claim after.is_valid()
 
+  redating_keeps_clocks(before, after)
+  prove after.roots_exist()
   prove every property: Text {
     every spot: Spot { after.has_right_date(property, spot) }
   } by {
@@ -134,11 +151,139 @@ proof fn withdrawal_keeps_valid(before: State, after: State, id: Str, visit: Vis
   }
 }
 
+// Whether `revision` is new, and has taken its property from `was` to `now`, and nothing else
+// differs.
+spec fn only_revises(
+  before: State,
+  after: State,
+  id: Str,
+  revision: Revision,
+  was: Land,
+  now: Land,
+) -> Bool {
+  identical(after.visits, before.visits)
+    and before.revisions.row(id) is none
+    and identical(after.revisions.row(id), some(revision))
+    and (every other: Text {
+      other == id or identical(after.revisions.row(other), before.revisions.row(other))
+    })
+    and (every other: Text {
+      other == revision.property
+        or identical(after.properties.row(other), before.properties.row(other))
+    })
+    and identical(before.land(revision.property), some(was))
+    and identical(after.land(revision.property), some(now))
+    and before.root_of(revision.property) == revision.root
+    and after.root_of(revision.property) == revision.root
+    and after.properties.row(revision.property)?.parent
+      == before.properties.row(revision.property)?.parent
+    and are_changes_between(revision.changes, was, now)
+}
+
+// Whether a cell is in no other parcel, and has the start that it was released with, if it ever
+// was.
+spec fn may_enter(before: State, revision: Revision, spot: Spot, start: Day) -> Bool {
+  before.is_free_for(revision.property, revision.root, spot) and every id: Text {
+    if before.start_released(id, revision.root, spot) is some(first) { first == start }
+  }
+}
+
+// Whether each cell kept its start, or is one that could be added.
+spec fn adds_fairly(before: State, revision: Revision, was: Land, now: Land) -> Bool {
+  every spot: Spot {
+    if mapping_in(now, spot) is some(mapping) {
+      mapping_in(was, spot)?.monitored_from == mapping.monitored_from
+        or (not was.cells.has(spot) and may_enter(before, revision, spot, mapping.monitored_from))
+    }
+  }
+}
+
+proof fn revision_keeps_clocks(
+  before: State,
+  after: State,
+  id: Str,
+  revision: Revision,
+  was: Land,
+  now: Land,
+) {
+  require before.clocks_never_restart(), before.cells_are_unshared()
+  require only_revises(before, after, id, revision, was, now),
+    adds_fairly(before, revision, was, now)
+  claim after.clocks_never_restart()
+
+  prove every other: Text {
+    every spot: Spot {
+      if after.revisions.row(other) is some(row)
+          and after.start_released(other, row.root, spot) is some(start) {
+        after.has_only_start(row.root, spot, start)
+      }
+    }
+  } by {
+    if after.revisions.row(other) is some(row)
+        and after.start_released(other, row.root, spot) is some(start) {
+      if other == id {
+        prove before.start_in(revision.property, spot) == start
+          and after.start_in(revision.property, spot) is none
+        prove before.cell(revision.property, spot) is not none
+        prove every parcel: Text {
+          if before.root_of(parcel) == row.root and before.cell(parcel, spot) is not none {
+            parcel == revision.property
+          }
+        }
+
+        prove every earlier: Text {
+          if before.start_released(earlier, row.root, spot) is some(first) { first == start }
+        }
+      } else {
+        prove before.start_released(other, row.root, spot) == start
+        prove before.has_only_start(row.root, spot, start)
+        prove if row.root == revision.root
+            and before.start_in(revision.property, spot) is some(first) {
+          first == start
+        }
+
+        prove if row.root == revision.root
+            and after.start_in(revision.property, spot) is some(first) {
+          first == start
+        }
+      }
+    }
+  }
+}
+
+proof fn revision_keeps_valid(
+  before: State,
+  after: State,
+  id: Str,
+  revision: Revision,
+  was: Land,
+  now: Land,
+) {
+  require before.is_valid()
+  require only_revises(before, after, id, revision, was, now),
+    adds_fairly(before, revision, was, now)
+  require every spot, cell in now.cells {
+    before.is_last_seen(revision.root, spot, cell.needs_foot, cell.last_seen)
+  }
+
+  claim after.is_valid()
+
+  revision_keeps_clocks(before, after, id, revision, was, now)
+  prove after.roots_exist()
+  prove after.cells_are_unshared()
+  prove every property: Text {
+    every spot: Spot { after.has_right_date(property, spot) }
+  } by {
+    prove before.has_right_date(property, spot)
+  }
+}
+
 // Whether each of `ids` is a new parcel of `whole` with the land at the same position, and no other
 // row is different, but for `whole`'s own.
 spec fn adds_parcels(before: State, after: State, whole: Str, ids: [Text], lands: [Land]) -> Bool {
   ids.size <= lands.size
     and identical(after.visits, before.visits)
+    and identical(after.revisions, before.revisions)
     and (every i, id in ids {
       before.properties.row(id) is none
         and after.properties.row(id) is some(parcel)
@@ -160,7 +305,8 @@ proof fn division_keeps_valid(before: State, after: State, whole: Str, ids: [Tex
     and now.parent == was.parent
     and now.standing is :divided(_)
   require every land in lands {
-    every spot, cell in land.cells { before.cell(whole, spot) == cell }
+    before.land(whole)?.monitored_from == land.monitored_from
+      and every spot, cell in land.cells { before.cell(whole, spot) == cell }
   }
 
   require every i, a in lands {
@@ -181,10 +327,13 @@ proof fn division_keeps_valid(before: State, after: State, whole: Str, ids: [Tex
         id != whole
           and before.cell(source, spot) == cell
           and before.root_of(source) == after.root_of(id)
+          and before.start_in(source, spot) == after.start_in(id, spot)
       }
     }
   }
 
+  prove after.roots_exist()
+  prove after.clocks_never_restart()
   prove after.cells_are_unshared()
   prove every id: Text {
     every spot: Spot { after.has_right_date(id, spot) }
