@@ -67,12 +67,6 @@ spec fn only_redates(before: State, after: State) -> Bool {
 proof fn redating_keeps_clocks(before: State, after: State) {
   require before.clocks_never_restart(), only_redates(before, after)
   claim after.clocks_never_restart()
-
-  prove every id: Text {
-    every spot: Spot { after.start_in(id, spot) == before.start_in(id, spot) }
-  } by {
-    prove (after.cell(id, spot) is none) == (before.cell(id, spot) is none)
-  }
 }
 
 proof fn visit_keeps_valid(before: State, after: State, id: Str, visit: Visit) {
@@ -100,7 +94,6 @@ proof fn visit_keeps_valid(before: State, after: State, id: Str, visit: Visit) {
   claim after.is_valid()
 
   redating_keeps_clocks(before, after)
-  prove after.roots_exist()
   prove after.cells_are_unshared()
   prove every property: Text {
     every spot: Spot { after.has_right_date(property, spot) }
@@ -224,12 +217,6 @@ proof fn revision_keeps_clocks(
       if other == id {
         prove before.start_in(revision.property, spot) == start
           and after.start_in(revision.property, spot) is none
-        prove before.cell(revision.property, spot) is not none
-        prove every parcel: Text {
-          if before.root_of(parcel) == row.root and before.cell(parcel, spot) is not none {
-            parcel == revision.property
-          }
-        }
 
         prove every earlier: Text {
           if before.start_released(earlier, row.root, spot) is some(first) { first == start }
@@ -239,11 +226,6 @@ proof fn revision_keeps_clocks(
         prove before.has_only_start(row.root, spot, start)
         prove if row.root == revision.root
             and before.start_in(revision.property, spot) is some(first) {
-          first == start
-        }
-
-        prove if row.root == revision.root
-            and after.start_in(revision.property, spot) is some(first) {
           first == start
         }
       }
