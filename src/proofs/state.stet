@@ -218,12 +218,13 @@ proof fn revision_keeps_clocks(
         prove before.start_in(revision.property, spot) == start
           and after.start_in(revision.property, spot) is none
 
+        // The cell that's being released had the start of every earlier release.
         prove every earlier: Text {
           if before.start_released(earlier, row.root, spot) is some(first) { first == start }
         }
       } else {
         prove before.start_released(other, row.root, spot) == start
-        prove before.has_only_start(row.root, spot, start)
+        prove before.has_only_start(row.root, spot, start)  // It was released before.
         prove if row.root == revision.root
             and before.start_in(revision.property, spot) is some(first) {
           first == start
