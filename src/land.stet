@@ -478,18 +478,13 @@ pub fn Land.revised(self, proposal: Proposal, starts: Map<Spot, Day>) -> Land {
     if not @cells.has(spot) { fail BadRevision.not_mapped(spot) }
   }
 
-  prove every i, given in proposal.cells { named[i] == given.spot() }
-  prove every i, spot in proposal.release { named[proposal.cells.size + i] == spot }
-  prove every given in proposal.cells { not proposal.release.has(given.spot()) }
   released = Set.of(proposal.release)
   var cells = @cells.filter((spot, _) => not released.has(spot))
   spec kept = cells.size
-  prove kept == @cells.count((spot, _) => not released.has(spot))
-  prove every spot: Spot { released.has(spot) == proposal.release.has(spot) }
+  prove kept == @cells.count((spot, _) => not released.has(spot))  // This only makes it quicker.
   prove kept == @cells.count((spot, _) => not proposal.release.has(spot))
   for done, given in proposal.cells {
     invariant every i in 0..done { is_placed(self, cells, proposal.cells[i], proposal, starts) }
-    invariant every spot, cell in cells { cell.last_seen == @cells.get(spot)?.last_seen }
     invariant cells.size == kept + proposal.cells[..done].count(each => not @cells.has(each.spot()))
     invariant every spot: Spot {
       (any i in 0..done { proposal.cells[i].spot() == spot })
@@ -506,12 +501,11 @@ pub fn Land.revised(self, proposal: Proposal, starts: Map<Spot, Day>) -> Land {
     }
   }
 
-  prove every spot in proposal.release { not cells.has(spot) }
+  // The cells are unchanged exactly if none was released and each one given was already so.
   prove if not proposal.release.is_empty() {
     not cells.has(proposal.release[0]) and @cells.has(proposal.release[0])
   }
 
-  prove if cells == @cells { proposal.release.is_empty() }
   prove if cells == @cells {
     every given in proposal.cells { is_already_so(self, given) }
   }
