@@ -41,13 +41,44 @@ Set `HOSTS` to its public names if it has any. In another shell:
       {"name": "East lot", "owner": "Lee", "cells": [{"column": 2, "row": 0}]}]}'
 
 Coordinates are whole meters east (`x`) and north (`y`) in a flat projection, such as a UTM zone,
-and are within 20,000,000 of zero. `origin` is the southwest corner of column 0, row 0. A cell's
-`feature` sets how often it has to be seen, and its `terrain` sets how far away its center can be
-seen from. It needs a visit on foot unless `needs_foot` is false.
+and are within 20,000,000 of zero. `origin` is the southwest corner of column 0, row 0, and columns
+and rows run from -65,535 to 65,535. A cell's `feature` sets how often it has to be seen, and its
+`terrain` sets how far away its center can be seen from. It needs a visit on foot unless `needs_foot`
+is false.
 
 **Stewards: a route counts as walked in a straight line from each point to the next,** however far
 apart they are. If you drove part of the way, or your GPS was off, end the route there and start
 another. Otherwise cells that you never saw will be credited.
+
+## Revising a map
+
+When the land changes, staff revise its map. Here a barn has gone up in the West lot's woods, a field
+has been added to the south, and a road has taken its first cell:
+
+    WEST=$(api /properties/$FARM | python3 -c "import json, sys; print(json.load(sys.stdin)['parcels'][0])")
+    api /properties/$WEST/revisions --json '{"reason": "Survey of December 2026",
+      "cells": [
+        {"column": 1, "row": 0, "feature": "building", "terrain": "woods"},
+        {"column": 1, "row": -1, "feature": "boundary", "terrain": "open"}],
+      "release": [{"column": 0, "row": 0}],
+      "monitored_from": "2026-12-01"}'
+    api /properties/$WEST/revisions
+
+The reply has the updated `property`, and a `revision` with `id`, `property`, `by`, `at`, `reason` and
+the counts `added`, `changed` and `released`. Either list may be left out, and a revision is saved
+whole or not at all.
+
+- **A cell at a place that the property has is changed.** It keeps its visits, and its new interval
+  applies at once. Leaving out `needs_foot` makes it true, so the photograph no longer dates the barn.
+  It would count again if the cell stopped needing a visit on foot.
+- **Any other cell is added,** and has its own `monitored_from`, which is today if that's left out.
+  Until it's seen, it's due one interval after that, and no visit dated earlier is credited with it.
+- **A released cell leaves the obligation.** If it's added again, to any parcel of the same original
+  map, it comes back with its standing visits and its first `monitored_from`. So to move a lot line,
+  release the cells from one parcel and then add them to the other. Adding them first gets 409 `taken`.
+
+Recorded visits never gain or lose credit. Data from before there were revisions opens as it is, but
+don't count on going back to that release without a backup.
 
 ## Removing an admin
 
@@ -90,26 +121,29 @@ may do all that the ones before it may.
 | `GET /properties` | steward | Lists current obligations, with the earliest `next_visit_by` first |
 | `GET /properties/:id` | steward | Shows its terms and deadline, or its parcels if it was divided |
 | `PATCH /properties/:id` | staff | Changes `name`, `owner`, `revisit_days` or `sight_meters` |
-| `DELETE /properties/:id` | staff | Removes a map that has no visits and no division |
+| `DELETE /properties/:id` | staff | Removes a map that has no visits and no division, and its revisions |
 | `GET /properties/:id/overdue` | steward | Lists overdue patches. `?on=DATE` looks ahead |
-| `GET /properties/:id/cells` | steward | Shows when each cell was last seen, and is due |
+| `GET /properties/:id/cells` | steward | Shows each cell's `monitored_from`, and when it was last seen and is due |
 | `GET /properties/:id/cells/:column/:row` | steward | Shows one cell, and the visits that were credited with it |
 | `POST /properties/:id/walks` | steward | Records `routes` walked on a `date`, with any `notes` |
 | `POST /properties/:id/flights` | steward | Records aerial `photographs` in the same way |
 | `GET /properties/:id/visits` | steward | Lists its visits, with the newest first |
+| `POST /properties/:id/revisions` | staff | Adds or changes `cells`, and lets go of those in `release`, with a `reason` |
+| `GET /properties/:id/revisions` | steward | Lists its own revisions, with the last made first |
+| `GET /revisions/:id` | steward | Shows a revision and its `changes`, each with `column`, `row`, `before` and `after` |
 | `POST /properties/:id/division` | staff | Divides it into `parcels`, each of which is a new property |
 | `GET /visits/:id` | steward | Shows a visit's routes or photographs, and the cells credited |
 | `POST /visits/:id/withdrawal` | staff | Takes back a mistaken visit's credit, with a `reason` |
 | `GET /healthz` | anyone | Says that the server is up |
 
-Lists of members, properties and visits take `limit`, and `from`, which is the previous page's `next`.
-A write that repeats an `Idempotency-Key` header isn't done twice. An error has `error` and `message`,
-and `field` if one is at fault.
+Lists of members, properties, visits and revisions take `limit`, and `from`, which is the previous
+page's `next`. A write that repeats an `Idempotency-Key` header isn't done twice. An error has `error`
+and `message`, and `field` if one is at fault.
 
 A property may have 20,000 cells, a walk 20,000 points, a flight 5,000 photographs and a division
 200 parcels. The slowest of those, the longest walk on the largest map, takes up to about 5 seconds.
-If staff change the sight distances meanwhile, it's measured again, and other writes don't wait for
-that.
+If staff change the sight distances or the map meanwhile, it's measured again, and other writes don't
+wait for that.
 
 Visits are kept for good, so a steward may report only so much in a day (UTC). Each visit counts as
 500, plus its points or photographs, plus the cells that it's credited with, and one that would take
@@ -120,22 +154,29 @@ map, or about 200 with 2,000 points each. Staff have no such limit.
 
 **Of what's saved,** for every route, including any that's added later (src/valid.stet):
 
-- A new visit is credited with exactly the cells of its property that its routes or photographs
-  show, by the sight distances that stand when it's saved.
+- A new visit is credited with exactly the cells of its property that its routes or photographs show
+  and that were being monitored on its date, by the map and the sight distances that stand when it's
+  saved.
 - Each cell's date is the latest of the visits that were credited with it and haven't been
-  withdrawn, and it has none if there are none. That holds through any divisions and withdrawals.
-- No flight has credit for a cell that needs a visit on foot, whichever parcel has that cell now.
-- A property keeps its cells as they were mapped until it's divided. Each is then in exactly one of
-  its parcels, with the same date and the same due date. Only a map with no visits and no division
-  is ever removed.
+  withdrawn, counting only walks if it needs a visit on foot. It has none if there are none. That
+  holds through any revisions, divisions and withdrawals.
+- So no flight dates a cell that needs a visit on foot, whichever parcel has that cell now.
+- A property's cells change only along with one new revision, which lists exactly the places that
+  changed, with what each had before and after. A revision is never rewritten, and is removed only
+  with its map.
+- No cell is in two current parcels of the same original map. One that was ever released has the same
+  `monitored_from` as it had then, in whichever of them has it now.
+- When a property is divided, each of its cells is in exactly one of its parcels, with the same date,
+  `monitored_from` and due date. Only a map with no visits and no division is ever removed.
 - A visit is never removed or changed, except to withdraw it once.
 
-**Of each change** (src/changes.stet): it saves the map, terms, visit, withdrawal or parcels that
-it's given. A visit, a withdrawal or a division changes no property's name, owner or terms, and
-parcels start with their parent's terms. A change is refused only if its property is missing or
-divided, a visit is dated before monitoring began or was measured on another map or by other sight
-distances, a withdrawn visit is missing or was already withdrawn, a deleted map has a history, or a
-division isn't one that's accepted below.
+**Of each change** (src/changes.stet): it saves the map, terms, visit, withdrawal, revision or parcels
+that it's given, and deleting a map removes just that map's revisions. A visit, a withdrawal, a
+revision or a division changes no property's name, owner or terms, and parcels start with their
+parent's terms. A change is refused only if its property is missing or divided, a visit is dated
+before monitoring began or was measured on another map or by other sight distances, a withdrawn visit
+is missing or was already withdrawn, a deleted map has a history, a revision gives a cell that another
+parcel has, or a revision or a division isn't one that's accepted below.
 
 **Of the land,** for every input (src/land.stet, src/sight.stet, src/grid.stet and src/patches.stet):
 
@@ -145,10 +186,15 @@ division isn't one that's accepted below.
   point along one of its routes.
 - A flight shows exactly the cells that are wholly inside one photograph and don't need a visit on
   foot.
-- A cell is due one interval after it was last seen, and is overdue on exactly the days after that. A
-  property's deadline is the earliest day that any of its cells is due.
+- A cell is due one interval after it was last seen, or after its `monitored_from` if it hasn't been,
+  and is overdue on exactly the days after that. A property's deadline is the earliest day that any of
+  its cells is due.
 - The patches have every overdue cell, and no others. Each is due when its earliest cell was, and
   needs a visit on foot exactly if one of its cells does.
+- A revision is accepted exactly when it names no place twice, releases only cells that the property
+  has, changes something, leaves 1 to 20,000 cells, and has a `monitored_from` that isn't before the
+  property's. The map then has the cells that were given, lacks those released, and has the rest as
+  they were.
 - A division is accepted exactly when it names two or more parcels, none empty, that share out all of
   the property's cells and no others.
 
@@ -164,9 +210,9 @@ either of which saves nothing. They don't cover reading a request or writing its
 
 **Checked on every save** (src/state.stet), and not proved: only staff change an obligation or
 withdraw a visit, only people who are let in report one, a visit isn't dated in the future, a
-steward keeps to the daily limit, and a parcel is listed by its parent's division. The same checks
-repeat the rules about what's saved on the rows that changed, except that they don't measure routes
-or photographs again.
+steward keeps to the daily limit, a parcel is listed by its parent's division, and a new revision
+comes first in its property's list. The same checks repeat the rules about what's saved on the rows
+that changed, except that they don't measure routes or photographs again.
 
 **Checked by the compiler:** only the account routes take `Anyone` or `SignedIn` as their caller
 (package.stet), though which role each of the others needs is only tested. No change measures a
@@ -176,8 +222,9 @@ admin (package.stet).
 **Only tested:**
 
 - That each route passes on what it was sent, and reports the right answer. A plain model
-  (src/model.tests) is compared with the server's dates, deadlines, patches and lists of visits,
-  after generated visits, withdrawals, divisions, changes of terms and restarts.
+  (src/model.tests) is compared with the server's dates, deadlines, patches and lists of visits and
+  revisions, after generated visits, withdrawals, revisions, divisions, changes of terms and restarts.
+- A revision's counts, and that its `monitored_from` defaults to today and isn't in the future.
 - Which overdue cells go together in a patch, the order of each list, and which visits a parcel or a
   cell lists.
 - Who may call each route, and that no reply tells an outsider what's been mapped, visited or divided.
