@@ -1,14 +1,19 @@
 # Notes
 
 ## Open questions
-None.
+- **May a closed season put `next_visit_by` after a cell is due?** The ticket on closed seasons asks for
+  the nearest open day, which late in a season is the day after it ends. That would break rule 3, which
+  the ticket doesn't name: a steward who went on that day would find cells already overdue. So it's
+  always the last open day before the season. With 11-10 to 12-10 and a cell due on 2027-12-08, it's
+  2027-11-09, where the ticket's words give 2027-12-11. All of the ticket's cases come out as written.
+  If the later day is wanted, rule 3 has to change, and `Land.deadline` with it.
 
 ## What must always hold
 1. A visit refreshes only the cells that it covers, so a quick walk can't put off the rest.
 2. An aerial photograph never satisfies a cell that needs a visit on foot. However a map is revised,
    no flight dates such a cell.
-3. A property's deadline is never later than the day that any of its cells is due, and every overdue
-   cell is reported.
+3. A property's deadline, `next_visit_by`, is never later than the day that any of its cells is due,
+   and every overdue cell is reported.
 4. Dividing a property puts every cell in exactly one new parcel, with its history intact, and gives
    nobody more time.
 5. A recorded visit is never lost or rewritten.
@@ -22,6 +27,8 @@ None.
 11. A property's cells are always those that it started with, plus its recorded revisions in order,
     and no revision is ever rewritten.
 12. No cell is in two parcels, and releasing one and adding it back never restarts its clock.
+13. `next_visit_by` is never a day in the property's closed season.
+14. A closed season changes no cell's dates and no visit's credit.
 
 ## Other rules
 - One server holds one trust. All of its stewards and staff see all of its properties.
@@ -59,15 +66,22 @@ None.
 - A patch is overdue cells that touch at a side or a corner. It's due when its earliest cell was, and
   needs a visit on foot if any of its cells does.
 - `?on=` refuses a date in the past.
-- A parcel starts with its parent's grid, intervals, sight distances and `monitored_from`, and each
-  cell keeps its own. Its cells needn't touch, and it can be divided again.
+- A property may have one closed season, which comes every year and includes both of its ends. It runs
+  over New Year if `to` is earlier than `from`. February 29 is closed only if it falls inside, and
+  can't be an end. A season that would close all 365 days of an ordinary year gets 400.
+- If the first day that a cell is due is closed, `next_visit_by` is the last open day before it, even
+  if that's past, or before the latest visit or `monitored_from`. Properties are listed by that day.
+- A PATCH that gives one end of a season keeps the other, as it does with intervals, and gets 400 if
+  there's no season to take it from.
+- A parcel starts with its parent's grid, intervals, sight distances, closed season and
+  `monitored_from`, and each cell keeps its own. Its cells needn't touch, and it can be divided again.
 - A visit counts for one property. A walk that crosses two parcels is reported to each.
 - A divided property gets 409 `divided` for anything about its cells. A visit from before the division
   that's reported after it goes to the parcels.
 - A parcel lists its own visits, and any others that were credited with a cell that it has now. A
   divided property lists only its own.
-- New intervals apply at once. New sight distances apply only to walks that are saved afterward,
-  including one that was being measured when they changed.
+- New intervals and seasons apply at once. New sight distances apply only to walks that are saved
+  afterward, including one that was being measured when they changed.
 - A withdrawn visit stays in every list, marked with who withdrew it and why. That can't be undone,
   but the visit can be reported again. It still counts toward its steward's daily limit.
 - Joining needs no invitation. Staff check who an account belongs to before they let it in, and a
