@@ -32,7 +32,7 @@ pub fn State.add_map(edit self, id: Str, name: Name, owner: Name, land: Land) ->
   property
 }
 
-// New intervals apply at once. New sight distances apply only to walks that are saved later.
+// New intervals and seasons apply at once. New sight distances apply only to walks saved later.
 pub fn State.amend(edit self, id: Str, name: Name, owner: Name, terms: Terms) -> Property {
   claim succeeds == ((old self).land(id) is not none)
   claim if succeeds and (old self).land(id) is some(was) {

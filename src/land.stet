@@ -6,6 +6,7 @@ import time { DayNumber }
 import server/store
 import ./days { Day }
 import ./grid { Footprint, Grid, Line, Spot, is_inside }
+import ./seasons { Season }
 import ./sight { Route, Sight }
 
 // What a cell has on it, which sets how often it has to be seen.
@@ -19,7 +20,11 @@ pub data RevisitDays is Json { boundary: Interval, building: Interval, interior:
 
 pub data SightMeters is Json { open: Sight, woods: Sight, thicket: Sight }
 
-pub data Terms { revisit_days: RevisitDays, sight_meters: SightMeters }
+pub data Terms {
+  revisit_days: RevisitDays,
+  sight_meters: SightMeters,
+  closed_season: Season? = none,
+}
 
 // Only a cell that a revision added has a `monitored_from`. The others share their land's.
 pub data Cell {
@@ -250,8 +255,8 @@ pub fn Survey.new(land: Land, day: Day, evidence: Evidence) -> Survey {
   Survey { land, evidence, sighting: land.sighting(day, evidence) }
 }
 
-// Whether this credit still holds on the land as it is now. Other visits and new intervals don't
-// affect it.
+// Whether this credit still holds on the land as it is now. Other visits, and new intervals
+// or seasons, don't affect it.
 pub fn Survey.holds_on(self, land: Land) -> Bool {
   claim if result { is_credit_for(@sighting, land, @evidence) }
   claim if are_mapped_alike(land, @land) and land.terms.sight_meters == @land.terms.sight_meters {

@@ -403,6 +403,9 @@ test "a map that makes no sense is refused, with the field at fault" with scenar
       (farm.replace("2027-01-01", "2027-03-02"), "monitored_from"),
       (farm.replace("2027-01-01", "1899-12-31"), "monitored_from"),
       (farm.replace("Hill Farm", " "), "name"),
+      (with_season(farm, season("11-10", "02-29")), "closed_season.to"),
+      (with_season(farm, season("03-01", "02-28")), "closed_season"),
+      (with_season(farm, `{"from": "11-10"}`), "closed_season.to"),
     ] {
       reply = ada.post("/properties", body)
       expect reply.status() == 400 and reply.text_at("field") == field
@@ -1176,6 +1179,62 @@ test "whatever fails, a revision is saved with its record or not at all, and onl
   })
 }
 
+// ## Closed seasons
+
+fn season(from: Str, to: Str) -> Text { json.object().put("from", from).put("to", to).finish() }
+
+fn set_season(client: TestClient, path: Str, closed: Str) -> Reply {
+  client.patch(path, "\{\"closed_season\": {closed}}")
+}
+
+fn with_season(map: Str, closed: Str) -> Text {
+  map.replace(`"cells"`, "\"closed_season\": {closed}, \"cells\"")
+}
+
+test "every reply that shows a property's intervals shows its season, or null" with scenarios {
+  with_server(() => {
+    (ada, closed) = (log_in("ada"), each(season("12-20", "03-31"), "null"))
+    created = ada.post("/properties", with_season(farm, closed))
+    path = "/properties/" + created.text_at("id")
+    expect not created.contains("parent")
+    for (reply, at) in [
+      (created, ""),
+      (ada.get(path), ""),
+      (ada.get("/properties"), "properties.0."),
+      (ada.patch(path, `{"revisit_days": {"boundary": 31}}`), ""),
+      (revise(ada, path, [], [3]), "property."),
+      (divide(ada, path, [[0], [1, 2]]), "parcels.1."),
+    ] {
+      expect reply.json_at("{at}closed_season") == closed
+    }
+  })
+}
+
+test "a PATCH may give one end of a season, if the whole is then valid" with scenarios {
+  with_server(() => {
+    ada = log_in("ada")
+    path = map_farm(ada)
+    expect set_season(ada, path, each(`{}`, `{"to": "12-10"}`)).status() == 400
+    expect set_season(ada, path, season("11-10", "12-10")).status() == 200
+    expect set_season(ada, path, `{"to": "01-05"}`).json_at("closed_season")
+      == season("11-10", "01-05")
+
+    before = ada.get(path).body
+    for (closed, field) in [
+      (`{"to": "11-09"}`, "closed_season"),
+      (`{"to": null}`, "closed_season.to"),
+      (`{"from": "02-29"}`, "closed_season.from"),
+      (`{"from": 1110}`, "closed_season.from"),
+      (`"11-10"`, "closed_season"),
+    ] {
+      reply = ada.patch(path, "\{\"name\": \"Other\", \"closed_season\": {closed}}")
+      expect reply.status() == 400 and reply.text_at("field") == field
+    }
+
+    expect ada.get(path).body == before
+  })
+}
+
 // ## Every route
 
 // Everyone who is let in shares everything, so a "customer" here is only a set of roles.
@@ -1201,6 +1260,7 @@ fn set_up_people(name: Str) -> Customer {
   parcel = parcel_path(divide(staff, path, [[0, 1], [2, 3]]), 0)
   expect steward.get("{parcel}/cells/0/0").status() == 200
   expect staff.patch(parcel, `{"owner": "Kim"}`).status() == 200
+  expect set_season(staff, parcel, season("12-20", "03-31")).status() == 200
   added = [
     square(-1, "building", "open"),
     square(-2, "boundary", "thicket"),

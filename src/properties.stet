@@ -9,6 +9,7 @@ import ./days { Day }
 import ./paging { Paging }
 import ./grid { Grid }
 import ./land { max_cells, BadMap, Land, MappedCell, RevisitDays, SightMeters, Terms }
+import ./seasons { Season }
 import ./state { database, Division, Name, Property }
 
 pub fn add_routes(edit router: http.Router<Text>) {
@@ -33,6 +34,7 @@ pub data MonitoredView {
   monitored_from: time.Date,
   revisit_days: RevisitDays,
   sight_meters: SightMeters,
+  closed_season: Season??,  // With no season this is null, where a missing `parent` is left out.
   cell_count: Int,
   overdue_count: Int,
   next_visit_by: time.Date,
@@ -59,6 +61,7 @@ pub fn view(id: Str, property: Property, today: Day) -> PropertyView {
       monitored_from: days.date_of(land.monitored_from),
       revisit_days: land.terms.revisit_days,
       sight_meters: land.terms.sight_meters,
+      closed_season: some(land.terms.closed_season),
       cell_count: land.cells.size,
       overdue_count: land.overdue(today).size,
       next_visit_by: days.date_of(land.deadline()),
@@ -95,13 +98,15 @@ data NewProperty is Json {
   monitored_from: time.Date?,
   revisit_days: RevisitDays,
   sight_meters: SightMeters,
+  closed_season: Season?,
   cells: MappedCells,
 }
 
 fn create(caller: Staff<Text>, request: Request, new: NewProperty) -> Response {
   database.write(request, caller, (state, tx) => {
     start = days.past_day("monitored_from", new.monitored_from else time.date(tx.now), tx.now)
-    terms = Terms { revisit_days: new.revisit_days, sight_meters: new.sight_meters }
+    NewProperty { revisit_days, sight_meters, closed_season, .. } = new
+    terms = Terms { revisit_days, sight_meters, closed_season }
     mapped = Land(new.grid, start, terms, new.cells) catch e { fail map_error(e) }
     id = tx.new_id()
     property = state.add_map(id, new.name, new.owner, mapped)
@@ -123,20 +128,24 @@ data Amendable is Json {
   owner: Name,
   revisit_days: RevisitDays,
   sight_meters: SightMeters,
+  closed_season: Season?,
 }
 
 fn amend(caller: Staff<Text>, request: Request, id: Str, patch: http.Patch<Amendable>) -> Response {
   database.write(request, caller, (state, tx) => {
     was = error.found(state.properties.get(id))
     terms = was.land().terms
-    Amendable { name, owner, revisit_days, sight_meters } = patch.applied_to(Amendable {
-      name: was.name,
-      owner: was.owner,
-      revisit_days: terms.revisit_days,
-      sight_meters: terms.sight_meters,
-    })
+    Amendable { name, owner, revisit_days, sight_meters, closed_season } = patch.applied_to(
+      Amendable {
+        name: was.name,
+        owner: was.owner,
+        revisit_days: terms.revisit_days,
+        sight_meters: terms.sight_meters,
+        closed_season: terms.closed_season,
+      }
+    )
 
-    property = state.amend(id, name, owner, Terms { revisit_days, sight_meters })
+    property = state.amend(id, name, owner, Terms { revisit_days, sight_meters, closed_season })
     http.json_of(200, view(id, property, days.today(tx.now)))
   })
 }
