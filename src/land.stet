@@ -180,8 +180,16 @@ pub spec fn time_runs_out(land: Land, cell: Cell) -> Int {
   }
 }
 
-// The last day for the next visit.
+// The last day for the next visit. A closed season only brings it forward, even when the day after
+// the season is nearer, since by then a cell would be overdue.
 pub fn Land.deadline(self) -> DayNumber {
+  claim every _, cell in @cells { result <= time_runs_out(self, cell) }
+
+  due = @first_due()
+  if @terms.closed_season is some(season) { season.last_open_by(due) } else { due }
+}
+
+fn Land.first_due(self) -> DayNumber {
   claim every _, cell in @cells { result <= time_runs_out(self, cell) }
   claim any _, cell in @cells { result == time_runs_out(self, cell) }
 
