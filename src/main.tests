@@ -8,7 +8,7 @@ import server/scenarios {
   Reply, TestClient, anonymous, as_user, day, kill, power_loss, start, wait,
 }
 import server/two_worlds
-import ./model { Intervals, Lot, Model, Place, Report, Sights, Square, date, square_at }
+import ./model { Closure, Intervals, Lot, Model, Place, Report, Sights, Square, date, square_at }
 
 fn with_server(scenario: fn()) {
   scenarios.run(main, settings: ["ADMIN_NAME=ada", "ADMIN_PASSWORD=ada password"], scenario)
@@ -1455,6 +1455,7 @@ type Step =
   | withdraw(Pick)
   | divide(Pick, Place)
   | amend(Pick, Intervals, Sights)
+  | close(Pick, Closure?)
   | revise(Pick, DaysAgo?, Edits)
   | move(Pick, DaysAgo, Place, Kind)
   | delete(Pick)
@@ -1520,6 +1521,14 @@ fn Trial.take_step(edit self, step: Step) {
       body = json.object().put("revisit_days", intervals).put("sight_meters", sights)
       if @expect_status(lot, @ada.patch(@path(lot), body.finish()), 200) {
         @plain.lots[lot] = Lot { ..@plain.lots[lot], intervals, sights }
+      }
+    }
+    :close(pick, closure) => {
+      lot = picked(pick, @lots)
+      closed = closure.map(it => json.encode(it.written())) else "null"
+      status = if closure?.length() == 365 { 400 } else { 200 }
+      if @expect_status(lot, set_season(@ada, @path(lot), closed), status) {
+        @plain.lots[lot].closure = closure
       }
     }
     :revise(pick, ago, edits) => {
@@ -1614,6 +1623,7 @@ data SentProperty is Json {
   parent: Text?,
   revisit_days: Intervals,
   sight_meters: Sights,
+  closed_season: model.WrittenSeason?,
   cell_count: Int,
   overdue_count: Int,
   next_visit_by: time.Date,
@@ -1666,6 +1676,7 @@ fn Trial.compare_deadlines(self) {
     parent: @plain.lots[lot].parent.map(parent => copy @lots[parent]),
     revisit_days: @plain.lots[lot].intervals,
     sight_meters: @plain.lots[lot].sights,
+    closed_season: @plain.lots[lot].closure.map(it => it.written()),
     cell_count: @plain.lots[lot].squares.size,
     overdue_count: @plain.overdue(lot, @plain.today).size,
     next_visit_by: date(@plain.deadline(lot)),

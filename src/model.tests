@@ -61,6 +61,19 @@ pub fn photograph(a: Place, b: Place) -> Rectangle {
   }
 }
 
+// A season's ends are near the days when cells come due, and the model never meets a leap day.
+pub type SeasonEnd = Int where -10 <= it <= 12
+pub data Closure { from: SeasonEnd, to: SeasonEnd }
+
+pub fn Closure.length(self) -> Int { (@to - @from).floor_mod(365) + 1 }
+fn Closure.has(self, day: Int) -> Bool { (day - @from).floor_mod(365) < @length() }
+
+pub data WrittenSeason is Json { from: Text, to: Text }
+
+pub fn Closure.written(self) -> WrittenSeason {
+  WrittenSeason { from: "{date(@from)}".last_bytes(5), to: "{date(@to)}".last_bytes(5) }
+}
+
 pub type Fate = monitored | divided | deleted
 
 pub data Lot {
@@ -68,6 +81,7 @@ pub data Lot {
   squares: List<Square> = farm_squares(),
   intervals: Intervals = Intervals { boundary: 4, building: 8, interior: 11 },
   sights: Sights = Sights { open: 100, woods: 30, thicket: 10 },
+  closure: Closure? = none,
   fate: Fate = :monitored,
 }
 
@@ -206,7 +220,14 @@ pub fn Model.first_due(self, lot: Int, squares: [Square]) -> Int {
   squares.map(square => @due(lot, square)).min() else panic("there's always a square")
 }
 
-pub fn Model.deadline(self, lot: Int) -> Int { @first_due(lot, @lots[lot].squares) }
+// The nearest open day, of those that leave no square overdue.
+pub fn Model.deadline(self, lot: Int) -> Int {
+  due = @first_due(lot, @lots[lot].squares)
+  closure = @lots[lot].closure else return due
+  allowed =
+    List.filled_by(731, i => due - 365 + i).filter(day => not closure.has(day) and day <= due)
+  allowed.min_by(day => (day - due).abs()) else panic("each year has an open day")
+}
 
 pub fn Model.overdue(self, lot: Int, on: Int) -> List<Square> {
   @lots[lot].squares.filter(square => @due(lot, square) < on)
