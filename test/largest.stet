@@ -56,6 +56,7 @@ fn spot(i: Int) -> Text { "\"column\": {i % columns}, \"row\": {i / columns}" }
 fn point(x: Int, y: Int) -> Text { "\{\"x\": {origin + x}, \"y\": {origin + y}}" }
 fn walk(routes: Str) -> Text { "\{\"date\": \"2020-06-01\", \"routes\": {routes}}" }
 
+// Its season leaves one day open, which is as far as can be from the day that its cells are due.
 fn map_body() -> Text {
   mapped = list_of(cells, i => {
     "\{{spot(i)}, \"feature\": \"interior\", \"terrain\": \"thicket\", \"needs_foot\": false}"
@@ -65,6 +66,7 @@ fn map_body() -> Text {
     \{"name": "Big Woods", "owner": "Kim", "monitored_from": "2020-01-01",
      "grid": \{"origin": {point(0, 0)}, "cell_meters": 10},
      "revisit_days": \{"boundary": 365, "building": 365, "interior": 365},
+     "closed_season": \{"from": "01-02", "to": "12-31"},
      "sight_meters": \{"open": 100, "woods": 30, "thicket": 5}, "cells": {mapped}}
     """
 }
@@ -185,7 +187,12 @@ fn main() {
   _ = exec.stop(server, :kill, 0s)
   server = start([])
   check_count(count_head_admins(api), 0)
-  check_count(get(api, "list", "/properties?limit=200").at("properties").items().count(), columns)
+  listed = get(api, "list", "/properties?limit=200").at("properties")
+  check_count(listed.items().count(), columns)
+  check_count(
+    listed.items().filter(it => it.at("next_visit_by").text() == "2020-01-01").size,
+    columns,
+  )
   check_count(get(api, "visits", "/properties/{first}/visits").at("visits").items().count(), 2)
   check_count(
     get(api, "revisions", "/properties/{id}/revisions").at("revisions").items().count(),
