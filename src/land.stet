@@ -6,7 +6,7 @@ import time { DayNumber }
 import server/store
 import ./days { Day }
 import ./grid { Footprint, Grid, Line, Spot, is_inside }
-import ./seasons { Season }
+import ./seasons { is_closed, Season }
 import ./sight { Route, Sight }
 
 // What a cell has on it, which sets how often it has to be seen.
@@ -184,6 +184,14 @@ pub spec fn time_runs_out(land: Land, cell: Cell) -> Int {
 // the season is nearer, since by then a cell would be overdue.
 pub fn Land.deadline(self) -> DayNumber {
   claim every _, cell in @cells { result <= time_runs_out(self, cell) }
+  claim not is_closed(@terms.closed_season, result)
+
+  // It's no earlier than it has to be.
+  claim every later: DayNumber {
+    later <= result
+      or is_closed(@terms.closed_season, later)
+      or any _, cell in @cells { time_runs_out(self, cell) < later }
+  }
 
   due = @first_due()
   if @terms.closed_season is some(season) { season.last_open_by(due) } else { due }
@@ -298,6 +306,20 @@ pub spec fn shows(land: Land, evidence: Evidence, spot: Spot, cell: Cell) -> Boo
     :walk(routes) => any route in routes { sight.passes_in_sight(land.grid, spot, reach, route) }
     :aerial(photos) => not cell.needs_foot
       and any photo in photos { is_inside(photo, land.grid, spot) }
+  }
+}
+
+// Whatever its season, land has the same due days and overdue cells, and gives the same credit.
+pub proof fn seasons_change_no_dates_or_credit(a: Land, b: Land, day: Day, evidence: Evidence) {
+  require identical(b, Land {
+    ..a,
+    terms: Terms { ..a.terms, closed_season: b.terms.closed_season },
+  })
+
+  claim every _, cell in a.cells { b.due(cell) == a.due(cell) }
+  claim every spot: Spot { b.overdue(day).get(spot) == a.overdue(day).get(spot) }
+  claim every spot: Spot {
+    b.sighting(day, evidence).spots.has(spot) == a.sighting(day, evidence).spots.has(spot)
   }
 }
 

@@ -45,7 +45,31 @@ fn Season.closes(self, date: time.Date) -> Bool {
 
 // This day if it's open, or else the last one before it that is. That's less than a year back.
 pub fn Season.last_open_by(self, latest: DayNumber) -> DayNumber {
+  claim result <= latest and not is_closed(self, result)
+  claim every day: DayNumber {
+    if result < day <= latest { is_closed(self, day) }
+  }
+
   var day = latest
   while @closes(time.Date.from_day_number(day)) { day -= 1 }
   day
+}
+
+// The claims use this, and not `closes`, so that a slip in either one fails the proof.
+pub spec fn is_closed(season: Season?, day: DayNumber) -> Bool {
+  date = time.Date.from_day_number(day)
+  season is some(closed) and includes(closed, date.month, date.day)
+}
+
+spec fn includes(season: Season, month: Int, day: Int) -> Bool {
+  from = 100 * season.from.month + season.from.day
+  to = 100 * season.to.month + season.to.day
+  if from <= to { from <= 100 * month + day <= to } else { not (to < 100 * month + day < from) }
+}
+
+// No owner can shut stewards out for good.
+pub proof fn every_year_has_an_open_day(season: Season) {
+  claim any open: MonthDay { not includes(season, open.month, open.day) }
+
+  prove not includes(season, season.to.next().month, season.to.next().day)
 }
