@@ -71,5 +71,6 @@ spec fn includes(season: Season, month: Int, day: Int) -> Bool {
 pub proof fn every_year_has_an_open_day(season: Season) {
   claim any open: MonthDay { not includes(season, open.month, open.day) }
 
+  // It's the day after the season ends.
   prove not includes(season, season.to.next().month, season.to.next().day)
 }
