@@ -80,6 +80,25 @@ whole or not at all.
 Recorded visits never gain or lose credit. Data from before there were revisions opens as it is, but
 don't count on going back to that release without a backup.
 
+## Closed seasons
+
+If an owner asks that nobody come for part of each year, staff give the property a `closed_season`,
+when they map it or later. The West lot's barn is due on 2025-06-30, while birds are nesting:
+
+    api /properties/$WEST -X PATCH --json '{"closed_season": {"from": "05-01", "to": "07-15"}}'
+
+Its `next_visit_by` is now 2025-04-30, and `GET /properties` lists it by that day. **It's always the
+last open day before the season,** even if that's past, or the day after the season is nearer, since a
+visit then would be late. Each cell's `due`, the patches and `overdue_count` don't change, and a visit
+dated in the season is credited as usual.
+
+Both ends are closed, and are written as `MM-DD`. If `to` is earlier than `from`, the season runs over
+New Year. February 29 is closed only if it falls inside, and can't be an end. A season that would close
+all 365 days of an ordinary year gets 400. A PATCH that leaves the season out keeps it, and null
+removes it. Parcels start with their parent's.
+
+Data from before there were seasons opens with none. Going back to that release takes a backup.
+
 ## Removing an admin
 
 The head admin is the admin whom `ADMIN_NAME` named when the server last started, and `GET /members`
@@ -120,7 +139,7 @@ may do all that the ones before it may.
 | `POST /properties` | staff | Maps a property. `monitored_from` is today if it's left out |
 | `GET /properties` | steward | Lists current obligations, with the earliest `next_visit_by` first |
 | `GET /properties/:id` | steward | Shows its terms and deadline, or its parcels if it was divided |
-| `PATCH /properties/:id` | staff | Changes `name`, `owner`, `revisit_days` or `sight_meters` |
+| `PATCH /properties/:id` | staff | Changes `name`, `owner`, `revisit_days`, `sight_meters` or `closed_season` |
 | `DELETE /properties/:id` | staff | Removes a map that has no visits and no division, and its revisions |
 | `GET /properties/:id/overdue` | steward | Lists overdue patches. `?on=DATE` looks ahead |
 | `GET /properties/:id/cells` | steward | Shows each cell's `monitored_from`, and when it was last seen and is due |
@@ -173,12 +192,14 @@ map, or about 200 with 2,000 points each. Staff have no such limit.
 **Of each change** (src/changes.stet): it saves the map, terms, visit, withdrawal, revision or parcels
 that it's given, and deleting a map removes just that map's revisions. A visit, a withdrawal, a
 revision or a division changes no property's name, owner or terms, and parcels start with their
-parent's terms. A change is refused only if its property is missing or divided, a visit is dated
+parent's terms, which include its closed season. New terms change no visit, and no day on which a cell
+was last seen. A change is refused only if its property is missing or divided, a visit is dated
 before monitoring began or was measured on another map or by other sight distances, a withdrawn visit
 is missing or was already withdrawn, a deleted map has a history, a revision gives a cell that another
 parcel has, or a revision or a division isn't one that's accepted below.
 
-**Of the land,** for every input (src/land.stet, src/sight.stet, src/grid.stet and src/patches.stet):
+**Of the land,** for every input (src/land.stet, src/sight.stet, src/grid.stet, src/patches.stet and
+src/seasons.stet):
 
 - A map is accepted exactly when it has a cell and repeats none. It has just those cells, unvisited,
   and the grid, start date and terms that it was given.
@@ -187,8 +208,11 @@ parcel has, or a revision or a division isn't one that's accepted below.
 - A flight shows exactly the cells that are wholly inside one photograph and don't need a visit on
   foot.
 - A cell is due one interval after it was last seen, or after its `monitored_from` if it hasn't been,
-  and is overdue on exactly the days after that. A property's deadline is the earliest day that any of
-  its cells is due.
+  and is overdue on exactly the days after that.
+- A property's deadline is the latest day that's neither in its closed season nor after any of its
+  cells is due. A season always leaves a day of an ordinary year open.
+- A season makes no difference to when a cell is due, which cells are overdue, or which ones a visit is
+  credited with.
 - The patches have every overdue cell, and no others. Each is due when its earliest cell was, and
   needs a visit on foot exactly if one of its cells does.
 - A revision is accepted exactly when it names no place twice, releases only cells that the property
@@ -223,7 +247,10 @@ admin (package.stet).
 
 - That each route passes on what it was sent, and reports the right answer. A plain model
   (src/model.tests) is compared with the server's dates, deadlines, patches and lists of visits and
-  revisions, after generated visits, withdrawals, revisions, divisions, changes of terms and restarts.
+  revisions, after generated visits, withdrawals, revisions, divisions, changes of terms or
+  seasons, and restarts.
+- How a season is read and merged by a PATCH, that no valid one is refused, and that the search for an
+  open day ends within a year.
 - A revision's counts, and that its `monitored_from` defaults to today and isn't in the future.
 - Which overdue cells go together in a patch, the order of each list, and which visits a parcel or a
   cell lists.
