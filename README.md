@@ -171,32 +171,39 @@ map, or about 200 with 2,000 points each. Staff have no such limit.
 
 ## What's proved
 
+The proofs are about the rules and the saved data. Reading a request, passing it to the rules and
+writing the reply are only tested. Below, a cell's *date* is its `last_seen`, a property's *deadline*
+is its `next_visit_by`, and its *terms* are its intervals, sight distances and closed season.
+
 **Of what's saved,** for every route, including any that's added later (src/valid.stet):
 
-- A new visit is credited with exactly the cells of its property that its routes or photographs show
-  and that were being monitored on its date, by the map and the sight distances that stand when it's
-  saved.
-- Each cell's date is the latest of the visits that were credited with it and haven't been
-  withdrawn, counting only walks if it needs a visit on foot. It has none if there are none. That
-  holds through any revisions, divisions and withdrawals.
+- A new visit is credited with exactly the cells of its property that it shows, and that were being
+  monitored on its date. That goes by the map and the sight distances as they are when it's saved.
+- Each cell's date is that of the latest visit that was credited with it and hasn't been withdrawn,
+  or none if there's no such visit. If it needs a visit on foot, only walks count. That holds through
+  any revisions, divisions and withdrawals.
 - So no flight dates a cell that needs a visit on foot, whichever parcel has that cell now.
 - A property's cells change only along with one new revision, which lists exactly the places that
   changed, with what each had before and after. A revision is never rewritten, and is removed only
   with its map.
-- No cell is in two current parcels of the same original map. One that was ever released has the same
-  `monitored_from` as it had then, in whichever of them has it now.
+- No cell is in two current parcels of the same original map. A released cell that's added to any of
+  them again has the `monitored_from` that it had before.
 - When a property is divided, each of its cells is in exactly one of its parcels, with the same date,
   `monitored_from` and due date. Only a map with no visits and no division is ever removed.
 - A visit is never removed or changed, except to withdraw it once.
 
-**Of each change** (src/changes.stet): it saves the map, terms, visit, withdrawal, revision or parcels
-that it's given, and deleting a map removes just that map's revisions. A visit, a withdrawal, a
-revision or a division changes no property's name, owner or terms, and parcels start with their
-parent's terms, which include its closed season. New terms change no visit, and no day on which a cell
-was last seen. A change is refused only if its property is missing or divided, a visit is dated
-before monitoring began or was measured on another map or by other sight distances, a withdrawn visit
-is missing or was already withdrawn, a deleted map has a history, a revision gives a cell that another
-parcel has, or a revision or a division isn't one that's accepted below.
+**Of each change** (src/changes.stet):
+
+- It saves the map, terms, visit, withdrawal, revision or parcels that it's given.
+- Deleting a map removes it and its revisions, and nothing else.
+- A visit, a withdrawal, a revision or a division changes no property's name, owner or terms. Parcels
+  start with their parent's terms.
+- New terms change no visit, and no cell's date.
+- A visit is accepted exactly when its property exists and isn't divided, and it isn't dated before
+  the property's `monitored_from`. If the map or the sight distances have changed since it was
+  measured, it may first have to be measured again.
+- Any visit can be withdrawn, once. Any undivided property can be given new terms. A map can be deleted
+  exactly when it isn't a parcel, and has no visits and no division.
 
 **Of the land,** for every input (src/land.stet, src/sight.stet, src/grid.stet, src/patches.stet and
 src/seasons.stet):
@@ -215,28 +222,32 @@ src/seasons.stet):
   credited with.
 - The patches have every overdue cell, and no others. Each is due when its earliest cell was, and
   needs a visit on foot exactly if one of its cells does.
-- A revision is accepted exactly when it names no place twice, releases only cells that the property
-  has, changes something, leaves 1 to 20,000 cells, and has a `monitored_from` that isn't before the
+- A revision of an undivided property is accepted exactly when it names no place twice, releases only
+  cells that the property has, adds none that another parcel of the same map has (src/changes.stet),
+  changes something, leaves 1 to 20,000 cells, and has a `monitored_from` that isn't before the
   property's. The map then has the cells that were given, lacks those released, and has the rest as
   they were.
-- A division is accepted exactly when it names two or more parcels, none empty, that share out all of
-  the property's cells and no others.
+- An undivided property can be divided exactly when two or more parcels, none empty, share out all of
+  its cells and no others.
 
-**Of admins,** for every route (src/accounts.stet and src/access.stet): only the head admin changes an
-admin's role, and nobody changes the head admin's. The member who is found by `ADMIN_NAME` at a start
-is head admin exactly if they're an admin then. Finding them is only tested.
+**Of admins,** for every route (src/accounts.stet and src/access.stet): once someone is an admin, only
+the head admin can change their role, and nobody changes the head admin's. Any admin can make another.
+The member whom `ADMIN_NAME` names at a start is head admin exactly if they're an admin then. Finding
+that member, and who may make an admin, are only tested.
 
-**Where the proofs stop.** They take the store's word for its tables, indexes and saving, and the
-accounts library's for who is calling, and that only its `set_role` changes a role. They follow
-a store from when it was empty, so they assume that rows from an earlier version kept these rules,
-and nothing rereads those. They don't rule out a panic, or a refusal by one of the checks below,
-either of which saves nothing. They don't cover reading a request or writing its reply.
+**Where the proofs stop:**
+
+- A request that these rules accept can still be refused: for who sent it, a date in the future, a bad
+  field, a limit on size, the daily limit, one of the checks below or a panic. It then saves nothing.
+- They trust the store to keep its tables and indexes, and to save them. They trust the accounts
+  library to say who is calling, and to change a role only through its `set_role`.
+- They assume that data saved by an earlier version kept these rules. Nothing checks that at a start.
 
 **Checked on every save** (src/state.stet), and not proved: only staff change an obligation or
 withdraw a visit, only people who are let in report one, a visit isn't dated in the future, a
 steward keeps to the daily limit, a parcel is listed by its parent's division, and a new revision
-comes first in its property's list. The same checks repeat the rules about what's saved on the rows
-that changed, except that they don't measure routes or photographs again.
+comes first in its property's list. Each save also checks the rows that it changed against the rules
+about what's saved, though it doesn't measure routes or photographs again.
 
 **Checked by the compiler:** only the account routes take `Anyone` or `SignedIn` as their caller
 (package.stet), though which role each of the others needs is only tested. No change measures a
