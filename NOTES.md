@@ -29,6 +29,8 @@
 12. No cell is in two parcels, and releasing one and adding it back never restarts its clock.
 13. `next_visit_by` is never a day in the property's closed season.
 14. A closed season changes no cell's dates and no visit's credit.
+15. Whatever the server has accepted, it can serve after a restart with the same memory. When it's
+    full, people can still log in, read, withdraw a visit and shut someone out.
 
 ## Other rules
 - One server holds one trust. All of its stewards and staff see all of its properties.
@@ -57,6 +59,8 @@
 - A released cell that's added again, to any parcel of the same original map, comes back with its
   standing visits and its first `monitored_from`, whatever the request says.
 - A property lists only its own revisions, also once it's divided.
+- A full server gives 507 only to a request that it would otherwise have accepted, apart from joining.
+  A repeat of one that it did accept still gets its first reply.
 - A steward's daily limit is the one that README.md gives, and staff have none.
 - "Today" is the date in UTC. A visit's date may be ahead of that, if it has begun in some time zone.
 - A visit can't be dated before its property's `monitored_from`, so set that early enough to enter old

@@ -125,6 +125,30 @@ Keep the new `ADMIN_NAME` for every later start. If it's unset, or names a membe
 there's no head admin until the next start. A start never changes an existing member's role or
 password.
 
+## Memory
+
+The server keeps all of its data in memory, and **the data may take half of `STET_MEMORY`.** If that's
+unset, it's half of the container's limit, or of the machine's memory. Below 80M, it's whatever leaves
+40M spare. A request that would go past the limit gets 507 `full`, and saves nothing. People can still
+log in, read, withdraw a visit, delete a map and change a role, before and after a restart.
+
+**To raise the limit,** restart the server with a larger `STET_MEMORY`, such as `STET_MEMORY=2G`, on a
+machine that has that much. Visits are kept for good, so a full server stays full until you do.
+
+| Each | Counts as this many bytes |
+|-|-|
+| Property | 4,000, plus 200 for each cell |
+| Visit | 24,000, which includes room to withdraw it, plus 48 for each cell credited, 40 for each point, 100 for each route or photograph, and twice its notes |
+| Revision | 4,000, plus 200 for each place that it changed, and twice its reason |
+
+So 400M holds about 200 flights that each show all of a 20,000-cell map, or 1,300 walks that each have
+2,000 points and see 1,000 cells. Accounts, and the replies that are kept for a day for an
+`Idempotency-Key`, aren't counted. But the server is also full whenever what it keeps really takes
+half of its memory, and then nobody can join.
+
+Data from before there was a limit opens even if it's over it. Going back to that release takes a
+backup.
+
 ## Routes
 
 People who join are `waiting` until they're given a role: `steward`, `staff` or `admin`. Each role
@@ -238,7 +262,7 @@ that member, and who may make an admin, are only tested.
 **Where the proofs stop:**
 
 - A request that these rules accept can still be refused: for who sent it, a date in the future, a bad
-  field, a limit on size, the daily limit, one of the checks below or a panic. It then saves nothing.
+  field, a limit on size, the daily limit, a full server, one of the checks below or a panic. It then saves nothing.
 - They trust the store to keep its tables and indexes, and to save them. They trust the accounts
   library to say who is calling, and to change a role only through its `set_role`.
 - They assume that data saved by an earlier version kept these rules. Nothing checks that at a start.
@@ -252,7 +276,8 @@ about what's saved, though it doesn't measure routes or photographs again.
 **Checked by the compiler:** only the account routes take `Anyone` or `SignedIn` as their caller
 (package.stet), though which role each of the others needs is only tested. No change measures a
 route or a photograph while other writers wait (src/main.stet). Only src/main.stet can choose a head
-admin (package.stet).
+admin (package.stet). Every write of the State has to find room, except a withdrawal, a deletion and a
+change of role (src/main.stet).
 
 **Only tested:**
 
@@ -269,5 +294,7 @@ admin (package.stet).
 - That the head admin can give another admin any role, and who may change the roles below admin.
 - That someone who has been shut out sees and changes no property, even by a retry or after a restart,
   and that a start changes nobody's role or password.
+- That a row takes no more memory than it counts for, and that a full server works after a restart
+  (test/memory.stet).
 - What happens in a crash, or when requests overlap.
 - That a withdrawal's work grows only in proportion to what's stored for that land.

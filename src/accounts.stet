@@ -8,6 +8,7 @@ import server/saved_state { Tx }
 import server/verbs { Verbs }
 import ./access { Role }
 import ./paging { Paging }
+import ./room
 import ./state { database }
 
 pub fn add_routes(edit router: http.Router<Text>) {
@@ -25,6 +26,7 @@ pub fn add_routes(edit router: http.Router<Text>) {
 
 // server/members limits the rate of these two itself.
 fn join(_: Anyone<NoLimit>, request: Request) -> Response {
+  if room.is_in_use() { fail room.full() }
   members.sign_up_by_name(request, database)
 }
 
@@ -69,7 +71,7 @@ fn list_members(_: Staff<Text>, paging: Paging) -> MemberList {
 data NewRole is Json { role: Role }
 data MemberView is Json { id: Text, name: Text, role: Role }
 
-fn set_role(caller: Staff<Text>, request: Request, id: Str, body: NewRole) -> Response {
+pub fn set_role(caller: Staff<Text>, request: Request, id: Str, body: NewRole) -> Response {
   database.write(request, caller, (_, tx) => {
     member = error.found(tx.members.get(id))
     give_role(edit tx, caller, id, body.role)

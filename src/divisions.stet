@@ -7,7 +7,8 @@ import ./days
 import ./grid { Spot }
 import ./land { BadDivision }
 import ./properties { PropertyView }
-import ./state { database, Name, Share }
+import ./room
+import ./state { Name, Share }
 
 pub const max_parcels = 200
 
@@ -24,7 +25,7 @@ data NewDivision is Json { parcels: NewParcels }
 data Divided is Json { parcels: List<PropertyView> }
 
 fn divide(caller: Staff<Text>, request: Request, id: Str, new: NewDivision) -> Response {
-  database.write(request, caller, (state, tx) => {
+  room.write(request, caller, (state, tx) => {
     shares = new.parcels.map((NewParcel { name, owner, cells }) => {
       Share { id: tx.new_id(), name, owner, spots: Set.of(cells) }
     })

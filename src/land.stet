@@ -222,8 +222,22 @@ pub type Evidence = walk(List<Route>) | aerial(List<Footprint>)
 
 // The cells that one visit is credited with. Only `Land.sighting` makes one.
 pub type Sighting { pub readonly day: Day, pub readonly spots: Frozen<Set<Spot>> }
-pub Sighting is store.Row
 pub Sighting is Equal
+
+pub data SavedSighting { day: Day, spots: Frozen<Set<Spot>> }
+
+// A Set grows by doubling as it's read. Without this, visits would take up to half as much memory
+// again after a restart as they did before it.
+pub Sighting is StandIn {
+  fn stand_in(self) -> SavedSighting { SavedSighting { day: @day, spots: @spots } }
+
+  fn from_stand_in(take saved: SavedSighting) -> Sighting? {
+    SavedSighting { day, spots } = take saved
+    var fitted = take spots
+    fitted.edit_value(set => set.shrink_to_fit())
+    Sighting { day, spots: fitted }
+  }
+}
 
 fn SightMeters.of(self, terrain: Terrain) -> Sight {
   match terrain {

@@ -16,6 +16,7 @@ import ./divisions
 import ./grid { Footprint }
 import ./properties
 import ./revisions
+import ./room
 import ./sight
 import ./state { database }
 import ./visits
@@ -27,6 +28,14 @@ claim never uses Footprint.shows_all_of except [visits.measure]
 
 // So what `give_role` claims is true of every route.
 claim never uses members.set_role except [accounts.give_role]
+
+// Every write has to find room, apart from those that have to work when there's none.
+claim never uses saved_state.Database.write except [
+  room.write,
+  visits.withdraw,
+  properties.delete,
+  accounts.set_role,
+]
 
 fn add_routes(edit router: http.Router<Text>) {
   accounts.add_routes(edit router)

@@ -1,5 +1,6 @@
 // These tests run the real server on a simulated network, disk and clock, from 2027-03-01.
 import json { Json }
+import runtime
 import tasks
 import time
 import server/access_test { Customer }
@@ -1359,6 +1360,35 @@ test "a walk and a change to each end of a season, sent at once, all count" with
     expect replies.map(reply => reply.status()) == [201, 200, 200]
     expect credited(ada, replies[0]) == [0, 1]
     expect season_and_deadline(ada.get(path)) == (season("11-01", "12-10"), "2027-10-31")
+  })
+}
+
+// ## Running out of room
+
+// test/memory.stet fills the built server, and tries what has to go on working.
+test "a full server refuses new data and saves none of it, but answers a repeat" with scenarios {
+  with_server(() => {
+    ada = log_in("ada")
+    (path, retrying) = (map_farm(ada), ada.with_header("idempotency-key", "k"))
+    walk = walk_to(retrying, path, "2027-02-20", 0)
+    before = (ada.get("/properties").body, ada.get("{path}/visits").body, roles(ada))
+
+    runtime.simulate_memory_shortage(true)
+    for reply in [
+      anonymous().post("/join", "name=zed&password=zed+password", :form),
+      ada.post("/properties", farm),
+      ada.patch(path, `{"revisit_days": {"boundary": 365}}`),
+      walk_to(ada, path, "2027-03-01", 1),
+      photograph(ada, path, "2027-03-01", 0, 400),
+      revise(ada, path, [], [3]),
+      divide(ada, path, [[0], [1, 2, 3]]),
+    ] {
+      expect reply.status() == 507 and reply.text_at("error") == "full"
+    }
+
+    expect walk_to(retrying, path, "2027-02-20", 0).body == walk.body
+    runtime.simulate_memory_shortage(false)
+    expect (ada.get("/properties").body, ada.get("{path}/visits").body, roles(ada)) == before
   })
 }
 

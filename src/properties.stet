@@ -9,6 +9,7 @@ import ./days { Day }
 import ./paging { Paging }
 import ./grid { Grid }
 import ./land { max_cells, BadMap, Land, MappedCell, RevisitDays, SightMeters, Terms }
+import ./room
 import ./seasons { Season }
 import ./state { database, Division, Name, Property }
 
@@ -103,7 +104,7 @@ data NewProperty is Json {
 }
 
 fn create(caller: Staff<Text>, request: Request, new: NewProperty) -> Response {
-  database.write(request, caller, (state, tx) => {
+  room.write(request, caller, (state, tx) => {
     start = days.past_day("monitored_from", new.monitored_from else time.date(tx.now), tx.now)
     NewProperty { revisit_days, sight_meters, closed_season, .. } = new
     terms = Terms { revisit_days, sight_meters, closed_season }
@@ -132,7 +133,7 @@ data Amendable is Json {
 }
 
 fn amend(caller: Staff<Text>, request: Request, id: Str, patch: http.Patch<Amendable>) -> Response {
-  database.write(request, caller, (state, tx) => {
+  room.write(request, caller, (state, tx) => {
     was = error.found(state.properties.get(id))
     terms = was.land().terms
     Amendable { name, owner, revisit_days, sight_meters, closed_season } = patch.applied_to(
@@ -150,7 +151,7 @@ fn amend(caller: Staff<Text>, request: Request, id: Str, patch: http.Patch<Amend
   })
 }
 
-fn delete(caller: Staff<Text>, request: Request, id: Str) -> Response {
+pub fn delete(caller: Staff<Text>, request: Request, id: Str) -> Response {
   database.write(request, caller, (state, _) => {
     state.remove_map(id)
     http.empty(204)

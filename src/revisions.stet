@@ -10,6 +10,7 @@ import ./grid { Spot }
 import ./land { max_cells, BadRevision, Feature, Mapping, Proposal, Terrain }
 import ./paging { Paging }
 import ./properties { MappedCells, PropertyView }
+import ./room
 import ./state { database, Order, Revision, Taken }
 import ./visits { caller_name, Reason }
 
@@ -102,7 +103,7 @@ data NewRevision is Json {
 data Revised is Json { revision: RevisionView, property: PropertyView }
 
 fn revise(caller: Staff<Text>, request: Request, id: Str, new: NewRevision) -> Response {
-  database.write(request, caller, (state, tx) => {
+  room.write(request, caller, (state, tx) => {
     today = days.today(tx.now)
     earliest = error.found(state.properties.get(id)).land().monitored_from
     monitored_from = match new.monitored_from {

@@ -1,5 +1,5 @@
 // The stored data, and the rules that every change to it has to follow.
-part changes, valid, proofs/state
+part changes, sizes, valid, proofs/state
 
 import error
 import time
@@ -33,10 +33,11 @@ pub fn already_divided() -> error.Error {
   error.conflict("this property has been divided, so use its parcels", code: "divided")
 }
 
-pub data PropertyIndexes { deadline: store.Index<Int>, root: store.Index<Text> }
+pub data PropertyIndexes { deadline: store.Index<Int>, root: store.Index<Text>, room: RoomIndex }
 
 pub PropertyIndexes is store.Indexes<Text, Property> {
   fn add_keys(edit self, _id: Text, property: Property) {
+    @room.add_amount(every_row, property.room())
     if property.standing is :monitored(land) {
       @deadline.add(land.deadline())
       @root.add(property.root)
@@ -77,12 +78,14 @@ fn Visit.steward_and_date(self) -> (Text, time.Date) { (copy @steward, time.date
 pub data VisitIndexes {
   root_and_day: store.Index<(Text, Int)>,
   steward_and_date: store.Index<(Text, time.Date)>,
+  room: RoomIndex,
 }
 
 pub VisitIndexes is store.Indexes<Text, Visit> {
   fn add_keys(edit self, _id: Text, visit: Visit) {
     @root_and_day.add((visit.root, visit.sighting.day))
     @steward_and_date.add(visit.steward_and_date())
+    @room.add_amount(every_row, visit.room())
   }
 }
 
@@ -96,12 +99,13 @@ pub data Revision {
   changes: Frozen<Map<Spot, Change>>,
 }
 
-pub data RevisionIndexes { property: store.Index<Text>, root: store.Index<Text> }
+pub data RevisionIndexes { property: store.Index<Text>, root: store.Index<Text>, room: RoomIndex }
 
 pub RevisionIndexes is store.Indexes<Text, Revision> {
   fn add_keys(edit self, _id: Text, revision: Revision) {
     @property.add(revision.property)
     @root.add(revision.root)
+    @room.add_amount(every_row, revision.room())
   }
 }
 

@@ -451,6 +451,33 @@ test "a deleted map's revisions go with it, and no other's do" {
   }) == ""
 }
 
+// ## Room
+
+test "each row takes the room that README.md gives, and a withdrawal takes no more" {
+  var state = State {}
+  state.put_land("farm", visited())
+  expect state.room_taken() == 4_000 + 3 * 200
+
+  state.visits.put("first", Visit { ..first_visit(), notes: "wet" })
+  state.visits.put("flight", earlier_flight())
+  visits = (24_000 + 3 * 2 + 48 + 100 + 40) + (24_000 + 48 + 100)
+  expect state.room_taken() == 4_600 + visits
+  _ = state.withdraw("first", Withdrawal {
+    by: "x",
+    at: Moment.epoch(),
+    reason: "y".repeat(10_000),
+  })
+
+  expect state.room_taken() == 4_600 + visits
+
+  // A deleted map gives back its own room, and its revision's.
+  state.put_land("new", whole())
+  state.revise_as("a", "new", proposal(1, true))
+  expect state.room_taken() == 4_600 + visits + 4_800 + (4_000 + 2 + 200)
+  state.remove_map("new")
+  expect state.room_taken() == 4_600 + visits
+}
+
 // ## The largest map
 
 // Part of a map of 200 by 100 cells of 1 m, row by row. They all accept a photograph.

@@ -10,6 +10,7 @@ import ./days { Day }
 import ./grid { Footprint, Spot }
 import ./land { Evidence, Survey }
 import ./paging { Paging }
+import ./room
 import ./sight { Route }
 import ./state { already_divided, database, Report, StaleSurvey, Visit, Withdrawal }
 
@@ -154,7 +155,7 @@ fn save_visit(
   notes: Str,
   surveyed: Survey?,
 ) -> Response {
-  database.write(request, steward.caller, (state, tx) => {
+  room.write(request, steward.caller, (state, tx) => {
     survey = surveyed else fail already_divided()
     report = Report { property: id, steward: caller_name(tx), at: tx.now, notes }
     visit_id = tx.new_id()
@@ -198,7 +199,7 @@ pub fn caller_name(tx: Tx) -> Text {
 pub type Reason = Notes where not it.is_blank(), "can't be blank"
 data NewWithdrawal is Json { reason: Reason }
 
-fn withdraw(caller: Staff<Text>, request: Request, id: Str, new: NewWithdrawal) -> Response {
+pub fn withdraw(caller: Staff<Text>, request: Request, id: Str, new: NewWithdrawal) -> Response {
   database.write(request, caller, (state, tx) => {
     withdrawal = Withdrawal { by: caller_name(tx), at: tx.now, reason: new.reason }
     http.json_of(200, view(id, state.withdraw(id, withdrawal)))

@@ -240,7 +240,7 @@ fn Server.add_nth(self, edit accepted: Accepted, kind: Kind, size: Size, n: Int)
 }
 
 fn fill_with(kind: Kind, size: Size) {
-  var server = Server("{kind}-{size}", "120M")
+  var server = Server("{kind}-{size}", "64M")
   wes = server.call(200, "POST", "/join", `{"name": "wes", "password": "a long password"}`)
   role_path: Url = "/members/{wes.at("id").text()}/role"
   _ = server.call(200, "PUT", role_path, `{"role": "steward"}`)
