@@ -295,6 +295,6 @@ change of role (src/main.stet).
 - That someone who has been shut out sees and changes no property, even by a retry or after a restart,
   and that a start changes nobody's role or password.
 - That a row takes no more memory than it counts for, and that a full server works after a restart
-  (test/memory.stet).
+  (test/memory.stet, and slow/memory.stet, which is run by hand).
 - What happens in a crash, or when requests overlap.
 - That a withdrawal's work grows only in proportion to what's stored for that land.
