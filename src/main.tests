@@ -1117,6 +1117,76 @@ test "an added cell is monitored from today, or from its map's start if that's l
   })
 }
 
+// It has one cell, which has been overdue for years.
+const old_farm = """
+  \{"name": "Farm", "owner": "Kim", "monitored_from": "2020-01-01",
+   "grid": \{"origin": \{"x": 0, "y": 0}, "cell_meters": 100},
+   "revisit_days": \{"boundary": 365, "building": 180, "interior": 730},
+   "sight_meters": \{"open": 10, "woods": 10, "thicket": 10},
+   "cells": [\{"column": 0, "row": 0, "feature": "boundary", "terrain": "open"}]}
+  """
+
+fn map_old_farm(staff: TestClient) -> Text {
+  "/properties/" + staff.post("/properties", old_farm).text_at("id")
+}
+
+test "land that was added without its date can be given it later" with scenarios {
+  with_server(() => {
+    ada = log_in("ada")
+    (path, field) = (map_old_farm(ada), square(1, "interior", "open"))
+    expect revise(ada, path, [field]).status() == 201
+    expect dates_of(ada, path, 1) == "2027-03-01 null 2029-02-28"
+    walk = walk_body("2026-06-01", 50, [(150, 150)])
+    too_early = ada.post("{path}/walks", walk)
+    expect credited(ada, too_early) == []
+
+    moved = revise(ada, path, [field], since: "2020-01-01")
+    expect moved.status() == 201 and counts(moved) == [0, 1, 0]
+    shown = ada.get("/revisions/{moved.text_at("revision.id")}")
+    expect shown.text_at("changes.0.before.monitored_from") == "2027-03-01"
+    expect shown.text_at("changes.0.after.monitored_from") == "2020-01-01"
+    expect dates_of(ada, path, 1) == "2020-01-01 null 2021-12-31"
+    expect moved.int_at("property.overdue_count") == 2 and credited(ada, too_early) == []
+    expect credited(ada, ada.post("{path}/walks", walk)) == [1]
+    expect dates_of(ada, path, 1) == "2020-01-01 2026-06-01 2028-05-31"
+
+    for since in ["2024-01-01", ""] {
+      refused = revise(ada, path, [field], since: since)
+      expect refused.status() == 400
+      expect refused.text_at("message") == "this revision changes nothing"
+    }
+
+    refused = revise(ada, path, [field], since: "2019-12-31")
+    expect refused.status() == 400 and refused.text_at("field") == "monitored_from"
+  })
+}
+
+test "a cell that comes back may start earlier than it did, but never later" with scenarios {
+  with_server(() => {
+    ada = log_in("ada")
+    (path, field) = (map_old_farm(ada), square(2, "interior", "open"))
+    expect revise(ada, path, [field], since: "2025-01-01").status() == 201
+    for since in ["2023-01-01", "2026-01-01", ""] {
+      expect revise(ada, path, [], [2]).status() == 201
+      expect counts(revise(ada, path, [field], since: since)) == [1, 0, 0]
+      expect dates_of(ada, path, 2) == "2023-01-01 null 2024-12-31"
+    }
+  })
+}
+
+test "a revision with no date moves no start, even one that's after today" with scenarios {
+  with_server(() => {
+    ada = log_in("ada")
+    wait(2h)  // It's now 2 March in the earliest time zone.
+    (path, field) = (map_old_farm(ada), square(1, "interior", "open"))
+    expect revise(ada, path, [field], since: "2027-03-02").status() == 201
+    expect revise(ada, path, [field]).status() == 400
+    expect revise(ada, path, [square(1, "interior", "woods")]).status() == 201
+    expect revise(ada, path, [], [1]).status() == 201 and revise(ada, path, [field]).status() == 201
+    expect dates_of(ada, path, 1) == "2027-03-02 null 2029-03-01"
+  })
+}
+
 test "a walk is credited by the map that stands when it's saved" with scenarios {
   with_server(() => {
     ada = log_in("ada")
