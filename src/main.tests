@@ -9,7 +9,9 @@ import server/scenarios {
   Reply, TestClient, anonymous, as_user, day, kill, power_loss, start, wait,
 }
 import server/two_worlds
-import ./model { Closure, Intervals, Lot, Model, Place, Report, Sights, Square, date, square_at }
+import ./model {
+  Closure, Intervals, Lot, Model, Place, Report, Row, Sights, Square, date, square_at,
+}
 
 fn with_server(scenario: fn()) {
   scenarios.run(main, settings: ["ADMIN_NAME=ada", "ADMIN_PASSWORD=ada password"], scenario)
@@ -1558,6 +1560,7 @@ type Step =
   | close(Pick, Closure?)
   | revise(Pick, DaysAgo?, Edits)
   | move(Pick, DaysAgo, Place, Kind)
+  | redate(Pick, Row, DaysAgo?, DaysAgo?)
   | delete(Pick)
   | wait_a_day
   | restart
@@ -1641,6 +1644,13 @@ fn Trial.take_step(edit self, step: Step) {
       if @plain.holder(lot, place) is some(holder) { @revise(holder, [], [place], none) }
       @revise(lot, [kind.at(place)], [], ago)
     }
+    // Gives a square that the farm wasn't mapped with, and then sends the whole map again.
+    :redate(pick, row, first, second) => {
+      lot = picked(pick, @lots)
+      kind = Kind { feature: 0, terrain: 0, needs_foot: true }
+      @revise(lot, [kind.at(Place { column: -1, row })], [], first)
+      @revise(lot, @plain.lots[lot].squares, [], second)
+    }
     :delete(pick) => {
       lot = picked(pick, @lots)
       has_history = @plain.lots[lot].parent is not none or not @plain.visits(lot).is_empty()
@@ -1676,9 +1686,9 @@ fn Trial.map(edit self) {
 }
 
 fn Trial.revise(edit self, lot: Int, given: [Square], release: [Place], ago: DaysAgo?) {
-  since = @plain.today - (ago else 0)
+  since = ago.map(days => @plain.today - days)
   var body = json.object().put("reason", "a survey").put("cells", given).put("release", release)
-  if ago is not none { body = body.put("monitored_from", date(since)) }
+  if since is some(given_day) { body = body.put("monitored_from", date(given_day)) }
   reply = @ada.post("{@path(lot)}/revisions", body.finish())
   status = @plain.revise(lot, given, release, since)
   if @expect_status(lot, reply, status) { @revisions.push(reply.text_at("revision.id")) }
@@ -1729,7 +1739,7 @@ data SentProperty is Json {
   next_visit_by: time.Date,
 }
 
-data SentKind is Json { feature: Text, terrain: Text, needs_foot: Bool }
+data SentKind is Json { feature: Text, terrain: Text, needs_foot: Bool, monitored_from: time.Date }
 data SentChange is Json { column: Int, row: Int, before: SentKind?, after: SentKind? }
 data SentRevision is Json { id: Text, added: Int, changed: Int, released: Int }
 
@@ -1814,18 +1824,21 @@ fn Trial.compare_cells(self, lot: Int) {
   }
 }
 
-fn kind_at(squares: [Square], place: Place) -> SentKind? {
+// What a lot with these squares had at a place, once `done` revisions had been made.
+fn Trial.kind_at(self, done: Int, lot: Int, squares: [Square], place: Place) -> SentKind? {
   Square { feature, terrain, needs_foot, .. } = try square_at(squares, place)
-  SentKind { feature, terrain, needs_foot }
+  monitored_from = date(@plain.start_after(@plain.revisions[..done], lot, place))
+  SentKind { feature, terrain, needs_foot, monitored_from }
 }
 
-fn changes_of(revised: model.Revised) -> List<SentChange> {
+fn Trial.changes_of(self, revision: Int) -> List<SentChange> {
+  revised = @plain.revisions[revision]
   places = Set.of((revised.before + revised.after).map(square => square.place())).keys()
   sides = places.map(place => SentChange {
     column: place.column,
     row: place.row,
-    before: kind_at(revised.before, place),
-    after: kind_at(revised.after, place),
+    before: @kind_at(revision, revised.lot, revised.before, place),
+    after: @kind_at(revision + 1, revised.lot, revised.after, place),
   })
 
   sides.filter(it => it.before != it.after).sorted_by(it => (it.column, it.row))
@@ -1835,7 +1848,7 @@ fn Trial.compare_revisions(self, lot: Int) {
   var expected = List<SentRevision>()
   for i, revised in reverse @plain.revisions {
     if revised.lot != lot { continue }
-    changes = changes_of(revised)
+    changes = @changes_of(i)
     expect items_of<SentChange>(@ada.get("/revisions/{@revisions[i]}"), "changes") == changes
     expected.push(SentRevision {
       id: @revisions[i],

@@ -123,8 +123,15 @@ pub data Report {
   is_withdrawn: Bool = false,
 }
 
-// A lot's squares on each side of one revision, and the day that it gave for added ones.
-pub data Revised { lot: Int, before: List<Square>, after: List<Square>, since: Int }
+// A lot's squares on each side of one revision, the day that it was made, and what it asked for.
+pub data Revised {
+  lot: Int,
+  before: List<Square>,
+  after: List<Square>,
+  day: Int,
+  given: List<Square>,
+  since: Int?,
+}
 
 pub fn square_at(squares: [Square], place: Place) -> Square? {
   squares.first_where(square => square.place() == place)
@@ -152,32 +159,40 @@ pub fn Model.holder(self, lot: Int, place: Place) -> Int? {
   })
 }
 
-// Goes by the first time that a place was in any part of this lot's original map.
-pub fn Model.start(self, lot: Int, place: Place) -> Int {
+pub fn Model.start(self, lot: Int, place: Place) -> Int { @start_after(@revisions, lot, place) }
+
+// The earliest day that these revisions gave a place in any part of this lot's original map. If the
+// one that first added it gave none, the day that it was made counts too.
+pub fn Model.start_after(self, revisions: [Revised], lot: Int, place: Place) -> Int {
   if square_at(farm_squares(), place) is not none { return monitored_from }
-  first = @revisions.first_where(
-    it => @are_related(lot, it.lot) and square_at(it.after, place) is not none
-  )
-  first?.since else panic("only a revision adds a square")
+  naming =
+    revisions.filter(it => @are_related(lot, it.lot) and square_at(it.given, place) is not none)
+  first = naming.first() else panic("only a revision adds a square")
+  days = naming.filter_map(it => it.since) + [first.since else first.day]
+  days.min() else panic("there's at least one")
 }
 
 // Returns the status that it should get, and only revises the lot if that's 201.
-pub fn Model.revise(edit self, lot: Int, given: [Square], release: [Place], since: Int) -> Int {
+pub fn Model.revise(edit self, lot: Int, given: [Square], release: [Place], since: Int?) -> Int {
   before = copy @lots[lot].squares
   named = given.map(square => square.place()) + release
   added = given.filter(square => square_at(before, square.place()) is none)
   kept = before.filter(square => not release.has(square.place()))
   after = kept.map(square => square_at(given, square.place()) else square) + added
+  moves_back = since is some(day) and given.any(square => {
+    square_at(before, square.place()) is not none and day < @start(lot, square.place())
+  })
+
   is_bad = Set.of(named).size < named.size
     or release.any(place => square_at(before, place) is none)
-    or after == before
+    or (after == before and not moves_back)
     or after.is_empty()
-    or since < monitored_from
+    or (since else @today) < monitored_from
   if is_bad { return 400 }
   if added.any(square => @holder(lot, square.place()) is not none) { return 409 }
   if @lots[lot].fate == :monitored {
     @lots[lot].squares = after
-    @revisions.push(Revised { lot, before, after, since })
+    @revisions.push(Revised { lot, before, after, day: @today, given, since })
   }
 
   201
