@@ -26,7 +26,8 @@
     doesn't let them back in.
 11. A property's cells are always those that it started with, plus its recorded revisions in order,
     and no revision is ever rewritten.
-12. No cell is in two parcels, and releasing one and adding it back never restarts its clock.
+12. No cell is in two parcels, and nothing moves a cell's `monitored_from` later, not even releasing it
+    and adding it back.
 13. `next_visit_by` is never a day in the property's closed season.
 14. A closed season changes no cell's dates and no visit's credit.
 15. Whatever the server has accepted, it can serve after a restart with the same memory. When it's
@@ -44,12 +45,12 @@
   it's seen, it's due one interval after that, and a visit dated earlier isn't credited with it.
 - A map with no visits and no division can be deleted, and its revisions go with it.
 - A revision's `monitored_from` can't be before the property's own, or in the future, which is judged
-  as for a visit's date. A bad one gets 400 even if no cell would take it. If it's left out, it's
-  today, or the property's own if that's ahead of UTC.
-- A revision ignores a cell that's already exactly so. It gets 400 if it names a place twice, releases
-  a cell that the property lacks, changes nothing, or would leave no cells or over 20,000. Only one
-  with none of those faults gets 409 `taken`, for adding a cell that another current parcel of the
-  same original map has.
+  as for a visit's date. A bad one gets 400 even if no cell would take it. If it's left out, no start
+  moves, and a new cell starts today, or on the property's own day if that's ahead of UTC.
+- A revision ignores a cell that's already exactly so, and whose start it doesn't move back. It gets
+  400 if it names a place twice, releases a cell that the property lacks, changes nothing, or would
+  leave no cells or over 20,000. Only one with none of those faults gets 409 `taken`, for adding a cell
+  that another current parcel of the same original map has.
 - A changed cell keeps its visits and its place in the list of cells, and its new feature's interval
   applies at once. Added cells go at the end of that list.
 - Flights that were credited with a cell stay in its history while it needs a visit on foot, and count
@@ -57,7 +58,7 @@
 - Recorded visits never gain or lose credit. A new one is credited by the map as it stands when it's
   saved, even if that changed while it was being measured.
 - A released cell that's added again, to any parcel of the same original map, comes back with its
-  standing visits and its first `monitored_from`, whatever the request says.
+  standing visits and the `monitored_from` that it had, unless the request gives an earlier one.
 - A property lists only its own revisions, also once it's divided.
 - A full server gives 507 only to a request that it would otherwise have accepted, apart from joining.
   A repeat of one that it did accept still gets its first reply.

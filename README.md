@@ -74,8 +74,12 @@ whole or not at all.
 - **Any other cell is added,** and has its own `monitored_from`, which is today if that's left out.
   Until it's seen, it's due one interval after that, and no visit dated earlier is credited with it.
 - **A released cell leaves the obligation.** If it's added again, to any parcel of the same original
-  map, it comes back with its standing visits and its first `monitored_from`. So to move a lot line,
-  release the cells from one parcel and then add them to the other. Adding them first gets 409 `taken`.
+  map, it comes back with its standing visits and its `monitored_from`. So to move a lot line, release
+  the cells from one parcel and then add them to the other. Adding them first gets 409 `taken`.
+- **A cell's start can move back, but never forward.** If a revision gives `monitored_from`, each of its
+  `cells` that started later now starts on that day, and counts as changed, or as added if it's coming
+  back. So if you forgot the date, send the cell again with it. A visit that was too early to be
+  credited with the cell has to be reported again.
 
 Recorded visits never gain or lose credit. Data from before there were revisions opens as it is, but
 don't count on going back to that release without a backup.
@@ -173,7 +177,7 @@ may do all that the ones before it may.
 | `GET /properties/:id/visits` | steward | Lists its visits, with the newest first |
 | `POST /properties/:id/revisions` | staff | Adds or changes `cells`, and lets go of those in `release`, with a `reason` |
 | `GET /properties/:id/revisions` | steward | Lists its own revisions, with the last made first |
-| `GET /revisions/:id` | steward | Shows a revision and its `changes`, each with `column`, `row`, `before` and `after` |
+| `GET /revisions/:id` | steward | Shows a revision and its `changes`, each with `column`, `row`, `before` and `after`. A side has `feature`, `terrain`, `needs_foot` and `monitored_from` |
 | `POST /properties/:id/division` | staff | Divides it into `parcels`, each of which is a new property |
 | `GET /visits/:id` | steward | Shows a visit's routes or photographs, and the cells credited |
 | `POST /visits/:id/withdrawal` | staff | Takes back a mistaken visit's credit, with a `reason` |
@@ -210,8 +214,8 @@ is its `next_visit_by`, and its *terms* are its intervals, sight distances and c
 - A property's cells change only along with one new revision, which lists exactly the places that
   changed, with what each had before and after. A revision is never rewritten, and is removed only
   with its map.
-- No cell is in two current parcels of the same original map. A released cell that's added to any of
-  them again has the `monitored_from` that it had before.
+- No cell is in two current parcels of the same original map. Nothing moves a cell's `monitored_from`
+  later, even if it's released and then added to any of them again.
 - When a property is divided, each of its cells is in exactly one of its parcels, with the same date,
   `monitored_from` and due date. Only a map with no visits and no division is ever removed.
 - A visit is never removed or changed, except to withdraw it once.
@@ -250,7 +254,8 @@ src/seasons.stet):
   cells that the property has, adds none that another parcel of the same map has (src/changes.stet),
   changes something, leaves 1 to 20,000 cells, and has a `monitored_from` that isn't before the
   property's. The map then has the cells that were given, lacks those released, and has the rest as
-  they were.
+  they were. Each that was given keeps its start, unless the revision's is earlier, and a new one starts
+  on the revision's.
 - An undivided property can be divided exactly when two or more parcels, none empty, share out all of
   its cells and no others.
 
@@ -287,7 +292,7 @@ change of role (src/main.stet).
   seasons, and restarts.
 - How a season is read and merged by a PATCH, that no valid one is refused, and that the search for an
   open day ends within a year.
-- A revision's counts, and that its `monitored_from` defaults to today and isn't in the future.
+- A revision's counts, that its `monitored_from` isn't in the future, and which day it takes for today.
 - Which overdue cells go together in a patch, the order of each list, and which visits a parcel or a
   cell lists.
 - Who may call each route, and that no reply tells an outsider what's been mapped, visited or divided.

@@ -435,8 +435,8 @@ pub spec fn is_latest(last_seen: Day?, spot: Spot, sightings: [Sighting]) -> Boo
 
 // ## Revision
 
-// What staff ask for. `monitored_from` is for the cells that it adds.
-pub data Proposal { cells: List<MappedCell>, release: List<Spot>, monitored_from: Day }
+// What staff ask for, and when. None of its `cells` is to start later than its `monitored_from`.
+pub data Proposal { cells: List<MappedCell>, release: List<Spot>, monitored_from: Day?, today: Day }
 
 pub fn Proposal.given_spots(self) -> Set<Spot> { Set.of(@cells.map(given => given.spot())) }
 
@@ -449,13 +449,13 @@ pub type BadRevision =
   | too_many_cells
 
 pub spec fn is_acceptable(land: Land, proposal: Proposal) -> Bool {
-  Proposal { cells, release, monitored_from } = proposal
+  Proposal { cells, release, monitored_from, .. } = proposal
   kept = land.cells.count((spot, _) => not release.has(spot))
   added = cells.count(given => not land.cells.has(given.spot()))
-  monitored_from >= land.monitored_from
+  (monitored_from else land.monitored_from) >= land.monitored_from
     and are_distinct(cells.map(given => given.spot()) + release)
     and (every spot in release { land.cells.has(spot) })
-    and (not release.is_empty() or any given in cells { not is_already_so(land, given) })
+    and (not release.is_empty() or any given in cells { not is_already_so(land, given, proposal) })
     and 1 <= kept + added <= 20_000
 }
 
@@ -465,8 +465,14 @@ spec fn are_distinct(spots: [Spot]) -> Bool {
   }
 }
 
-spec fn is_already_so(land: Land, given: MappedCell) -> Bool {
-  land.cells.get(given.spot()) is some(cell) and is_as_given(cell, given)
+spec fn is_already_so(land: Land, given: MappedCell, proposal: Proposal) -> Bool {
+  land.cells.get(given.spot()) is some(cell)
+    and is_as_given(cell, given)
+    and not moves_back(proposal, first_day(land, cell))
+}
+
+spec fn moves_back(proposal: Proposal, start: Day) -> Bool {
+  proposal.monitored_from is some(day) and day < start
 }
 
 spec fn is_as_given(cell: Cell, given: MappedCell) -> Bool {
@@ -491,8 +497,8 @@ pub spec fn is_as_proposed(
     }
 }
 
-// Whether `cells` has one as it was given. It keeps its start if the land has it, or else gets any
-// that it had before it was released, or else the proposal's.
+// Whether `cells` has one as it was given. It keeps the start that it has, or had when it was
+// released, unless the proposal's is earlier. A new one gets the proposal's, or else today's.
 spec fn is_placed(
   was: Land,
   cells: Map<Spot, Cell>,
@@ -504,13 +510,19 @@ spec fn is_placed(
     and is_as_given(cell, given)
     and cell.monitored_from
       == if was.cells.get(given.spot()) is some(earlier) {
-        earlier.monitored_from
+        if moves_back(proposal, first_day(was, earlier)) {
+          proposal.monitored_from
+        } else {
+          earlier.monitored_from
+        }
+      } else if starts.get(given.spot()) is some(start) {
+        if moves_back(proposal, start) { proposal.monitored_from } else { some(start) }
       } else {
-        some(starts.get(given.spot()) else proposal.monitored_from)
+        some(proposal.monitored_from else max(proposal.today, was.monitored_from))
       }
 }
 
-// `starts` has the first `monitored_from` of any cell that's coming back. This leaves the dates as
+// `starts` has the last `monitored_from` of any cell that's coming back. This leaves the dates as
 // they were, so the cells that it changes still have to go through `redate`.
 pub fn Land.revised(self, proposal: Proposal, starts: Map<Spot, Day>) -> Land {
   claim succeeds == is_acceptable(self, proposal)
@@ -520,7 +532,8 @@ pub fn Land.revised(self, proposal: Proposal, starts: Map<Spot, Day>) -> Land {
     every spot, cell in result.cells { cell.last_seen == @cells.get(spot)?.last_seen }
   }
 
-  if proposal.monitored_from < @monitored_from { fail BadRevision.too_early }
+  since = proposal.monitored_from
+  if since is some(day) and day < @monitored_from { fail BadRevision.too_early }
   named = proposal.cells.map(given => given.spot()) + proposal.release
   if first_repeat(named) is some(spot) { fail BadRevision.repeated(spot) }
   for spot in proposal.release {
@@ -543,10 +556,13 @@ pub fn Land.revised(self, proposal: Proposal, starts: Map<Spot, Day>) -> Land {
     MappedCell { feature, terrain, needs_foot, .. } = given
     spot = given.spot()
     cells[spot] = if @cells.get(spot) is some(was) {
-      Cell { ..was, feature, terrain, needs_foot }
+      is_earlier = since is some(day) and day < @start_of(was)
+      monitored_from = if is_earlier { since } else { was.monitored_from }
+      Cell { ..was, feature, terrain, needs_foot, monitored_from }
     } else {
-      monitored_from = starts.get(spot) else proposal.monitored_from
-      Cell { feature, terrain, needs_foot, monitored_from }
+      // A map that was drawn in a time zone ahead of UTC may start tomorrow.
+      start = starts.get(spot) else since else max(proposal.today, @monitored_from)
+      Cell { feature, terrain, needs_foot, monitored_from: min(start, since else start) }
     }
   }
 
@@ -556,11 +572,11 @@ pub fn Land.revised(self, proposal: Proposal, starts: Map<Spot, Day>) -> Land {
   }
 
   prove if cells == @cells {
-    every given in proposal.cells { is_already_so(self, given) }
+    every given in proposal.cells { is_already_so(self, given, proposal) }
   }
 
   prove if proposal.release.is_empty()
-      and every given in proposal.cells { is_already_so(self, given) } {
+      and every given in proposal.cells { is_already_so(self, given, proposal) } {
     cells == @cells
   } by {
     prove every i in 0..proposal.cells.size {

@@ -61,7 +61,7 @@ fn given(column: Line, terrain: Terrain) -> MappedCell {
 }
 
 fn proposal(cells: [MappedCell], release: [Line]) -> Proposal {
-  Proposal { cells, release: release.map(column => spot(column)), monitored_from: 5 }
+  Proposal { cells, release: release.map(column => spot(column)), monitored_from: 5, today: 9 }
 }
 
 test "a revision keeps the order of cells, and lists only the places that differ" {

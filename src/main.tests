@@ -1055,10 +1055,12 @@ test "a farm gains a barn and some land, and then a lot line moves" with scenari
     expect second.text_at("revision.by") == "ada" and second.int_at("changes.size") == 2
     expect second.json_at("changes.0")
       == `{"column":-1,"row":0,"before":`
-        + `{"feature":"boundary","terrain":"open","needs_foot":true},"after":null}`
+        + `{"feature":"boundary","terrain":"open","needs_foot":true,`
+        + `"monitored_from":"2026-06-01"},"after":null}`
     expect second.json_at("changes.1")
       == `{"column":1,"row":0,"before":`
-        + `{"feature":"building","terrain":"woods","needs_foot":true},"after":null}`
+        + `{"feature":"building","terrain":"woods","needs_foot":true,`
+        + `"monitored_from":"2025-01-01"},"after":null}`
   })
 }
 

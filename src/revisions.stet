@@ -62,11 +62,11 @@ fn list(_: Steward, request: Request, id: Str, paging: Paging) -> RevisionList {
   })
 }
 
-data MappingView { feature: Feature, terrain: Terrain, needs_foot: Bool }
+data MappingView { feature: Feature, terrain: Terrain, needs_foot: Bool, monitored_from: time.Date }
 
 fn view_of_side(side: Mapping?) -> MappingView? {
-  Mapping { feature, terrain, needs_foot, .. } = try side
-  MappingView { feature, terrain, needs_foot }
+  Mapping { feature, terrain, needs_foot, monitored_from } = try side
+  MappingView { feature, terrain, needs_foot, monitored_from: days.date_of(monitored_from) }
 }
 
 data ChangeView { column: Int, row: Int, before: MappingView?, after: MappingView? }
@@ -105,13 +105,13 @@ data Revised is Json { revision: RevisionView, property: PropertyView }
 fn revise(caller: Staff<Text>, request: Request, id: Str, new: NewRevision) -> Response {
   room.write(request, caller, (state, tx) => {
     today = days.today(tx.now)
-    earliest = error.found(state.properties.get(id)).land().monitored_from
+    _ = error.found(state.properties.get(id)).land()  // 404 and 409 come before a bad date's 400.
     monitored_from = match new.monitored_from {
-      some(date) => days.past_day("monitored_from", date, tx.now)
-      none => max(today, earliest)  // A map drawn in a time zone ahead of UTC may start tomorrow.
+      some(date) => some(days.past_day("monitored_from", date, tx.now))
+      none => none
     }
 
-    proposal = Proposal { cells: new.cells, release: new.release, monitored_from }
+    proposal = Proposal { cells: new.cells, release: new.release, monitored_from, today }
     order = Order { property: id, by: caller_name(tx), at: tx.now, reason: new.reason }
     revision_id = tx.new_id()
     (revision, property) = state.revise(revision_id, order, proposal) catch e {

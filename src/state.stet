@@ -216,7 +216,8 @@ pub fn State.revisions_of(
   @revisions.all_with_key(it => it.property, property).reversed()
 }
 
-// The first `monitored_from` of each of these cells that a parcel of `root` has ever released.
+// The earliest `monitored_from` that each of these cells has had when a parcel of `root` released
+// it.
 fn State.released_around(self, root: Str, spots: Set<Spot>) -> Map<Spot, Day> {
   claim every spot in spots { @is_released_start(root, spot, result.get(spot)) }
 
@@ -230,7 +231,9 @@ fn State.released_around(self, root: Str, spots: Set<Spot>) -> Map<Spot, Day> {
 
     invariant every i in 0..done {
       every spot in spots {
-        starts.has(spot) or @start_released(ids[i], root, spot) is none
+        if @start_released(ids[i], root, spot) is some(start) {
+          starts.get(spot) is some(earliest) and earliest <= start
+        }
       }
     }
 
@@ -241,14 +244,15 @@ fn State.released_around(self, root: Str, spots: Set<Spot>) -> Map<Spot, Day> {
         if spots.has(other)
             and not _rest.has(other)
             and @start_released(id, root, other) is some(start) {
-          starts.get(other) == start
+          starts.get(other) == min(start, earlier.get(other) else start)
         } else {
           starts.get(other) == earlier.get(other)
         }
       }
 
       if change.after is none and change.before is some(released) and spots.has(spot) {
-        starts[spot] = released.monitored_from
+        start = released.monitored_from
+        starts[spot] = min(start, starts.get(spot) else start)
       }
     }
   }
@@ -257,11 +261,9 @@ fn State.released_around(self, root: Str, spots: Set<Spot>) -> Map<Spot, Day> {
 }
 
 spec fn State.is_released_start(self, root: Str, spot: Spot, start: Day?) -> Bool {
-  if start is none {
-    every id: Text { @start_released(id, root, spot) is none }
-  } else {
-    any id: Text { @start_released(id, root, spot) == start }
-  }
+  (every id: Text {
+    if @start_released(id, root, spot) is some(day) { start is some(earliest) and earliest <= day }
+  }) and (start is none or any id: Text { @start_released(id, root, spot) == start })
 }
 
 // One of these cells that's in a parcel of `root` other than `id`, if any is.
@@ -353,7 +355,7 @@ pub State is saved_state.Stored {
     tx.guard_rule("a revision records just what changed on its map", are_true)
 
     may_be_added = revised.all(revision => after.may_take_in(revision, before))
-    tx.guard_rule("an added cell is in no other parcel, and keeps its clock", may_be_added)
+    tx.guard_rule("a revised cell is in no other parcel, and starts no later", may_be_added)
 
     only_covered = properties.all_changes(before.properties, (id, was, now) => {
       (some(:monitored(earlier)), some(:monitored(later))) =
@@ -415,6 +417,7 @@ pub State is saved_state.Stored {
       proved require after.records_exactly(before)
       proved require if before.is_valid() { after.is_valid() }
       proved require if before.is_valid() { after.keeps_cells(before) }
+      proved require if before.is_valid() { after.delays_no_start(before) }
     }
   }
 }
@@ -495,8 +498,8 @@ fn State.has_applied(self, revision: Revision, before: State) -> Bool {
     and revision.changes.value == now.changes_since(was)
 }
 
-// Whether the cells that a new revision gives are in no other parcel, and have the `monitored_from`
-// that they had before, if they've ever had one.
+// Whether the cells that a new revision gives are in no other parcel, and start no later than they
+// ever have.
 fn State.may_take_in(self, revision: Revision, before: State) -> Bool {
   spots = Set.of(revision.changes.filter((_, change) => change.after is not none).keys())
   starts = before.released_around(revision.root, spots)
@@ -504,7 +507,7 @@ fn State.may_take_in(self, revision: Revision, before: State) -> Bool {
     and revision.changes.all((spot, change) => {
       now = change.after else return true
       first = change.before?.monitored_from else starts.get(spot)
-      first is none or first == now.monitored_from
+      now.monitored_from <= (first else now.monitored_from)
     })
 }
 

@@ -321,6 +321,7 @@ fn proposal(column: Line, needs_foot: Bool, release: [Line] = []) -> Proposal {
     cells: [MappedCell { column, row: 0, feature: :interior, terrain: :woods, needs_foot }],
     release: release.map(released => Spot { column: released, row: 0 }),
     monitored_from: 8,
+    today,
   }
 }
 
@@ -399,7 +400,7 @@ test "a cell that comes back has its first start and its visits" {
 
   restarted = before.land_now("farm").revised(proposal(0, true), Map())
   expect broken_from(before, :admin, state => state.put_revision("c", "farm", restarted))
-    .contains("keeps its clock")
+    .contains("starts no later")
 
   starts = Map.of_pairs([(Spot { column: 0, row: 0 }, Day(0))])
   undated = before.land_now("farm").revised(proposal(0, true), starts)
@@ -407,10 +408,23 @@ test "a cell that comes back has its first start and its visits" {
     .contains("latest")
 }
 
+test "a cell's start may move back, but not forward" {
+  before = revised_farm()
+  without = before.land_now("farm").revised(proposal(2, true, [1]), Map())
+  for (day, is_allowed) in [(Day(7), true), (Day(9), false)] {
+    land = without.revised(Proposal { ..proposal(1, true), monitored_from: day }, Map())
+    broken = broken_from(before, :admin, state => state.put_revision("c", "farm", land))
+    expect if is_allowed { broken == "" } else { broken.contains("starts no later") }
+  }
+}
+
 test "an added cell is in no other parcel" {
   var before = State {}
   before.put_division(halves(whole()).map(land => parcel(land)))
-  for (column, rule) in [(1, ""), (2, "an added cell is in no other parcel, and keeps its clock")] {
+  for (column, rule) in [
+    (1, ""),
+    (2, "a revised cell is in no other parcel, and starts no later"),
+  ] {
     land = before.land_now("parcel 0").revised(proposal(i32(column), true), Map())
     expect broken_from(before, :admin, state => state.put_revision("a", "parcel 0", land)) == rule
   }

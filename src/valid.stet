@@ -108,26 +108,22 @@ pub proof fn only_walks_date_a_cell_that_needs_foot(state: State, id: Str, spot:
   }
 }
 
-// A cell that was ever released is monitored from the same day as it was then, in whichever parcel
-// has it now, and at each other time that it was released.
+// A cell that was ever released starts no later than it did then, in whichever parcel has it now.
 spec fn State.clocks_never_restart(self) -> Bool {
   every id: Text {
     every spot: Spot {
       if @revisions.row(id) is some(revision)
           and @start_released(id, revision.root, spot) is some(start) {
-        @has_only_start(revision.root, spot, start)
+        @starts_by(revision.root, spot, start)
       }
     }
   }
 }
 
-spec fn State.has_only_start(self, root: Str, spot: Spot, start: Day) -> Bool {
-  (every id: Text {
-    if @root_of(id) == root and @start_in(id, spot) is some(current) { current == start }
-  })
-    and every id: Text {
-      if @start_released(id, root, spot) is some(other) { other == start }
-    }
+spec fn State.starts_by(self, root: Str, spot: Spot, day: Day) -> Bool {
+  every id: Text {
+    if @root_of(id) == root and @start_in(id, spot) is some(start) { start <= day }
+  }
 }
 
 spec fn State.start_in(self, id: Str, spot: Spot) -> Day? {
@@ -150,6 +146,17 @@ spec fn State.credits_exactly(self, before: State) -> Bool {
       before.land(visit.property) is some(land)
         and before.root_of(visit.property) == visit.root
         and is_credit_for(visit.sighting, land, visit.evidence)
+    }
+  }
+}
+
+// Whether each cell starts no later than it did, in whichever parcel has it now.
+spec fn State.delays_no_start(self, before: State) -> Bool {
+  every id: Text {
+    every spot: Spot {
+      if before.start_in(id, spot) is some(start) and before.root_of(id) is some(root) {
+        @starts_by(root, spot, start)
+      }
     }
   }
 }

@@ -173,20 +173,22 @@ spec fn only_revises(
     and are_changes_between(revision.changes, was, now)
 }
 
-// Whether a cell is in no other parcel, and has the start that it was released with, if it ever
-// was.
+// Whether a cell is in no other parcel, and starts no later than whenever it was released.
 spec fn may_enter(before: State, revision: Revision, spot: Spot, start: Day) -> Bool {
   before.is_free_for(revision.property, revision.root, spot) and every id: Text {
-    if before.start_released(id, revision.root, spot) is some(first) { first == start }
+    if before.start_released(id, revision.root, spot) is some(first) { start <= first }
   }
 }
 
-// Whether each cell kept its start, or is one that could be added.
+// Whether each cell starts no later than it did, or is one that could be added.
 spec fn adds_fairly(before: State, revision: Revision, was: Land, now: Land) -> Bool {
   every spot: Spot {
     if mapping_in(now, spot) is some(mapping) {
-      mapping_in(was, spot)?.monitored_from == mapping.monitored_from
-        or (not was.cells.has(spot) and may_enter(before, revision, spot, mapping.monitored_from))
+      if mapping_in(was, spot) is some(earlier) {
+        mapping.monitored_from <= earlier.monitored_from
+      } else {
+        may_enter(before, revision, spot, mapping.monitored_from)
+      }
     }
   }
 }
@@ -208,7 +210,7 @@ proof fn revision_keeps_clocks(
     every spot: Spot {
       if after.revisions.row(other) is some(row)
           and after.start_released(other, row.root, spot) is some(start) {
-        after.has_only_start(row.root, spot, start)
+        after.starts_by(row.root, spot, start)
       }
     }
   } by {
@@ -217,17 +219,12 @@ proof fn revision_keeps_clocks(
       if other == id {
         prove before.start_in(revision.property, spot) == start
           and after.start_in(revision.property, spot) is none
-
-        // The cell that's being released had the start of every earlier release.
-        prove every earlier: Text {
-          if before.start_released(earlier, row.root, spot) is some(first) { first == start }
-        }
       } else {
         prove before.start_released(other, row.root, spot) == start
-        prove before.has_only_start(row.root, spot, start)  // It was released before.
+        prove before.starts_by(row.root, spot, start)  // It was released before.
         prove if row.root == revision.root
             and before.start_in(revision.property, spot) is some(first) {
-          first == start
+          first <= start
         }
       }
     }
