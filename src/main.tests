@@ -1437,6 +1437,96 @@ test "a walk and a change to each end of a season, sent at once, all count" with
   })
 }
 
+// ## Amendments
+
+fn count_amendments(client: TestClient, path: Str) -> Int {
+  client.get("{path}/amendments").int_at("amendments.size")
+}
+
+// One side of an amendment to the old farm.
+fn side(boundary: Int, open: Int) -> Text {
+  "\{\"revisit_days\":\{\"boundary\":{boundary},\"building\":180,\"interior\":730},"
+    + "\"sight_meters\":\{\"open\":{open},\"woods\":10,\"thicket\":10},"
+    + `"closed_season":null,"grid":{"origin":{"x":0,"y":0},"cell_meters":100}}`
+}
+
+test "each change of terms is on record, for its own property alone" with scenarios {
+  with_server(() => {
+    (ada, wes) = (log_in("ada"), let_in("wes", "steward"))
+    path = map_old_farm(ada)
+    fields = [1, 2].map(column => square(column, "interior", "open"))
+    expect revise(ada, path, fields).status() == 201
+    far = `{"sight_meters": {"open": 10000}}`
+    for change in [`{"revisit_days": {"boundary": 36600}}`, far, `{"name": "Hills"}`, far] {
+      expect ada.patch(path, change).status() == 200
+    }
+
+    listed = wes.get("{path}/amendments")
+    expect listed.int_at("amendments.size") == 2 and listed.json_at("next") == "null"
+    sides = [side(36_600, 10_000), side(36_600, 10), side(365, 10)]
+    for i in 0..2 {
+      expect listed.text_at("amendments.{i}.by") == "ada"
+      expect listed.text_at("amendments.{i}.at").starts_with("2027-03-01T09:00")
+      expect listed.json_at("amendments.{i}.after") == sides[i]
+      expect listed.json_at("amendments.{i}.before") == sides[i + 1]
+    }
+
+    first = wes.get("{path}/amendments?limit=1")
+    second = wes.get("{path}/amendments?limit=1&from={first.text_at("next")}")
+    expect [first, second].map(page => page.json_at("amendments"))
+      == [0, 1].map(i => "[" + listed.json_at("amendments.{i}") + "]")
+    expect second.json_at("next") == "null"
+    expect sign_up("zed").get("{path}/amendments").status() == 403
+
+    division = divide(ada, path, [[0], [1, 2]])
+    (west, east) = (parcel_path(division, 0), parcel_path(division, 1))
+    kill()
+    start([])
+    expect wes.get("{path}/amendments").body == listed.body and count_amendments(wes, west) == 0
+
+    fall = season("11-10", "12-10")
+    expect set_season(let_in("sue", "staff"), west, fall).status() == 200
+    expect [path, west, east].map(it => count_amendments(wes, it)) == [2, 1, 0]
+    closed = wes.get("{west}/amendments")
+    expect closed.text_at("amendments.0.by") == "sue"
+    expect closed.json_at("amendments.0.before") == sides[0]
+    expect closed.json_at("amendments.0.after") == sides[0].replace("null", fall)
+  })
+}
+
+test "a map with amendments can still be deleted" with scenarios {
+  with_server(() => {
+    ada = log_in("ada")
+    paths = [map_farm(ada), map_farm(ada)]
+    for path in paths {
+      expect set_season(ada, path, season("11-10", "12-10")).status() == 200
+    }
+
+    expect ada.delete(paths[0]).status() == 204
+    expect ada.get("{paths[0]}/amendments").status() == 404 and count_amendments(ada, paths[1]) == 1
+  })
+}
+
+test "whatever fails, amendments that are sent at once each follow on from the last"
+    with scenarios {
+  with_server(() => {
+    ada = log_in("ada")
+    path = map_old_farm(ada)
+    changes = [`{"revisit_days": {"boundary": 30}}`, `{"sight_meters": {"open": 50}}`]
+    clients = List.filled_by(2, i => ada.with_header("idempotency-key", "key-{i}"))
+    _ = simulate(() => tasks.map_index(2, i => clients[i].patch(path, changes[i])))
+    saved = ["\"boundary\":30,", "\"open\":50,"].count(it => ada.get(path).body.contains(it))
+    expect count_amendments(ada, path) == saved
+
+    for i in 0..2 { expect clients[i].patch(path, changes[i]).status() == 200 }
+    listed = ada.get("{path}/amendments")
+    expect listed.int_at("amendments.size") == 2
+    expect listed.json_at("amendments.1.before") == side(365, 10)
+    expect listed.json_at("amendments.1.after") == listed.json_at("amendments.0.before")
+    expect listed.json_at("amendments.0.after") == side(30, 50)
+  })
+}
+
 // ## Running out of room
 
 // test/memory.stet fills the built server, and tries what has to go on working.
