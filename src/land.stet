@@ -47,6 +47,15 @@ pub type Land {
 pub Land is store.Row
 pub Land is Equal
 
+// What an amendment records: where the cells are, and the terms that they're monitored on.
+pub data Setup { grid: Grid, terms: Terms }
+
+pub fn Land.setup(self) -> Setup {
+  claim result.grid == @grid and result.terms == @terms
+
+  Setup { grid: @grid, terms: @terms }
+}
+
 // A cell as staff map it. Unless they say otherwise, a photograph won't do for it.
 pub data MappedCell is Json {
   column: Line,

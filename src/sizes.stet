@@ -9,13 +9,14 @@ const every_row = 0
 
 pub fn State.room_taken(self) -> Int {
   // A new table won't compile until it's listed here.
-  State { properties, visits, revisions } = self
+  State { properties, visits, revisions, amendments } = self
   properties.sum_by(it => it.room, every_row)
     + visits.sum_by(it => it.room, every_row)
     + revisions.sum_by(it => it.room, every_row)
+    + amendments.sum_by(it => it.room, every_row)
 }
 
-// This covers a row's ids, names and index entries.
+// This covers a row's ids, names and index entries, and all of an amendment.
 const any_row = 4_000
 
 // A cell counts for about three times its size, since a change copies its map and writes that out.

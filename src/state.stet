@@ -11,7 +11,7 @@ import ./grid { Spot }
 import ./land {
   are_changes_between, are_fair_shares, are_mapped_alike, is_acceptable, is_as_proposed,
   is_credit_for, latest_days, mapping_in, time_runs_out, Cell, Change, Dates, Evidence, Land,
-  Proposal, Sighting, Survey, Terms,
+  Proposal, Setup, Sighting, Survey, Terms,
 }
 
 pub type Name = Text where not it.is_blank() and it.size <= 400, "must have 1 to 400 bytes of text"
@@ -109,11 +109,24 @@ pub RevisionIndexes is store.Indexes<Text, Revision> {
   }
 }
 
+pub data Amendment { property: Text, by: Text, at: Moment, before: Setup, after: Setup }
+
+pub data AmendmentIndexes { property: store.Index<Text>, room: RoomIndex }
+
+pub AmendmentIndexes is store.Indexes<Text, Amendment> {
+  fn add_keys(edit self, _id: Text, amendment: Amendment) {
+    @property.add(amendment.property)
+    @room.add_amount(every_row, any_row)
+  }
+}
+
 pub type State {
   pub readonly properties: store.Table<Text, Property, store.InMemory, PropertyIndexes> =
     store.Table(),
   pub readonly visits: store.Table<Text, Visit, store.InMemory, VisitIndexes> = store.Table(),
   pub readonly revisions: store.Table<Text, Revision, store.InMemory, RevisionIndexes> =
+    store.Table(),
+  pub readonly amendments: store.Table<Text, Amendment, store.InMemory, AmendmentIndexes> =
     store.Table(),
 }
 
@@ -216,6 +229,17 @@ pub fn State.revisions_of(
   @revisions.all_with_key(it => it.property, property).reversed()
 }
 
+// One property's own amendments, with the last made first.
+pub fn State.amendments_of(
+  self,
+  property: Str,
+) -> store.Iter<Text, Amendment, store.InMemory, store.ByIndex<Text>> {
+  from self
+  claim not result.has_started
+
+  @amendments.all_with_key(it => it.property, property).reversed()
+}
+
 // The earliest `monitored_from` that each of these cells has had when a parcel of `root` released
 // it.
 fn State.released_around(self, root: Str, spots: Set<Spot>) -> Map<Spot, Day> {
@@ -301,7 +325,7 @@ pub State is saved_state.Stored {
   // This runs after every change, whichever route made it. If a rule is broken, nothing is saved.
   fn rules(before: State, after: State, edit tx: Tx) {
     // A new table won't compile until it's listed here.
-    State { properties, visits, revisions } = after
+    State { properties, visits, revisions, amendments } = after
 
     only_staff = tx.role >= Role.staff.level
       or properties.all_changes(before.properties, (_, was, now) => {
@@ -356,6 +380,28 @@ pub State is saved_state.Stored {
 
     may_be_added = revised.all(revision => after.may_take_in(revision, before))
     tx.guard_rule("a revised cell is in no other parcel, and starts no later", may_be_added)
+
+    var amended = List<Amendment>()
+    amendments_stand = amendments.all_changes(before.amendments, (id, was, now) => {
+      if was is some(earlier) { return now is none and not properties.has(earlier.property) }
+      amendment = now else return false
+      amended.push(amendment)
+      after.amendments_of(amendment.property).limit(1).keys() == [id]
+    })
+
+    tx.guard_rule("amendments are kept in order, and never rewritten", amendments_stand)
+
+    are_recorded = properties.all_changes(before.properties, (id, was, now) => {
+      (some(:monitored(earlier)), some(:monitored(later))) =
+        (was?.standing, now?.standing) else return true
+      earlier.setup() == later.setup() or amended.any(amendment => amendment.property == id)
+    })
+
+    are_exact = amended.all(amendment => after.has_amended(amendment, before))
+    tx.guard_rule(
+      "a grid and terms change just as an amendment records",
+      are_recorded and are_exact,
+    )
 
     only_covered = properties.all_changes(before.properties, (id, was, now) => {
       (some(:monitored(earlier)), some(:monitored(later))) =
@@ -415,6 +461,9 @@ pub State is saved_state.Stored {
       proved require after.keeps_divisions(before)
       proved require after.keeps_revisions(before)
       proved require after.records_exactly(before)
+      proved require after.keeps_amendments(before)
+      proved require after.amends_exactly(before)
+      proved require after.records_every_amendment(before)
       proved require if before.is_valid() { after.is_valid() }
       proved require if before.is_valid() { after.keeps_cells(before) }
       proved require if before.is_valid() { after.delays_no_start(before) }
@@ -496,6 +545,14 @@ fn State.has_applied(self, revision: Revision, before: State) -> Bool {
     and now.monitored_from == was.monitored_from
     and not revision.changes.is_empty()
     and revision.changes.value == now.changes_since(was)
+}
+
+// Whether a new amendment has what its property had before and after, and those differ.
+fn State.has_amended(self, amendment: Amendment, before: State) -> Bool {
+  id = amendment.property
+  (some(:monitored(was)), some(:monitored(now))) =
+    (before.properties.get(id)?.standing, @properties.get(id)?.standing) else return false
+  amendment.before == was.setup() and amendment.after == now.setup() and was.setup() != now.setup()
 }
 
 // Whether the cells that a new revision gives are in no other parcel, and start no later than they

@@ -2,7 +2,7 @@
 // notice if one were weakened.
 import tasks
 import ./grid { Coordinate, Footprint, Grid, Line, Point }
-import ./land { Cell, MappedCell }
+import ./land { Cell, Interval, MappedCell }
 import ./samples { SampleCell, land_of, woods }
 import ./sight { Route }
 
@@ -70,11 +70,16 @@ fn broken_from(before: State, role: Role, make_edit: fn(edit State)) -> Text {
 }
 
 test "only staff set or change an obligation" {
-  id = each("farm", "new")
-  var relaxed = if id == "farm" { visited() } else { whole() }
-  relaxed.terms.revisit_days.interior = 999
-  expect broken_by(:staff, state => state.put_land(id, relaxed)) == ""
-  expect broken_by(:steward, state => state.put_land(id, relaxed)).contains("only staff set")
+  (role, is_new) = (each(Role.steward, Role.staff), each(false, true))
+  broken = broken_by(role, state => {
+    if is_new {
+      state.put_land("new", whole())
+    } else {
+      state.put_amendment("a", relaxed(visited(), 999))
+    }
+  })
+
+  expect if role == :staff { broken == "" } else { broken.contains("only staff set") }
 }
 
 test "a visit is never lost or rewritten" {
@@ -186,10 +191,9 @@ fn broken_by_dividing(parcels: [Land]) -> Text {
 
 test "each cell is in exactly one property, with its history" {
   fair = halves(visited())
-  var relaxed = copy fair
-  relaxed[1].terms.revisit_days.interior = 999
+  later: List<Land> = [fair[0], relaxed(fair[1], 999)]
   expect broken_by_dividing(fair) == ""
-  for parcels in [fair + fair, fair.filter(parcel => parcel == fair[0]), halves(whole()), relaxed] {
+  for parcels in [fair + fair, fair.filter(parcel => parcel == fair[0]), halves(whole()), later] {
     expect broken_by_dividing(parcels).contains("exactly one")
   }
 
@@ -210,7 +214,7 @@ fn stretched() -> Land {
 
 test "cells don't move to other ground" {
   land = stretched()
-  expect broken_by(:admin, state => state.put_land("farm", land)).contains("exactly one")
+  expect broken_by(:admin, state => state.put_amendment("a", land)).contains("exactly one")
   expect broken_by_dividing(halves(land)).contains("exactly one")
 }
 
@@ -463,6 +467,58 @@ test "a deleted map's revisions go with it, and no other's do" {
     state.remove_map("new")
     expect state.revisions.all().keys() == ["b"]
   }) == ""
+}
+
+// ## Amendments
+
+fn relaxed(take land: Land, interior: Interval) -> Land {
+  land.terms.revisit_days.interior = interior
+  land
+}
+
+fn amendment(was: Land, now: Land) -> Amendment {
+  Amendment {
+    property: "farm",
+    by: "x",
+    at: Moment.epoch(),
+    before: was.setup(),
+    after: now.setup(),
+  }
+}
+
+// Saves the farm's new land with a true record, but without any of `amend`'s care.
+fn State.put_amendment(edit self, id: Str, land: Land) {
+  @amendments.put(id, amendment(@land_now("farm"), land))
+  @put_land("farm", land)
+}
+
+test "a grid and terms change just as an amendment records" {
+  (was, now, other) = (visited(), relaxed(visited(), 99), relaxed(visited(), 98))
+  expect broken_by(:staff, state => state.put_amendment("a", now)) == ""
+  expect broken_by(:admin, state => state.put_land("farm", now)).contains("an amendment records")
+  expect broken_by(:admin, state => state.put_amendment("a", was)).contains("an amendment records")
+  for untrue in [
+    amendment(other, now),
+    amendment(was, other),
+    Amendment { ..amendment(was, now), property: "elsewhere" },
+  ] {
+    expect broken_by(:admin, state => {
+      state.put_land("farm", now)
+      state.amendments.put("a", untrue)
+    }).contains("an amendment records")
+  }
+}
+
+test "amendments are kept in order, and never rewritten" {
+  var before = State {}
+  before.put_land("farm", whole())
+  before.put_amendment("b", relaxed(whole(), 99))
+  (forged, next) = (Amendment { ..error.found(before.amendments.get("b")), by: "z" }, whole())
+  expect broken_from(before, :admin, state => state.amendments.put("b", forged))
+    .contains("in order")
+  expect broken_from(before, :admin, state => state.amendments.remove("b")).contains("in order")
+  expect broken_from(before, :admin, state => state.put_amendment("c", next)) == ""
+  expect broken_from(before, :admin, state => state.put_amendment("a", next)).contains("in order")
 }
 
 // ## Room

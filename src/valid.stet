@@ -208,6 +208,46 @@ spec fn State.records_exactly(self, before: State) -> Bool {
   }
 }
 
+// Whether each amendment is as it was, or has gone along with its map.
+spec fn State.keeps_amendments(self, before: State) -> Bool {
+  every id: Text {
+    if before.amendments.row(id) is some(was) {
+      identical(@amendments.row(id), some(was))
+        or (@amendments.row(id) is none and @properties.row(was.property) is none)
+    }
+  }
+}
+
+spec fn State.is_new_amendment(self, before: State, id: Str, property: Str) -> Bool {
+  before.amendments.row(id) is none and @amendments.row(id)?.property == property
+}
+
+// Whether each new amendment is its property's only one, and shows a real change from both sides.
+spec fn State.amends_exactly(self, before: State) -> Bool {
+  every id: Text {
+    if before.amendments.row(id) is none and @amendments.row(id) is some(amendment) {
+      before.land(amendment.property) is some(was)
+        and @land(amendment.property) is some(now)
+        and amendment.before == Setup { grid: was.grid, terms: was.terms }
+        and amendment.after == Setup { grid: now.grid, terms: now.terms }
+        and amendment.before != amendment.after
+        and every other: Text {
+          other == id or not @is_new_amendment(before, other, amendment.property)
+        }
+    }
+  }
+}
+
+// Whether each property has the grid and terms that it had, or else a new amendment.
+spec fn State.records_every_amendment(self, before: State) -> Bool {
+  every id: Text {
+    if before.land(id) is some(was) and @land(id) is some(now) {
+      (now.grid == was.grid and now.terms == was.terms)
+        or any amendment: Text { @is_new_amendment(before, amendment, id) }
+    }
+  }
+}
+
 // Whether each property still has its cells, or has a revision that says what became of them, or
 // has passed them to its parcels, or was a map that nobody had visited.
 spec fn State.keeps_cells(self, before: State) -> Bool {
