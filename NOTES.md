@@ -32,6 +32,8 @@
 14. A closed season changes no cell's dates and no visit's credit.
 15. Whatever the server has accepted, it can serve after a restart with the same memory. When it's
     full, people can still log in, read, withdraw a visit and shut someone out.
+16. A property's intervals, sight distances, season and grid change only along with an amendment that
+    records it, and no amendment is ever rewritten.
 
 ## Other rules
 - One server holds one trust. All of its stewards and staff see all of its properties.
@@ -43,7 +45,7 @@
 - A route is walked in straight lines between its points, however far apart they are.
 - Each cell has its own `monitored_from`, which is the property's unless a revision added it. Until
   it's seen, it's due one interval after that, and a visit dated earlier isn't credited with it.
-- A map with no visits and no division can be deleted, and its revisions go with it.
+- A map with no visits and no division can be deleted, and its revisions and amendments go with it.
 - A revision's `monitored_from` can't be before the property's own, or in the future, which is judged
   as for a visit's date. A bad one gets 400 even if no cell would take it. If it's left out, no start
   moves, and a new cell starts today, or on the property's own day if that's ahead of UTC.
@@ -59,7 +61,7 @@
   saved, even if that changed while it was being measured.
 - A released cell that's added again, to any parcel of the same original map, comes back with its
   standing visits and the `monitored_from` that it had, unless the request gives an earlier one.
-- A property lists only its own revisions, also once it's divided.
+- A property lists only its own revisions and amendments, also once it's divided.
 - A full server gives 507 only to a request that it would otherwise have accepted, apart from joining.
   A repeat of one that it did accept still gets its first reply.
 - A steward's daily limit is the one that README.md gives, and staff have none.

@@ -103,6 +103,19 @@ removes it. Parcels start with their parent's.
 
 Data from before there were seasons opens with none. Going back to that release takes a backup.
 
+## Amendments
+
+Each PATCH that changes `revisit_days`, `sight_meters` or `closed_season` is recorded as one amendment:
+
+    api /properties/$WEST/amendments
+
+Each of the `amendments` has `by`, `at`, `before` and `after`, and each side shows all three and the
+`grid`. So to find the walks that a wrong sight distance measured, look for those whose `reported_at`
+is between two amendments. A PATCH that changes only `name` or `owner`, or nothing, records none.
+
+A property lists only its own, also once it's divided, so look at a parcel's `parent` for earlier ones.
+Data from before there were amendments opens with none.
+
 ## Removing an admin
 
 The head admin is the admin whom `ADMIN_NAME` named when the server last started, and `GET /members`
@@ -144,6 +157,7 @@ machine that has that much. Visits are kept for good, so a full server stays ful
 | Property | 4,000, plus 200 for each cell |
 | Visit | 24,000, which includes room to withdraw it, plus 48 for each cell credited, 40 for each point, 100 for each route or photograph, and twice its notes |
 | Revision | 4,000, plus 200 for each place that it changed, and twice its reason |
+| Amendment | 4,000 |
 
 So 400M holds about 200 flights that each show all of a 20,000-cell map, or 1,300 walks that each have
 2,000 points and see 1,000 cells. Accounts, and the replies that are kept for a day for an
@@ -168,7 +182,7 @@ may do all that the ones before it may.
 | `GET /properties` | steward | Lists current obligations, with the earliest `next_visit_by` first |
 | `GET /properties/:id` | steward | Shows its terms and deadline, or its parcels if it was divided |
 | `PATCH /properties/:id` | staff | Changes `name`, `owner`, `revisit_days`, `sight_meters` or `closed_season` |
-| `DELETE /properties/:id` | staff | Removes a map that has no visits and no division, and its revisions |
+| `DELETE /properties/:id` | staff | Removes a map that has no visits and no division, and its revisions and amendments |
 | `GET /properties/:id/overdue` | steward | Lists overdue patches. `?on=DATE` looks ahead |
 | `GET /properties/:id/cells` | steward | Shows each cell's `monitored_from`, and when it was last seen and is due |
 | `GET /properties/:id/cells/:column/:row` | steward | Shows one cell, and the visits that were credited with it |
@@ -178,14 +192,15 @@ may do all that the ones before it may.
 | `POST /properties/:id/revisions` | staff | Adds or changes `cells`, and lets go of those in `release`, with a `reason` |
 | `GET /properties/:id/revisions` | steward | Lists its own revisions, with the last made first |
 | `GET /revisions/:id` | steward | Shows a revision and its `changes`, each with `column`, `row`, `before` and `after`. A side has `feature`, `terrain`, `needs_foot` and `monitored_from` |
+| `GET /properties/:id/amendments` | steward | Lists its own amendments, with the last made first |
 | `POST /properties/:id/division` | staff | Divides it into `parcels`, each of which is a new property |
 | `GET /visits/:id` | steward | Shows a visit's routes or photographs, and the cells credited |
 | `POST /visits/:id/withdrawal` | staff | Takes back a mistaken visit's credit, with a `reason` |
 | `GET /healthz` | anyone | Says that the server is up |
 
-Lists of members, properties, visits and revisions take `limit`, and `from`, which is the previous
-page's `next`. A write that repeats an `Idempotency-Key` header isn't done twice. An error has `error`
-and `message`, and `field` if one is at fault.
+Lists of members, properties, visits, revisions and amendments take `limit`, and `from`, which is the
+previous page's `next`. A write that repeats an `Idempotency-Key` header isn't done twice. An error has
+`error` and `message`, and `field` if one is at fault.
 
 A property may have 20,000 cells, a walk 20,000 points, a flight 5,000 photographs and a division
 200 parcels. The slowest of those, the longest walk on the largest map, takes up to about 5 seconds.
@@ -214,6 +229,9 @@ is its `next_visit_by`, and its *terms* are its intervals, sight distances and c
 - A property's cells change only along with one new revision, which lists exactly the places that
   changed, with what each had before and after. A revision is never rewritten, and is removed only
   with its map.
+- A property's terms and grid change only along with one new amendment, which has what they were before
+  and after, and there's none unless they change. An amendment is never rewritten, and is removed only
+  with its map.
 - No cell is in two current parcels of the same original map. Nothing moves a cell's `monitored_from`
   later, even if it's released and then added to any of them again.
 - When a property is divided, each of its cells is in exactly one of its parcels, with the same date,
@@ -223,9 +241,9 @@ is its `next_visit_by`, and its *terms* are its intervals, sight distances and c
 **Of each change** (src/changes.stet):
 
 - It saves the map, terms, visit, withdrawal, revision or parcels that it's given.
-- Deleting a map removes it and its revisions, and nothing else.
-- A visit, a withdrawal, a revision or a division changes no property's name, owner or terms. Parcels
-  start with their parent's terms.
+- Deleting a map removes it, its revisions and its amendments, and nothing else.
+- A visit, a withdrawal, a revision or a division changes no property's name, owner, grid or terms.
+  Parcels start with their parent's terms.
 - New terms change no visit, and no cell's date.
 - A visit is accepted exactly when its property exists and isn't divided, and it isn't dated before
   the property's `monitored_from`. If the map or the sight distances have changed since it was
@@ -274,9 +292,9 @@ that member, and who may make an admin, are only tested.
 
 **Checked on every save** (src/state.stet), and not proved: only staff change an obligation or
 withdraw a visit, only people who are let in report one, a visit isn't dated in the future, a
-steward keeps to the daily limit, a parcel is listed by its parent's division, and a new revision
-comes first in its property's list. Each save also checks the rows that it changed against the rules
-about what's saved, though it doesn't measure routes or photographs again.
+steward keeps to the daily limit, a parcel is listed by its parent's division, and a new revision or
+amendment comes first in its property's list. Each save also checks the rows that it changed against the
+rules about what's saved, though it doesn't measure routes or photographs again.
 
 **Checked by the compiler:** only the account routes take `Anyone` or `SignedIn` as their caller
 (package.stet), though which role each of the others needs is only tested. No change measures a

@@ -10,7 +10,7 @@ limits src/main.stet
   // ones that read the State.
   only src/accounts may use http.SignedIn.admit, http.Anyone.admit
   nobody may use http.IfSignedIn.admit, http.Visitor.admit, http.MaybeStaff.admit
-  only src/properties, src/cells, src/visits, src/revisions may use saved_state.Database.read, saved_state.Database.state
+  only src/properties, src/cells, src/visits, src/revisions, src/amendments may use saved_state.Database.read, saved_state.Database.state
   nobody may use saved_state.Tx.skip_proof
   // The head admin is chosen only at the start, and the library's check of ranks is skipped only
   // for them.

@@ -7,5 +7,6 @@ fn main() {
   fill_with(:points, 1)
   fill_with(:maps, 1)
   fill_with(:revisions, 1)
+  fill_with(:amendments, 1)
   fill_with(:replies, 1)
 }

@@ -9,14 +9,15 @@ spec fn State.saves_only(self, before: State, id: Str, row: Property?) -> Bool {
     and identical(@visits, before.visits)
 }
 
-// Whether each property that there was has the same name and owner, and the same terms unless it's
-// now divided.
+// Whether each property that there was has the same name and owner, and the same grid and terms
+// unless it's now divided.
 spec fn State.keeps_terms(self, before: State) -> Bool {
   every id: Text {
     if before.properties.row(id) is some(was) {
       @properties.row(id)?.name == was.name
         and @properties.row(id)?.owner == was.owner
         and (@is_divided(id) or @land(id)?.terms == before.land(id)?.terms)
+        and (@is_divided(id) or @land(id)?.grid == before.land(id)?.grid)
     }
   }
 }
@@ -32,8 +33,18 @@ pub fn State.add_map(edit self, id: Str, name: Name, owner: Name, land: Land) ->
   property
 }
 
+// Who amends a property and when, and the id for the amendment if there has to be one.
+pub data Stamp { id: Text, by: Text, at: Moment }
+
 // New intervals and seasons apply at once. New sight distances apply only to walks saved later.
-pub fn State.amend(edit self, id: Str, name: Name, owner: Name, terms: Terms) -> Property {
+pub fn State.amend(
+  edit self,
+  id: Str,
+  name: Name,
+  owner: Name,
+  terms: Terms,
+  stamp: Stamp,
+) -> Property {
   claim succeeds == ((old self).land(id) is not none)
   claim if succeeds and (old self).land(id) is some(was) {
     @saves_only(old self, id, result)
@@ -44,17 +55,36 @@ pub fn State.amend(edit self, id: Str, name: Name, owner: Name, terms: Terms) ->
       and result.owner == owner
   }
 
+  claim if succeeds and (old self).land(id) is some(was) and was.terms != terms {
+    @amendments.row(stamp.id) is some(amendment)
+      and amendment.property == id
+      and amendment.by == stamp.by
+      and amendment.at == stamp.at
+  }
+
   claim if (old self).is_valid() { @is_valid() }
 
   was = error.found(@properties.get(id))
   var land = was.land()
+  before = land.setup()
   land.terms = terms
+  after = land.setup()
+  if after != before {
+    @amendments.insert(stamp.id, Amendment {
+      property: id,
+      by: stamp.by,
+      at: stamp.at,
+      before,
+      after,
+    })
+  }
+
   property = Property { ..was, name, owner, standing: :monitored(land) }
   @properties.put(id, property)
   property
 }
 
-// This is for a map that was drawn wrong. Its revisions go with it.
+// This is for a map that was drawn wrong. Its revisions and amendments go with it.
 pub fn State.remove_map(edit self, id: Str) {
   claim succeeds
     == ((old self).land(id) is not none
@@ -69,6 +99,17 @@ pub fn State.remove_map(edit self, id: Str) {
         @revisions.row(revision) is none
       } else {
         identical(@revisions.row(revision), was)
+      }
+    }
+  }
+
+  claim if succeeds {
+    every amendment: Text {
+      was = (old @amendments).row(amendment)
+      if was?.property == id {
+        @amendments.row(amendment) is none
+      } else {
+        identical(@amendments.row(amendment), was)
       }
     }
   }
@@ -98,7 +139,31 @@ pub fn State.remove_map(edit self, id: Str) {
     @revisions.remove(revision)
   }
 
+  @remove_amendments(id)
   @properties.remove(id)
+}
+
+fn State.remove_amendments(edit self, property: Str) {
+  claim identical(self, State { ..old self, amendments: @amendments })
+  claim every id: Text {
+    was = (old @amendments).row(id)
+    identical(@amendments.row(id), if was?.property == property { none } else { was })
+  }
+
+  own = @amendments_of(property).keys()
+  prove every id: Text { own.has(id) == (@amendments.row(id)?.property == property) }
+  for done, id in own {
+    invariant identical(self, State { ..old self, amendments: @amendments })
+    invariant every other: Text {
+      if own[..done].has(other) {
+        @amendments.row(other) is none
+      } else {
+        identical(@amendments.row(other), (old @amendments).row(other))
+      }
+    }
+
+    @amendments.remove(id)
+  }
 }
 
 // ## Visits

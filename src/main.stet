@@ -11,6 +11,7 @@ import server/members
 import server/saved_state
 import ./access { HeadAdmin, Role }
 import ./accounts
+import ./amendments
 import ./cells
 import ./divisions
 import ./grid { Footprint }
@@ -43,6 +44,7 @@ fn add_routes(edit router: http.Router<Text>) {
   cells.add_routes(edit router)
   visits.add_routes(edit router)
   revisions.add_routes(edit router)
+  amendments.add_routes(edit router)
   divisions.add_routes(edit router)
   router.health("/healthz", () => true)
 }

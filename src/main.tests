@@ -116,6 +116,7 @@ test "someone who isn't let in can't tell what's been mapped, visited or divided
     _ = worlds.secretly(owner: ada, outsiders, () => {
       _ = ada.post("/properties", farm.replace("Hill Farm", "Hidden Acres"))
       _ = walk_to(ada, path, "2027-03-01", 3)
+      _ = set_season(ada, path, season("11-10", "12-10"))
       _ = revise(ada, path, [square(4, "building", "open")])
       divide(ada, path, [[0], [1, 2, 3, 4]])
     })
@@ -1582,6 +1583,7 @@ fn set_up_people(name: Str) -> Customer {
   expect steward.get("{parcel}/cells/0/0").status() == 200
   expect staff.patch(parcel, `{"owner": "Kim"}`).status() == 200
   expect set_season(staff, parcel, season("12-20", "03-31")).status() == 200
+  expect count_amendments(steward, parcel) == 1
   added = [
     square(-1, "building", "open"),
     square(-2, "boundary", "thicket"),

@@ -11,7 +11,8 @@ import ./grid { Grid }
 import ./land { max_cells, BadMap, Land, MappedCell, RevisitDays, SightMeters, Terms }
 import ./room
 import ./seasons { Season }
-import ./state { database, Division, Name, Property }
+import ./state { database, Division, Name, Property, Stamp }
+import ./visits { caller_name }
 
 pub fn add_routes(edit router: http.Router<Text>) {
   router.read("GET /properties", list)
@@ -146,7 +147,9 @@ fn amend(caller: Staff<Text>, request: Request, id: Str, patch: http.Patch<Amend
       }
     )
 
-    property = state.amend(id, name, owner, Terms { revisit_days, sight_meters, closed_season })
+    stamp = Stamp { id: tx.new_id(), by: caller_name(tx), at: tx.now }
+    property =
+      state.amend(id, name, owner, Terms { revisit_days, sight_meters, closed_season }, stamp)
     http.json_of(200, view(id, property, days.today(tx.now)))
   })
 }

@@ -540,10 +540,12 @@ test "each row takes the room that README.md gives, and a withdrawal takes no mo
 
   expect state.room_taken() == 4_600 + visits
 
-  // A deleted map gives back its own room, and its revision's.
+  // A deleted map gives back its own room, its revision's and its amendment's.
   state.put_land("new", whole())
   state.revise_as("a", "new", proposal(1, true))
-  expect state.room_taken() == 4_600 + visits + 4_800 + (4_000 + 2 + 200)
+  terms = relaxed(whole(), 99).terms
+  _ = state.amend("new", "Farm", "Kim", terms, Stamp { id: "a", by: "x", at: Moment.epoch() })
+  expect state.room_taken() == 4_600 + visits + 4_800 + (4_000 + 2 + 200) + 4_000
   state.remove_map("new")
   expect state.room_taken() == 4_600 + visits
 }

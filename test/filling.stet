@@ -166,6 +166,7 @@ pub type Kind =
   | maps
   | revisions
   | parcels
+  | amendments
   | replies
 
 // The ids of all that a server has accepted. Its visits and revisions are all for `farm`.
@@ -218,6 +219,12 @@ fn Server.add_nth(self, edit accepted: Accepted, kind: Kind, size: Size, n: Int)
       reply = try @add("/properties/{whole}/division", "\{\"parcels\": {parcels}}")
       accepted.properties.swap_remove(whole)
       for parcel in reply.at("parcels").items() { accepted.properties.add(parcel.at("id").text()) }
+    }
+    :amendments => {
+      change = "\{\"sight_meters\": \{\"open\": {n % 2}}}"
+      response = @send("PATCH", "/properties/{farm}", change)
+      if response.status == 507 { return none }
+      _ = @read(response, 200)
     }
     // This changes nothing, but its reply is kept for a day.
     :replies => {
