@@ -1528,6 +1528,109 @@ test "whatever fails, amendments that are sent at once each follow on from the l
   })
 }
 
+// ## Correcting a grid
+
+fn is_kept_for_history(reply: Reply) -> Bool {
+  reply.status() == 409 and reply.text_at("error") == "has_history"
+}
+
+test "a new map has to say where it is" with scenarios {
+  with_server(() => {
+    reply = log_in("ada").post("/properties", old_farm.replace(`"origin": {"x": 0, "y": 0}, `, ""))
+    expect reply.status() == 400 and reply.text_at("field") == "grid.origin"
+  })
+}
+
+test "a misplaced map can be moved once its visits are withdrawn" with scenarios {
+  with_server(() => {
+    ada = log_in("ada")
+    (path, walk) = (map_old_farm(ada), walk_body("2026-11-01", 4_900_050, [(650_050, 650_050)]))
+    missed = ada.post("{path}/walks", walk)
+    expect credited(ada, missed) == []
+
+    (before, cells) = (ada.get(path).body, ada.get("{path}/cells").body)
+    correction = `{"name": "Orchard", "grid": {"origin": {"x": 650000, "y": 4900000}}}`
+    expect is_kept_for_history(ada.patch(path, correction))
+    expect ada.get(path).body == before and count_amendments(ada, path) == 0
+
+    expect withdraw(ada, missed).status() == 200
+    moved = ada.patch(path, correction)
+    grid = `{"origin":{"x":650000,"y":4900000},"cell_meters":100}`
+    expect moved.text_at("name") == "Orchard" and moved.json_at("grid") == grid
+    expect ada.get("{path}/cells").body == cells and is_kept_for_history(ada.delete(path))
+
+    again = ada.post("{path}/walks", walk)
+    expect credited(ada, again) == [0] and again.text_at("next_visit_by") == "2027-11-01"
+    visits = ada.get("{path}/visits")
+    expect visits.text_at("visits.1.id") == missed.text_at("visit.id")
+    expect visits.int_at("visits.1.credited_count") == 0
+
+    listed = ada.get("{path}/amendments")
+    expect listed.int_at("amendments.size") == 1
+    expect listed.json_at("amendments.0.before") == side(365, 10)
+    expect listed.json_at("amendments.0.after.grid") == grid
+  })
+}
+
+test "a PATCH keeps any part of the grid that it leaves out" with scenarios {
+  with_server(() => {
+    ada = log_in("ada")
+    path = map_old_farm(ada)
+    for (change, grid) in [
+      (`{"origin": {"y": -7}}`, `{"origin":{"x":0,"y":-7},"cell_meters":100}`),
+      (`{"cell_meters": 5}`, `{"origin":{"x":0,"y":-7},"cell_meters":5}`),
+      (`{}`, `{"origin":{"x":0,"y":-7},"cell_meters":5}`),
+    ] {
+      expect ada.patch(path, "\{\"grid\": {change}}").json_at("grid") == grid
+    }
+
+    for change in [
+      "null",
+      `{"origin": null}`,
+      `{"cell_meters": 0}`,
+      `{"origin": {"x": 20000001}}`,
+    ] {
+      expect ada.patch(path, "\{\"grid\": {change}}").status() == 400
+    }
+
+    expect count_amendments(ada, path) == 2
+  })
+}
+
+test "a parcel's grid can't be changed, though it has no visits" with scenarios {
+  with_server(() => {
+    ada = log_in("ada")
+    path = map_old_farm(ada)
+    expect revise(ada, path, [square(1, "interior", "open")]).status() == 201
+    west = parcel_path(divide(ada, path, [[0], [1]]), 0)
+    moved = `{"grid": {"origin": {"x": 1, "y": 0}}}`
+    expect is_kept_for_history(ada.patch(west, moved))
+    expect ada.patch(path, moved).text_at("error") == "divided"
+    same = `{"grid": {"origin": {"x": 0, "y": 0}, "cell_meters": 100}}`
+    expect ada.patch(west, same).status() == 200 and count_amendments(ada, west) == 0
+  })
+}
+
+test "a visit is credited by the grid that stands when it's saved" with scenarios {
+  with_server(() => {
+    ada = log_in("ada")
+    (path, on_foot) = (map_farm(ada), each(false, true))
+    replies = simulate(only: [], () => tasks.map_index(2, i => {
+      if i == 0 { return ada.patch(path, `{"grid": {"origin": {"x": 100}}}`) }
+      if on_foot {
+        walk_to(ada, path, "2027-03-01", 2)
+      } else {
+        photograph(ada, path, "2027-03-01", 200, 300)
+      }
+    }))
+
+    // Once the map has moved, that ground is a cell that needs a visit on foot.
+    outcome = (replies[0].status(), credited(ada, replies[1]))
+    moved: List<Int> = if on_foot { [1] } else { [] }
+    expect outcome == (409, [2]) or outcome == (200, moved)
+  })
+}
+
 // ## Running out of room
 
 // test/memory.stet fills the built server, and tries what has to go on working.
