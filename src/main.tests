@@ -1541,6 +1541,35 @@ test "a new map has to say where it is" with scenarios {
   })
 }
 
+// The path of each field in some JSON, through objects at any depth.
+fn field_paths(tree: json.Tree) -> List<List<Text>> {
+  var paths = List<List<Text>>()
+  if tree is not :object(_) { return paths }
+  for member in tree.root().entries() {
+    first: List<Text> = [copy member.name]
+    paths.push(first)
+    for rest in field_paths(member.value.tree()) { paths.push(first + rest) }
+  }
+
+  paths
+}
+
+test "nothing that a new map leaves out is made up, except as README.md says" with scenarios {
+  with_server(() => {
+    ada = log_in("ada")
+    whole = json.parse(with_season(old_farm, season("11-10", "12-10"))).root().tree()
+    paths = field_paths(whole)
+    expect paths.size == 20
+    for path in paths {
+      var body = copy whole
+      _ = body.remove_at(path.map(name => name[..]))
+      (reply, field) = (ada.post("/properties", body.json()), path.join("."))
+      outcome = if reply.status() == 400 { reply.text_at("field") } else { "{reply.status()}" }
+      expect outcome == if field is "monitored_from" | "closed_season" { "201" } else { field }
+    }
+  })
+}
+
 test "a misplaced map can be moved once its visits are withdrawn" with scenarios {
   with_server(() => {
     ada = log_in("ada")
@@ -1755,6 +1784,7 @@ type Step =
   | divide(Pick, Place)
   | amend(Pick, Intervals, Sights)
   | close(Pick, Closure?)
+  | shift(Pick, model.Shift)
   | revise(Pick, DaysAgo?, Edits)
   | move(Pick, DaysAgo, Place, Kind)
   | redate(Pick, Row, DaysAgo?, DaysAgo?)
@@ -1820,7 +1850,7 @@ fn Trial.take_step(edit self, step: Step) {
       lot = picked(pick, @lots)
       body = json.object().put("revisit_days", intervals).put("sight_meters", sights)
       if @expect_status(lot, @ada.patch(@path(lot), body.finish()), 200) {
-        @plain.lots[lot] = Lot { ..@plain.lots[lot], intervals, sights }
+        @plain.lots[lot].amend(Lot { ..@plain.lots[lot], intervals, sights })
       }
     }
     :close(pick, closure) => {
@@ -1828,7 +1858,16 @@ fn Trial.take_step(edit self, step: Step) {
       closed = closure.map(it => json.encode(it.written())) else "null"
       status = if closure?.length() == 365 { 400 } else { 200 }
       if @expect_status(lot, set_season(@ada, @path(lot), closed), status) {
-        @plain.lots[lot].closure = closure
+        @plain.lots[lot].amend(Lot { ..@plain.lots[lot], closure })
+      }
+    }
+    :shift(pick, shift) => {
+      lot = picked(pick, @lots)
+      moved = Lot { ..@plain.lots[lot], shift }
+      reply = @ada.patch(@path(lot), json.object().put("grid", moved.side().grid).finish())
+      is_allowed = shift == @plain.lots[lot].shift or @plain.may_move(lot)
+      if @expect_status(lot, reply, if is_allowed { 200 } else { 409 }) {
+        @plain.lots[lot].amend(moved)
       }
     }
     :revise(pick, ago, edits) => {
@@ -1869,12 +1908,11 @@ fn Trial.take_step(edit self, step: Step) {
 
 fn Trial.map(edit self) {
   lot = Lot {}
-  origin = model.Corner { x: model.west, y: model.south }
   body = json.object()
     .put("name", "Farm")
     .put("owner", "Kim")
     .put("monitored_from", date(model.monitored_from))
-    .object("grid", json.object().put("origin", origin).put("cell_meters", 100))
+    .put("grid", lot.side().grid)
     .put("revisit_days", lot.intervals)
     .put("sight_meters", lot.sights)
     .put("cells", lot.squares)
@@ -1920,7 +1958,7 @@ fn Trial.divide(edit self, lot: Int, corner: Place) {
     @plain.lots[lot].fate = :divided
     for i, squares in shares {
       @lots.push(reply.text_at("parcels.{i}.id"))
-      @plain.lots.push(Lot { ..whole, parent: lot, squares })
+      @plain.lots.push(Lot { ..whole, parent: lot, squares, amendments: [] })
     }
   }
 }
@@ -1928,6 +1966,7 @@ fn Trial.divide(edit self, lot: Int, corner: Place) {
 data SentProperty is Json {
   id: Text,
   parent: Text?,
+  grid: model.WrittenGrid,
   revisit_days: Intervals,
   sight_meters: Sights,
   closed_season: model.WrittenSeason?,
@@ -1981,6 +2020,7 @@ fn Trial.compare_deadlines(self) {
   expected = @monitored().sorted_by(lot => @plain.deadline(lot)).map(lot => SentProperty {
     id: @lots[lot],
     parent: @plain.lots[lot].parent.map(parent => copy @lots[parent]),
+    grid: @plain.lots[lot].side().grid,
     revisit_days: @plain.lots[lot].intervals,
     sight_meters: @plain.lots[lot].sights,
     closed_season: @plain.lots[lot].closure.map(it => it.written()),
@@ -2089,10 +2129,11 @@ fn compare_with_model(steps: [Step]) {
     trial.compare_patches(lot, plain.today + 4, "?on={date(plain.today + 4)}")
   }
 
-  for lot, Lot { fate, .. } in plain.lots {
+  for lot, Lot { fate, amendments, .. } in plain.lots {
     if fate != :deleted {
       trial.compare_visits("{trial.path(lot)}/visits", plain.visits(lot))
       trial.compare_revisions(lot)
+      expect trial.list<model.Amended>("{trial.path(lot)}/amendments", "amendments") == amendments
     }
   }
 

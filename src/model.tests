@@ -76,13 +76,49 @@ pub fn Closure.written(self) -> WrittenSeason {
 
 pub type Fate = monitored | divided | deleted
 
+// How many squares east of the usual place a map is.
+pub type Shift = Int where 0 <= it <= 2
+pub data WrittenGrid is Json { origin: Corner, cell_meters: Int }
+
+// One side of an amendment.
+pub data Side is Json {
+  revisit_days: Intervals,
+  sight_meters: Sights,
+  closed_season: WrittenSeason?,
+  grid: WrittenGrid,
+}
+
+pub data Amended is Json { before: Side, after: Side }
+
 pub data Lot {
   parent: Int? = none,
+  shift: Shift = 0,
   squares: List<Square> = farm_squares(),
   intervals: Intervals = Intervals { boundary: 4, building: 8, interior: 11 },
   sights: Sights = Sights { open: 100, woods: 30, thicket: 10 },
   closure: Closure? = none,
   fate: Fate = :monitored,
+  amendments: List<Amended> = [],
+}
+
+pub fn Lot.side(self) -> Side {
+  Side {
+    revisit_days: @intervals,
+    sight_meters: @sights,
+    closed_season: @closure.map(it => it.written()),
+    grid: WrittenGrid { origin: Corner { x: west + 100 * @shift, y: south }, cell_meters: 100 },
+  }
+}
+
+pub fn Lot.amend(edit self, take changed: Lot) {
+  (before, after) = (@side(), changed.side())
+  if before != after { changed.amendments.insert(0, Amended { before, after }) }
+  self = changed
+}
+
+fn Lot.center_of(self, square: Square) -> Corner {
+  Corner { x, y } = center(square.place())
+  Corner { x: x + 100 * @shift, y }
 }
 
 pub fn Lot.seen_from(self, corners: [Corner]) -> List<Place> {
@@ -93,7 +129,7 @@ pub fn Lot.seen_from(self, corners: [Corner]) -> List<Place> {
       else => @sights.thicket
     }
 
-    Corner { x, y } = center(square.place())
+    Corner { x, y } = @center_of(square)
     [(corners[0], corners[1]), (corners[1], corners[2])].any(((a, b)) => {
       east = x - x.clamp(min(a.x, b.x), max(a.x, b.x))
       north = y - y.clamp(min(a.y, b.y), max(a.y, b.y))
@@ -106,7 +142,7 @@ pub fn Lot.seen_from(self, corners: [Corner]) -> List<Place> {
 
 pub fn Lot.seen_in(self, photo: Rectangle) -> List<Place> {
   seen = @squares.filter(square => {
-    Corner { x, y } = center(square.place())
+    Corner { x, y } = @center_of(square)
     not square.needs_foot
       and photo.west + 50 <= x <= photo.east - 50
       and photo.south + 50 <= y <= photo.north - 50
@@ -215,6 +251,10 @@ pub fn Model.visits(self, lot: Int) -> List<Int> {
         and @are_related(lot, report.lot)
         and @lots[lot].squares.any(square => report.places.has(square.place())))
   )
+}
+
+pub fn Model.may_move(self, lot: Int) -> Bool {
+  @lots[lot].parent is none and @reports.all(report => report.lot != lot or report.is_withdrawn)
 }
 
 pub fn Model.last_seen(self, lot: Int, square: Square) -> Int? {
