@@ -34,6 +34,7 @@
     full, people can still log in, read, withdraw a visit and shut someone out.
 16. A property's intervals, sight distances, season and grid change only along with an amendment that
     records it, and no amendment is ever rewritten.
+17. A parcel's grid never changes, and nor does that of a map with a visit that isn't withdrawn.
 
 ## Other rules
 - One server holds one trust. All of its stewards and staff see all of its properties.
@@ -46,6 +47,8 @@
 - Each cell has its own `monitored_from`, which is the property's unless a revision added it. Until
   it's seen, it's due one interval after that, and a visit dated earlier isn't credited with it.
 - A map with no visits and no division can be deleted, and its revisions and amendments go with it.
+- A PATCH that would change the grid gets 409 `has_history` even if its property's standing visits were
+  credited with no cells. One that gives the grid as it is doesn't, and a bad field's 400 comes first.
 - A revision's `monitored_from` can't be before the property's own, or in the future, which is judged
   as for a visit's date. A bad one gets 400 even if no cell would take it. If it's left out, no start
   moves, and a new cell starts today, or on the property's own day if that's ahead of UTC.
@@ -57,8 +60,8 @@
   applies at once. Added cells go at the end of that list.
 - Flights that were credited with a cell stay in its history while it needs a visit on foot, and count
   again if it stops needing one.
-- Recorded visits never gain or lose credit. A new one is credited by the map as it stands when it's
-  saved, even if that changed while it was being measured.
+- Recorded visits never gain or lose credit. A new one is credited by the map and grid as they stand
+  when it's saved, even if they changed while it was being measured.
 - A released cell that's added again, to any parcel of the same original map, comes back with its
   standing visits and the `monitored_from` that it had, unless the request gives an earlier one.
 - A property lists only its own revisions and amendments, also once it's divided.

@@ -41,10 +41,10 @@ Set `HOSTS` to its public names if it has any. In another shell:
       {"name": "East lot", "owner": "Lee", "cells": [{"column": 2, "row": 0}]}]}'
 
 Coordinates are whole meters east (`x`) and north (`y`) in a flat projection, such as a UTM zone,
-and are within 20,000,000 of zero. `origin` is the southwest corner of column 0, row 0, and columns
-and rows run from -65,535 to 65,535. A cell's `feature` sets how often it has to be seen, and its
-`terrain` sets how far away its center can be seen from. It needs a visit on foot unless `needs_foot`
-is false.
+and are within 20,000,000 of zero. `origin`, which has to be given, is the southwest corner of column 0,
+row 0, and columns and rows run from -65,535 to 65,535. A cell's `feature` sets how often it has to be
+seen, and its `terrain` sets how far away its center can be seen from. It needs a visit on foot unless
+`needs_foot` is false.
 
 **Stewards: a route counts as walked in a straight line from each point to the next,** however far
 apart they are. If you drove part of the way, or your GPS was off, end the route there and start
@@ -103,15 +103,27 @@ removes it. Parcels start with their parent's.
 
 Data from before there were seasons opens with none. Going back to that release takes a backup.
 
+## Correcting a grid
+
+If a map is in the wrong place, or its cells are the wrong size, withdraw its visits and PATCH its
+`grid`. Any part that's left out is kept:
+
+    api /properties/$ID -X PATCH --json '{"grid": {"origin": {"x": 650000, "y": 4900000}}}'
+
+Then report the visits again. A parcel, or a property with a visit that isn't withdrawn, gets 409
+`has_history` and nothing changes, so check a map's grid before you divide it. Its cells and withdrawn
+visits stay as they are, and a map with a withdrawn visit still can't be deleted.
+
 ## Amendments
 
-Each PATCH that changes `revisit_days`, `sight_meters` or `closed_season` is recorded as one amendment:
+Each PATCH that changes `revisit_days`, `sight_meters`, `closed_season` or `grid` is recorded as one
+amendment:
 
     api /properties/$WEST/amendments
 
-Each of the `amendments` has `by`, `at`, `before` and `after`, and each side shows all three and the
-`grid`. So to find the walks that a wrong sight distance measured, look for those whose `reported_at`
-is between two amendments. A PATCH that changes only `name` or `owner`, or nothing, records none.
+Each of the `amendments` has `by`, `at`, `before` and `after`, and each side shows all four whole. So
+to find the walks that a wrong sight distance measured, look for those whose `reported_at` is between
+two amendments. A PATCH that changes only `name` or `owner`, or nothing, records none.
 
 A property lists only its own, also once it's divided, so look at a parcel's `parent` for earlier ones.
 Data from before there were amendments opens with none.
@@ -181,7 +193,7 @@ may do all that the ones before it may.
 | `POST /properties` | staff | Maps a property. `monitored_from` is today if it's left out |
 | `GET /properties` | steward | Lists current obligations, with the earliest `next_visit_by` first |
 | `GET /properties/:id` | steward | Shows its terms and deadline, or its parcels if it was divided |
-| `PATCH /properties/:id` | staff | Changes `name`, `owner`, `revisit_days`, `sight_meters` or `closed_season` |
+| `PATCH /properties/:id` | staff | Changes `name`, `owner`, `grid`, `revisit_days`, `sight_meters` or `closed_season` |
 | `DELETE /properties/:id` | staff | Removes a map that has no visits and no division, and its revisions and amendments |
 | `GET /properties/:id/overdue` | steward | Lists overdue patches. `?on=DATE` looks ahead |
 | `GET /properties/:id/cells` | steward | Shows each cell's `monitored_from`, and when it was last seen and is due |
@@ -221,7 +233,7 @@ is its `next_visit_by`, and its *terms* are its intervals, sight distances and c
 **Of what's saved,** for every route, including any that's added later (src/valid.stet):
 
 - A new visit is credited with exactly the cells of its property that it shows, and that were being
-  monitored on its date. That goes by the map and the sight distances as they are when it's saved.
+  monitored on its date. That goes by the map, grid and sight distances as they are when it's saved.
 - Each cell's date is that of the latest visit that was credited with it and hasn't been withdrawn,
   or none if there's no such visit. If it needs a visit on foot, only walks count. That holds through
   any revisions, divisions and withdrawals.
@@ -232,6 +244,7 @@ is its `next_visit_by`, and its *terms* are its intervals, sight distances and c
 - A property's terms and grid change only along with one new amendment, which has what they were before
   and after, and there's none unless they change. An amendment is never rewritten, and is removed only
   with its map.
+- A grid changes only on an original map whose visits have all been withdrawn.
 - No cell is in two current parcels of the same original map. Nothing moves a cell's `monitored_from`
   later, even if it's released and then added to any of them again.
 - When a property is divided, each of its cells is in exactly one of its parcels, with the same date,
@@ -240,16 +253,17 @@ is its `next_visit_by`, and its *terms* are its intervals, sight distances and c
 
 **Of each change** (src/changes.stet):
 
-- It saves the map, terms, visit, withdrawal, revision or parcels that it's given.
+- It saves the map, grid, terms, visit, withdrawal, revision or parcels that it's given.
 - Deleting a map removes it, its revisions and its amendments, and nothing else.
 - A visit, a withdrawal, a revision or a division changes no property's name, owner, grid or terms.
   Parcels start with their parent's terms.
-- New terms change no visit, and no cell's date.
+- A new grid or new terms change no visit, and no cell's date.
 - A visit is accepted exactly when its property exists and isn't divided, and it isn't dated before
-  the property's `monitored_from`. If the map or the sight distances have changed since it was
+  the property's `monitored_from`. If the map, grid or sight distances have changed since it was
   measured, it may first have to be measured again.
-- Any visit can be withdrawn, once. Any undivided property can be given new terms. A map can be deleted
-  exactly when it isn't a parcel, and has no visits and no division.
+- Any visit can be withdrawn, once. Any undivided property can be given new terms, and a new grid
+  exactly when it isn't a parcel and has no visit that stands. A map can be deleted exactly when it isn't
+  a parcel, and has no visits and no division.
 
 **Of the land,** for every input (src/land.stet, src/sight.stet, src/grid.stet, src/patches.stet and
 src/seasons.stet):
@@ -305,11 +319,11 @@ change of role (src/main.stet).
 **Only tested:**
 
 - That each route passes on what it was sent, and reports the right answer. A plain model
-  (src/model.tests) is compared with the server's dates, deadlines, patches and lists of visits and
-  revisions, after generated visits, withdrawals, revisions, divisions, changes of terms or
-  seasons, and restarts.
-- How a season is read and merged by a PATCH, that no valid one is refused, and that the search for an
-  open day ends within a year.
+  (src/model.tests) is compared with the server's dates, deadlines, patches and lists of visits,
+  revisions and amendments, after generated visits, withdrawals, revisions, divisions, changes of terms,
+  seasons or grids, and restarts.
+- How a season or a grid is read and merged by a PATCH, that no valid season is refused, and that the
+  search for an open day ends within a year.
 - A revision's counts, that its `monitored_from` isn't in the future, and which day it takes for today.
 - Which overdue cells go together in a patch, the order of each list, and which visits a parcel or a
   cell lists.

@@ -1,4 +1,4 @@
-// The route that shows how a property's terms have changed. A PATCH records each amendment.
+// The route that lists a property's amendments. It's a PATCH that records each of them.
 import error
 import json { Json }
 import server/http { Request }

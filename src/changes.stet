@@ -36,26 +36,31 @@ pub fn State.add_map(edit self, id: Str, name: Name, owner: Name, land: Land) ->
 // Who amends a property and when, and the id for the amendment if there has to be one.
 pub data Stamp { id: Text, by: Text, at: Moment }
 
-// New intervals and seasons apply at once. New sight distances apply only to walks saved later.
+// New intervals and seasons apply at once. New sight distances and a new grid apply only to visits
+// that are saved later.
 pub fn State.amend(
   edit self,
   id: Str,
   name: Name,
   owner: Name,
-  terms: Terms,
+  setup: Setup,
   stamp: Stamp,
 ) -> Property {
-  claim succeeds == ((old self).land(id) is not none)
+  claim succeeds
+    == ((old @properties).row(id) is some(property)
+      and property.standing is :monitored(was)
+      and (setup.grid == was.grid or (old self).is_movable(property)))
   claim if succeeds and (old self).land(id) is some(was) {
     @saves_only(old self, id, result)
       and @land(id) is some(now)
-      and now.terms == terms
+      and now.grid == setup.grid
+      and now.terms == setup.terms
       and identical(now.cells, was.cells)
       and result.name == name
       and result.owner == owner
   }
 
-  claim if succeeds and (old self).land(id) is some(was) and was.terms != terms {
+  claim if succeeds and (old self).land(id) is some(was) and was.setup() != setup {
     @amendments.row(stamp.id) is some(amendment)
       and amendment.property == id
       and amendment.by == stamp.by
@@ -67,18 +72,20 @@ pub fn State.amend(
   was = error.found(@properties.get(id))
   var land = was.land()
   before = land.setup()
-  land.terms = terms
-  after = land.setup()
-  if after != before {
-    @amendments.insert(stamp.id, Amendment {
-      property: id,
-      by: stamp.by,
-      at: stamp.at,
-      before,
-      after,
-    })
+  if setup.grid != before.grid and not @may_move(was) {
+    fail error.conflict(
+      "a parcel, or a map with a visit that stands, can't be moved",
+      code: "has_history",
+    )
   }
 
+  if setup != before {
+    Stamp { by, at, .. } = stamp
+    @amendments.insert(stamp.id, Amendment { property: id, by, at, before, after: setup })
+  }
+
+  land.grid = setup.grid
+  land.terms = setup.terms
   property = Property { ..was, name, owner, standing: :monitored(land) }
   @properties.put(id, property)
   property

@@ -30,7 +30,7 @@ pub fn Spot.neighbors(self) -> List<Spot> {
 pub type CellSize = Int where 1 <= it <= 1_000
 
 // `origin` is the southwest corner of the cell at column 0, row 0.
-pub data Grid is Json { origin: Point = Point { x: 0, y: 0 }, cell_meters: CellSize }
+pub data Grid is Json { origin: Point, cell_meters: CellSize }
 
 // The ground that a photograph shows.
 pub data Footprint { west: Coordinate, south: Coordinate, east: Coordinate, north: Coordinate }

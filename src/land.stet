@@ -37,7 +37,7 @@ pub data Cell {
 
 // Only this module can change the cells, so its claims cover all that can happen to one.
 pub type Land {
-  pub readonly grid: Grid,
+  pub grid: Grid,
   pub readonly monitored_from: Day,
   pub terms: Terms,
   pub readonly cells: Map<Spot, Cell>,
@@ -131,18 +131,15 @@ pub fn Land.unvisited(self) -> Land {
   land
 }
 
-// Whether both have the same cells on the same ground since the same days, whatever their terms and
-// visits.
-pub fn Land.has_same_map(self, other: Land) -> Bool {
+// Whether both have the same cells since the same days, whatever their grids, terms and visits.
+pub fn Land.has_same_cells(self, other: Land) -> Bool {
   claim result == are_mapped_alike(self, other)
 
-  @grid == other.grid
-    and @monitored_from == other.monitored_from
-    and @unvisited().cells == other.unvisited().cells
+  @monitored_from == other.monitored_from and @unvisited().cells == other.unvisited().cells
 }
 
 pub spec fn are_mapped_alike(a: Land, b: Land) -> Bool {
-  a.grid == b.grid and a.monitored_from == b.monitored_from and every spot: Spot {
+  a.monitored_from == b.monitored_from and every spot: Spot {
     if a.cells.get(spot) is some(cell) {
       b.cells.get(spot) is some(other) and other == Cell { ..cell, last_seen: other.last_seen }
     } else {
@@ -298,12 +295,14 @@ pub fn Survey.new(land: Land, day: Day, evidence: Evidence) -> Survey {
 // or seasons, don't affect it.
 pub fn Survey.holds_on(self, land: Land) -> Bool {
   claim if result { is_credit_for(@sighting, land, @evidence) }
-  claim if are_mapped_alike(land, @land) and land.terms.sight_meters == @land.terms.sight_meters {
+  claim if are_mapped_alike(land, @land)
+      and land.grid == @land.grid
+      and land.terms.sight_meters == @land.terms.sight_meters {
     result
   }
 
   sees_as_far = @evidence is :aerial(_) or land.terms.sight_meters == @land.terms.sight_meters
-  sees_as_far and land.has_same_map(@land)
+  sees_as_far and land.grid == @land.grid and land.has_same_cells(@land)
 }
 
 fn Land.is_shown(self, evidence: Evidence, spot: Spot, cell: Cell) -> Bool {

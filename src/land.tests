@@ -24,6 +24,13 @@ test "a survey holds until the sight distances change" {
   expect Survey(land, 7, survey.evidence).sighting.spots.keys() == [spot(0), spot(2)]
 }
 
+test "a survey doesn't hold on another grid" {
+  var land = strip()
+  survey = Survey(land, 7, :walk([[Point { x: 5, y: 5 }]]))
+  land.grid.origin.x = -20
+  expect not survey.holds_on(land)
+}
+
 test "a cell's own start sets when it's due and which visits count, also in a parcel" {
   var whole = strip()
   whole.cells[spot(2)].monitored_from = 8

@@ -44,7 +44,7 @@ fn let_in(name: Str, role: Str) -> TestClient {
 // photograph.
 const farm = """
   \{"name": "Hill Farm", "owner": "The Hills", "monitored_from": "2027-01-01",
-   "grid": \{"cell_meters": 100},
+   "grid": \{"origin": \{"x": 0, "y": 0}, "cell_meters": 100},
    "revisit_days": \{"boundary": 30, "building": 90, "interior": 50},
    "sight_meters": \{"open": 100, "woods": 30, "thicket": 10},
    "cells": [
@@ -768,7 +768,10 @@ test "a map and a visit read back as they were sent" with scenarios {
   with_server(() => {
     (sue, wes) = (let_in("sue", "staff"), let_in("wes", "steward"))
     grid = `{"origin":{"x":7,"y":-9},"cell_meters":100}`
-    id = sue.post("/properties", farm.replace(`{"cell_meters": 100}`, grid)).text_at("id")
+    id = sue.post(
+      "/properties",
+      farm.replace(`{"origin": {"x": 0, "y": 0}, "cell_meters": 100}`, grid),
+    ).text_at("id")
     (kind, field, evidence) = each(
       ("walks", "routes", `[[{"x":1,"y":2}],[{"x":3,"y":4},{"x":5,"y":6}]]`),
       ("flights", "photographs", `[{"west":1,"south":2,"east":3,"north":4}]`),
@@ -963,7 +966,8 @@ fn credited(client: TestClient, recorded: Reply) -> List<Int> {
 }
 
 const changing_farm = """
-  \{"name": "Farm", "owner": "Kim", "monitored_from": "2025-01-01", "grid": \{"cell_meters": 100},
+  \{"name": "Farm", "owner": "Kim", "monitored_from": "2025-01-01",
+   "grid": \{"origin": \{"x": 0, "y": 0}, "cell_meters": 100},
    "revisit_days": \{"boundary": 365, "building": 180, "interior": 730},
    "sight_meters": \{"open": 100, "woods": 30, "thicket": 10},
    "cells": [
@@ -1312,7 +1316,8 @@ test "a PATCH may give one end of a season, if the whole is then valid" with sce
 }
 
 const hunted_farm = """
-  \{"name": "Farm", "owner": "Kim", "monitored_from": "2025-01-01", "grid": \{"cell_meters": 100},
+  \{"name": "Farm", "owner": "Kim", "monitored_from": "2025-01-01",
+   "grid": \{"origin": \{"x": 0, "y": 0}, "cell_meters": 100},
    "revisit_days": \{"boundary": 365, "building": 180, "interior": 730},
    "sight_meters": \{"open": 10, "woods": 10, "thicket": 10},
    "cells": [
@@ -1724,7 +1729,9 @@ fn set_up_people(name: Str) -> Customer {
 
   revision = revise(staff, parcel, added, [1]).text_at("revision.id")
   expect steward.get("/revisions/{revision}").status() == 200
-  expect staff.delete(map_farm(staff)).status() == 204
+  misplaced = map_farm(staff)
+  expect staff.patch(misplaced, `{"grid": {"origin": {"x": 100}}}`).status() == 200
+  expect staff.delete(misplaced).status() == 204
   former = let_in("{name}-former", "admin")
   expect set_role(log_in("ada"), "{name}-former", "waiting").status() == 200
   Customer {

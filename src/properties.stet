@@ -8,7 +8,7 @@ import ./access { Steward }
 import ./days { Day }
 import ./paging { Paging }
 import ./grid { Grid }
-import ./land { max_cells, BadMap, Land, MappedCell, RevisitDays, SightMeters, Terms }
+import ./land { max_cells, BadMap, Land, MappedCell, RevisitDays, Setup, SightMeters, Terms }
 import ./room
 import ./seasons { Season }
 import ./state { database, Division, Name, Property, Stamp }
@@ -128,6 +128,7 @@ fn map_error(problem: BadMap) -> error.Error {
 data Amendable is Json {
   name: Name,
   owner: Name,
+  grid: Grid,
   revisit_days: RevisitDays,
   sight_meters: SightMeters,
   closed_season: Season?,
@@ -136,20 +137,20 @@ data Amendable is Json {
 fn amend(caller: Staff<Text>, request: Request, id: Str, patch: http.Patch<Amendable>) -> Response {
   room.write(request, caller, (state, tx) => {
     was = error.found(state.properties.get(id))
-    terms = was.land().terms
-    Amendable { name, owner, revisit_days, sight_meters, closed_season } = patch.applied_to(
-      Amendable {
-        name: was.name,
-        owner: was.owner,
-        revisit_days: terms.revisit_days,
-        sight_meters: terms.sight_meters,
-        closed_season: terms.closed_season,
-      }
-    )
+    Setup { grid, terms } = was.land().setup()
+    new = patch.applied_to(Amendable {
+      name: was.name,
+      owner: was.owner,
+      grid,
+      revisit_days: terms.revisit_days,
+      sight_meters: terms.sight_meters,
+      closed_season: terms.closed_season,
+    })
 
+    Amendable { revisit_days, sight_meters, closed_season, .. } = new
+    setup = Setup { grid: new.grid, terms: Terms { revisit_days, sight_meters, closed_season } }
     stamp = Stamp { id: tx.new_id(), by: caller_name(tx), at: tx.now }
-    property =
-      state.amend(id, name, owner, Terms { revisit_days, sight_meters, closed_season }, stamp)
+    property = state.amend(id, new.name, new.owner, setup, stamp)
     http.json_of(200, view(id, property, days.today(tx.now)))
   })
 }

@@ -1,5 +1,5 @@
 // Small pieces of land for tests. They're made from few values, so that generated ones overlap.
-import ./grid { Grid, Spot }
+import ./grid { Grid, Point, Spot }
 import ./land { Feature, Land, MappedCell, RevisitDays, SightMeters, Terms, Terrain }
 
 pub type Near = i32 where -2 <= it <= 5
@@ -33,5 +33,7 @@ pub fn land_of(cells: [SampleCell]) -> Land {
     MappedCell { column, row, feature, terrain, needs_foot }
   })
 
-  Land(Grid { cell_meters: 10 }, 0, terms, mapped) catch _ { panic("the spots are distinct") }
+  Land(Grid { origin: Point { x: 0, y: 0 }, cell_meters: 10 }, 0, terms, mapped) catch _ {
+    panic("the spots are distinct")
+  }
 }

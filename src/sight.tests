@@ -21,7 +21,7 @@ test "a route isn't closed into a loop, and doesn't see what it only goes around
 }
 
 test "an odd cell's center is on a half meter" {
-  (grid, spot) = (Grid { cell_meters: 5 }, Spot { column: 0, row: 0 })
+  (grid, spot) = (Grid { origin: Point { x: 0, y: 0 }, cell_meters: 5 }, Spot { column: 0, row: 0 })
   beside = route_of([(each(0, 5), 0)]).flat_map(point => [point, Point { ..point, y: 9 }])
   expect is_in_sight(grid, spot, 3, beside) and not is_in_sight(grid, spot, 2, beside)
 }

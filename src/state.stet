@@ -201,6 +201,22 @@ spec fn State.are_standing(self, root: Str, needs_foot: Bool, sightings: [Sighti
     }
 }
 
+// Whether a property's grid may change. A parcel shares its grid with the rest of its original map,
+// and a standing visit's credit would end up on ground that nobody saw.
+fn State.may_move(self, property: Property) -> Bool {
+  claim result == @is_movable(property)
+
+  property.parent is none and @standing_around(property.root, needs_foot: false).is_empty()
+}
+
+spec fn State.is_movable(self, property: Property) -> Bool {
+  property.parent is none and every id: Text {
+    if @visits.row(id) is some(visit) and visit.root == property.root {
+      visit.withdrawal is not none
+    }
+  }
+}
+
 // When each of these cells was last seen, whichever parcel of `root` had it then.
 fn State.dates_around(self, root: Str, spots: Set<Spot>) -> Dates {
   claim @are_dates_of(root, spots, result)
@@ -403,6 +419,15 @@ pub State is saved_state.Stored {
       are_recorded and are_exact,
     )
 
+    may_have_moved = properties.all_changes(before.properties, (_, was, now) => {
+      property = now else return true
+      (some(:monitored(earlier)), :monitored(later)) =
+        (was?.standing, property.standing) else return true
+      earlier.grid == later.grid or after.may_move(property)
+    })
+
+    tx.guard_rule("no parcel moves, and no map with a standing visit", may_have_moved)
+
     only_covered = properties.all_changes(before.properties, (id, was, now) => {
       (some(:monitored(earlier)), some(:monitored(later))) =
         (was?.standing, now?.standing) else return true
@@ -434,7 +459,7 @@ pub State is saved_state.Stored {
       match (was?.standing, now?.standing) {
         (none, _) => true  // The next rule is for these.
         (some(:monitored(earlier)), some(:monitored(later))) =>
-          revised.any(revision => revision.property == id) or earlier.has_same_map(later)
+          revised.any(revision => revision.property == id) or earlier.has_same_cells(later)
         (some(:monitored(whole)), some(:divided(division))) => after.shares_out(id, whole, division)
         (some(:monitored(_)), none) => was?.root == id and not after.has_visits(id)
         (some(:divided(_)), _) => false
@@ -464,6 +489,7 @@ pub State is saved_state.Stored {
       proved require after.keeps_amendments(before)
       proved require after.amends_exactly(before)
       proved require after.records_every_amendment(before)
+      proved require after.moves_no_history(before)
       proved require if before.is_valid() { after.is_valid() }
       proved require if before.is_valid() { after.keeps_cells(before) }
       proved require if before.is_valid() { after.delays_no_start(before) }

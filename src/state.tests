@@ -207,15 +207,32 @@ fn stretched() -> Land {
     MappedCell { column, row, feature, terrain, needs_foot }
   })
 
-  var land = Land(Grid { cell_meters: 20 }, 0, samples.terms, mapped)
+  var land = Land(Grid { origin: Point { x: 0, y: 0 }, cell_meters: 20 }, 0, samples.terms, mapped)
   land.record(first_visit().sighting)
   land
 }
 
-test "cells don't move to other ground" {
+test "visited cells don't move to other ground" {
   land = stretched()
-  expect broken_by(:admin, state => state.put_amendment("a", land)).contains("exactly one")
+  expect broken_by(:admin, state => state.put_amendment("a", land)).contains("standing visit")
   expect broken_by_dividing(halves(land)).contains("exactly one")
+}
+
+test "a map moves once its visits are withdrawn, but a parcel never does" {
+  var before = State {}
+  before.put_land("farm", whole())
+  before.visits.put("first", withdrawn(first_visit()))
+  moved = stretched().unvisited()
+  expect broken_from(before, :staff, state => state.put_amendment("a", moved)) == ""
+  expect broken_from(before, :admin, state => state.put_land("farm", moved))
+    .contains("an amendment records")
+
+  before.put_division(halves(whole()).map(land => parcel(land)))
+  (was, now) = (halves(whole())[0], halves(moved)[0])
+  expect broken_from(before, :admin, state => {
+    state.amendments.put("a", Amendment { ..amendment(was, now), property: "parcel 0" })
+    state.properties.put("parcel 0", parcel(now))
+  }).contains("no parcel moves")
 }
 
 test "a new map is its own root, and has no dates" {
@@ -543,8 +560,8 @@ test "each row takes the room that README.md gives, and a withdrawal takes no mo
   // A deleted map gives back its own room, its revision's and its amendment's.
   state.put_land("new", whole())
   state.revise_as("a", "new", proposal(1, true))
-  terms = relaxed(whole(), 99).terms
-  _ = state.amend("new", "Farm", "Kim", terms, Stamp { id: "a", by: "x", at: Moment.epoch() })
+  setup = relaxed(whole(), 99).setup()
+  _ = state.amend("new", "Farm", "Kim", setup, Stamp { id: "a", by: "x", at: Moment.epoch() })
   expect state.room_taken() == 4_600 + visits + 4_800 + (4_000 + 2 + 200) + 4_000
   state.remove_map("new")
   expect state.room_taken() == 4_600 + visits
@@ -562,7 +579,7 @@ fn part_of_largest(first: Size, size: Size) -> Land {
     needs_foot: false,
   })
 
-  Land(Grid { cell_meters: 1 }, 0, samples.terms, mapped)
+  Land(Grid { origin: Point { x: 0, y: 0 }, cell_meters: 1 }, 0, samples.terms, mapped)
 }
 
 fn flight_over(land: Land, day: Day, east: Coordinate, north: Coordinate) -> Visit {

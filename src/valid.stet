@@ -248,6 +248,15 @@ spec fn State.records_every_amendment(self, before: State) -> Bool {
   }
 }
 
+// Whether each property with a new grid is an original map, whose visits have all been withdrawn.
+spec fn State.moves_no_history(self, before: State) -> Bool {
+  every id: Text {
+    if before.land(id) is some(was) and @land(id) is some(now) and now.grid != was.grid {
+      @properties.row(id) is some(property) and @is_movable(property)
+    }
+  }
+}
+
 // Whether each property still has its cells, or has a revision that says what became of them, or
 // has passed them to its parcels, or was a map that nobody had visited.
 spec fn State.keeps_cells(self, before: State) -> Bool {
