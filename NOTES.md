@@ -1,12 +1,7 @@
 # Notes
 
 ## Open questions
-- **May a closed season put `next_visit_by` after a cell is due?** The ticket on closed seasons asks for
-  the nearest open day, which late in a season is the day after it ends. That would break rule 3, which
-  the ticket doesn't name: a steward who went on that day would find cells already overdue. So it's
-  always the last open day before the season. With 11-10 to 12-10 and a cell due on 2027-12-08, it's
-  2027-11-09, where the ticket's words give 2027-12-11. All of the ticket's cases come out as written.
-  If the later day is wanted, rule 3 has to change, and `Land.deadline` with it.
+There are none.
 
 ## What must always hold
 1. A visit refreshes only the cells that it covers, so a quick walk can't put off the rest.

@@ -50,6 +50,8 @@ seen, and its `terrain` sets how far away its center can be seen from. It needs 
 apart they are. If you drove part of the way, or your GPS was off, end the route there and start
 another. Otherwise cells that you never saw will be credited.
 
+**Staff: a division is final.** It can't be undone, and parcels can't be joined again or deleted.
+
 ## Revising a map
 
 When the land changes, staff revise its map. Here a barn has gone up in the West lot's woods, a field
@@ -80,6 +82,9 @@ whole or not at all.
   `cells` that started later now starts on that day, and counts as changed, or as added if it's coming
   back. So if you forgot the date, send the cell again with it. A visit that was too early to be
   credited with the cell has to be reported again.
+
+**While a lot line is half moved, its cells are in no list,** however overdue they are, and no visit
+is credited with them. Nothing reminds you, so send the second revision right after the first.
 
 Recorded visits never gain or lose credit. Data from before there were revisions opens as it is, but
 don't count on going back to that release without a backup.
@@ -183,6 +188,10 @@ backup.
 
 People who join are `waiting` until they're given a role: `steward`, `staff` or `admin`. Each role
 may do all that the ones before it may.
+
+**Two members' names can look alike.** A stranger can join as `аda`, with a Cyrillic first letter, even
+though `ada` is taken. So before you give someone a role, have them tell you the `id` that they got
+when they joined.
 
 | Route | Who | What it does |
 |-|-|-|
