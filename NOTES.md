@@ -61,7 +61,8 @@ There are none.
   standing visits and the `monitored_from` that it had, unless the request gives an earlier one.
 - A property lists only its own revisions and amendments, also once it's divided.
 - A full server gives 507 only to a request that it would otherwise have accepted, apart from joining.
-  A repeat of one that it did accept still gets its first reply.
+  A repeat of one that it did accept still gets its first reply. While it's past its limit, as older
+  data may be, even a PATCH that adds nothing gets 507.
 - A steward's daily limit is the one that README.md gives, and staff have none.
 - "Today" is the date in UTC. A visit's date may be ahead of that, if it has begun in some time zone.
 - A visit can't be dated before its property's `monitored_from`, so set that early enough to enter old

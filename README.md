@@ -323,7 +323,7 @@ rules about what's saved, though it doesn't measure routes or photographs again.
 (package.stet), though which role each of the others needs is only tested. No change measures a
 route or a photograph while other writers wait (src/main.stet). Only src/main.stet can choose a head
 admin (package.stet). Every write of the State has to find room, except a withdrawal, a deletion and a
-change of role (src/main.stet).
+change of role (src/main.stet and package.stet).
 
 **Only tested:**
 

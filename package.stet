@@ -12,6 +12,8 @@ limits src/main.stet
   nobody may use http.IfSignedIn.admit, http.Visitor.admit, http.MaybeStaff.admit
   only src/properties, src/cells, src/visits, src/revisions, src/amendments may use saved_state.Database.read, saved_state.Database.state
   nobody may use saved_state.Tx.skip_proof
+  // It would get around room.write.
+  nobody may use saved_state.Database.change
   // The head admin is chosen only at the start, and the library's check of ranks is skipped only
   // for them.
   only src/main may use src/access.HeadAdmin.new

@@ -226,7 +226,7 @@ pub fn Land.overdue(self, today: Int) -> Map<Spot, Cell> {
 
 pub type Evidence = walk(List<Route>) | aerial(List<Footprint>)
 
-// The cells that one visit is credited with. Only `Land.sighting` makes one.
+// The cells that one visit is credited with. Only `Land.sighting` makes a new one.
 pub type Sighting { pub readonly day: Day, pub readonly spots: Frozen<Set<Spot>> }
 pub Sighting is Equal
 
