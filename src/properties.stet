@@ -18,10 +18,12 @@ pub fn add_routes(edit router: http.Router<Text>) {
   router.read("GET /properties", list)
   router.read("GET /properties/:id", show)
   router.write("PATCH /properties/:id", amend)
-  router.write("DELETE /properties/:id", delete)
   router.with(http.Options { max_body: 4_000_000 }, group => {
     group.write("POST /properties", create)
   })
+
+  // This removes each of a map's revisions and amendments, however many there are.
+  router.with(http.Options { cpu: 10s }, group => { group.write("DELETE /properties/:id", delete) })
 }
 
 pub type PropertyView = monitored(MonitoredView) | divided(DividedView)
