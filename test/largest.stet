@@ -58,16 +58,12 @@ fn walk(routes: Str) -> Text { "\{\"date\": \"2020-06-01\", \"routes\": {routes}
 
 // Its season leaves one day open, which is as far as can be from the day that its cells are due.
 fn map_body() -> Text {
-  mapped = list_of(cells, i => {
-    "\{{spot(i)}, \"feature\": \"interior\", \"terrain\": \"thicket\", \"needs_foot\": false}"
-  })
-
   """
     \{"name": "Big Woods", "owner": "Kim", "monitored_from": "2020-01-01",
-     "grid": \{"origin": {point(0, 0)}, "cell_meters": 10},
+     "grid": \{"origin": {point(500, 500)}, "cell_meters": 10},
      "revisit_days": \{"boundary": 365, "building": 365, "interior": 365},
      "closed_season": \{"from": "01-02", "to": "12-31"},
-     "sight_meters": \{"open": 100, "woods": 30, "thicket": 5}, "cells": {mapped}}
+     "sight_meters": \{"open": 100, "woods": 30, "thicket": 5}, "cells": {thickets(spot)}}
     """
 }
 
@@ -105,14 +101,21 @@ fn far_spot(i: Int) -> Text {
   "\"column\": {i % columns - 65_535}, \"row\": {i / columns - 65_535}"
 }
 
-// Releases every cell of a full map and adds as many others, with the longest reason.
-fn replacement(given: fn(Int) -> Text, released: fn(Int) -> Text) -> Text {
-  mapped = list_of(cells, i => {
+fn thickets(given: fn(Int) -> Text) -> Text {
+  list_of(cells, i => {
     "\{{given(i)}, \"feature\": \"interior\", \"terrain\": \"thicket\", \"needs_foot\": false}"
   })
+}
 
+// Releases every cell of a full map and adds as many others, with the longest reason.
+fn replacement(given: fn(Int) -> Text, released: fn(Int) -> Text) -> Text {
   release = list_of(cells, i => "\{{released(i)}}")
-  "\{\"reason\": \"{"x".repeat(10_000)}\", \"cells\": {mapped}, \"release\": {release}}"
+  "\{\"reason\": \"{"x".repeat(10_000)}\", \"cells\": {thickets(given)}, \"release\": {release}}"
+}
+
+// Moves back the start of each cell that the first replacement added.
+fn backdating() -> Text {
+  "\{\"reason\": \"a test\", \"cells\": {thickets(far_spot)}, \"monitored_from\": \"2020-01-01\"}"
 }
 
 // Changes a sight distance while the slowest walk is being measured, and keeps writing until that's
@@ -156,6 +159,9 @@ fn main() {
   api.auth = web.bearer_from_secret(login.at("token").text(), url)
 
   id = post(api, "map", "/properties", map_body()).at("id").text()
+  correction = "\{\"grid\": \{\"origin\": {point(0, 0)}}}"
+  body = web.Body.bytes("application/json", copy correction.bytes)
+  _ = timed("grid", () => api.request("/properties/{id}", web.Request { method: "PATCH", body }))
   check_count(get(api, "cells", "/properties/{id}/cells").at("cells").items().count(), cells)
   overdue = get(api, "overdue", "/properties/{id}/overdue")
   check_count(overdue.at("patches").item(0).at("cells").items().count(), cells)
@@ -174,6 +180,8 @@ fn main() {
   check_count(get(api, "visit", "/visits/{visit}").at("credited").items().count(), cells)
 
   _ = post(api, "revision", "/properties/{id}/revisions", replacement(far_spot, spot))
+  backdated = post(api, "backdating", "/properties/{id}/revisions", backdating())
+  check_count(backdated.at("revision").at("changed").int(), cells)
   restored = post(api, "second revision", "/properties/{id}/revisions", replacement(spot, far_spot))
   revision = restored.at("revision").at("id").text()
   check_count(restored.at("revision").at("added").int(), cells)
@@ -196,6 +204,10 @@ fn main() {
   check_count(get(api, "visits", "/properties/{first}/visits").at("visits").items().count(), 2)
   check_count(
     get(api, "revisions", "/properties/{id}/revisions").at("revisions").items().count(),
+    3,
+  )
+  check_count(
+    get(api, "amendments", "/properties/{id}/amendments").at("amendments").items().count(),
     2,
   )
   check_count(get(api, "changes", "/revisions/{revision}").at("changes").items().count(), 2 * cells)
