@@ -158,9 +158,7 @@ fn State.remove_amendments(edit self, property: Str) {
   }
 
   own = @amendments_of(property).keys()
-  prove every id: Text { own.has(id) == (@amendments.row(id)?.property == property) }
   for done, id in own {
-    invariant identical(self, State { ..old self, amendments: @amendments })
     invariant every other: Text {
       if own[..done].has(other) {
         @amendments.row(other) is none

@@ -216,16 +216,8 @@ proof fn revision_keeps_clocks(
   } by {
     if after.revisions.row(other) is some(row)
         and after.start_released(other, row.root, spot) is some(start) {
-      if other == id {
-        prove before.start_in(revision.property, spot) == start
-          and after.start_in(revision.property, spot) is none
-      } else {
-        prove before.start_released(other, row.root, spot) == start
+      if other != id {
         prove before.starts_by(row.root, spot, start)  // It was released before.
-        prove if row.root == revision.root
-            and before.start_in(revision.property, spot) is some(first) {
-          first <= start
-        }
       }
     }
   }
