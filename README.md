@@ -181,8 +181,9 @@ So 400M holds about 200 flights that each show all of a 20,000-cell map, or 1,30
 `Idempotency-Key`, aren't counted. But the server is also full whenever what it keeps really takes
 half of its memory, and then nobody can join.
 
-Data from before there was a limit opens even if it's over it. Going back to that release takes a
-backup.
+Data from before there was a limit may be over it. That still opens, and the server is then full. If
+it's near three quarters of the memory, large reads get 503 until you raise that. Going back to that
+release takes a backup.
 
 ## Routes
 
@@ -308,7 +309,8 @@ that member, and who may make an admin, are only tested.
 **Where the proofs stop:**
 
 - A request that these rules accept can still be refused: for who sent it, a date in the future, a bad
-  field, a limit on size, the daily limit, a full server, one of the checks below or a panic. It then saves nothing.
+  field, a limit on size, the daily limit, a full server, one of the checks below or a panic. It then
+  saves nothing.
 - They trust the store to keep its tables and indexes, and to save them. They trust the accounts
   library to say who is calling, and to change a role only through its `set_role`.
 - They assume that data saved by an earlier version kept these rules. Nothing checks that at a start.
@@ -322,8 +324,8 @@ rules about what's saved, though it doesn't measure routes or photographs again.
 **Checked by the compiler:** only the account routes take `Anyone` or `SignedIn` as their caller
 (package.stet), though which role each of the others needs is only tested. No change measures a
 route or a photograph while other writers wait (src/main.stet). Only src/main.stet can choose a head
-admin (package.stet). Every write of the State has to find room, except a withdrawal, a deletion and a
-change of role (src/main.stet and package.stet).
+admin (package.stet). Each route that changes a property or its records goes through the limit on
+memory, except a withdrawal and a deletion (src/main.stet and package.stet).
 
 **Only tested:**
 
@@ -340,7 +342,7 @@ change of role (src/main.stet and package.stet).
 - That the head admin can give another admin any role, and who may change the roles below admin.
 - That someone who has been shut out sees and changes no property, even by a retry or after a restart,
   and that a start changes nobody's role or password.
-- That a row takes no more memory than it counts for, and that a full server works after a restart
-  (test/memory.stet, and slow/memory.stet, which is run by hand).
+- That the limit on memory leaves enough spare for a full server to work after a restart. That's tried
+  with each kind of data by test/memory.stet, and by slow/memory.stet, which is run by hand.
 - What happens in a crash, or when requests overlap.
 - That a withdrawal's work grows only in proportion to what's stored for that land.
