@@ -59,6 +59,14 @@ fn map_farm(staff: TestClient) -> Text {
   "/properties/" + staff.post("/properties", farm).text_at("id")
 }
 
+fn is_bad_field(reply: Reply, field: Str) -> Bool {
+  reply.status() == 400 and reply.text_at("field") == field
+}
+
+fn is_refused(reply: Reply, status: Int, code: Str) -> Bool {
+  reply.status() == status and reply.text_at("error") == code
+}
+
 // ## People
 
 test "someone sees a property only while staff let them in" with scenarios {
@@ -395,6 +403,26 @@ test "staff map a property, and a retry after a crash gets the same one" with sc
   })
 }
 
+test "a map with no start is monitored from today, in UTC" with scenarios {
+  with_server(() => {
+    wait(each(0s, 2h))  // After two hours, it's 2 March in the earliest time zone.
+    body = two_cell_farm().replace(`"monitored_from": "2020-01-01",`, "")
+    created = log_in("ada").post("/properties", body)
+    expect created.text_at("monitored_from") == "2027-03-01"
+    expect created.text_at("next_visit_by") == "2028-02-29" and created.int_at("overdue_count") == 0
+  })
+}
+
+test "a name's limit is in bytes" with scenarios {
+  with_server(() => {
+    ada = log_in("ada")
+    (path, longest) = (map_two_cell_farm(ada), "é".repeat(200))
+    expect is_bad_field(ada.patch(path, "\{\"name\": \"{longest}é\"}"), "name")
+    renamed = ada.patch(path, "\{\"name\": \"{longest}\"}")
+    expect renamed.status() == 200 and renamed.text_at("name") == longest
+  })
+}
+
 test "a map that makes no sense is refused, with the field at fault" with scenarios {
   with_server(() => {
     ada = log_in("ada")
@@ -640,6 +668,25 @@ test "a photograph has to show the whole of a cell" with scenarios {
   })
 }
 
+test "a visit with too many points, photographs or bytes of notes isn't saved" with scenarios {
+  with_server(() => {
+    ada = log_in("ada")
+    path = map_two_cell_farm(ada)
+    routes = [10_000, 10_001].map(size => "[" + List.filled(size, `{"x":5,"y":5}`).join(",") + "]")
+    photos = List.filled(5_001, `{"west":0,"south":0,"east":100,"north":100}`)
+    for (kind, fields, at_fault) in [
+      ("walks", "\"routes\": [{routes.join(",")}]", "routes"),
+      ("flights", "\"photographs\": [{photos.join(",")}]", "photographs"),
+      ("walks", "\"routes\": [[\{\"x\":5,\"y\":5}]], \"notes\": \"{"x".repeat(10_001)}\"", "notes"),
+    ] {
+      reply = ada.post("{path}/{kind}", "\{\"date\": \"2026-11-12\", {fields}}")
+      expect is_bad_field(reply, at_fault)
+    }
+
+    expect visit_dates(ada, "{path}/visits") == ""
+  })
+}
+
 // 200 by 100 cells of 1 m, which all accept a photograph. Returns its path.
 fn map_largest(staff: TestClient) -> Text {
   squares = List.filled_by(20_000, i => {
@@ -738,6 +785,30 @@ test "a division that drops, doubles or invents a cell changes nothing" with sce
     expect divide(let_in("wes", "steward"), path, [[0, 1], [2, 3]]).status() == 403
     expect ada.get("/properties").int_at("properties.size") == 1
     expect ada.get(path).int_at("cell_count") == 4
+  })
+}
+
+test "a parcel that lists a cell twice gets it once" with scenarios {
+  with_server(() => {
+    ada = log_in("ada")
+    division = divide(ada, map_two_cell_farm(ada), [[0, 0], [1]])
+    expect division.status() == 201
+    expect [0, 1].map(i => division.int_at("parcels.{i}.cell_count")) == [1, 1]
+  })
+}
+
+test "a future date is refused after a revision's 404 or 409, but before a walk's 409"
+    with scenarios {
+  with_server(() => {
+    ada = log_in("ada")
+    (path, field) = (map_two_cell_farm(ada), square(2, "boundary", "open"))
+    west = parcel_path(divide(ada, path, [[0, 0], [1]]), 0)
+    expect is_refused(revise(ada, path, [field], since: "2999-01-01"), 409, "divided")
+    expect revise(ada, "/properties/none", [field], since: "2999-01-01").status() == 404
+    expect is_bad_field(revise(ada, west, [field], since: "2999-01-01"), "monitored_from")
+
+    expect is_bad_field(walk_to(ada, path, "2999-01-01", 0), "date")
+    expect is_refused(walk_to(ada, path, "2019-12-31", 0), 409, "divided")
   })
 }
 
@@ -1139,6 +1210,14 @@ fn map_old_farm(staff: TestClient) -> Text {
   "/properties/" + staff.post("/properties", old_farm).text_at("id")
 }
 
+fn two_cell_farm() -> Text {
+  old_farm.replace("}]}", "}, {square(1, "boundary", "open")}]}")
+}
+
+fn map_two_cell_farm(staff: TestClient) -> Text {
+  "/properties/" + staff.post("/properties", two_cell_farm()).text_at("id")
+}
+
 test "land that was added without its date can be given it later" with scenarios {
   with_server(() => {
     ada = log_in("ada")
@@ -1497,6 +1576,33 @@ test "each change of terms is on record, for its own property alone" with scenar
     expect closed.text_at("amendments.0.by") == "sue"
     expect closed.json_at("amendments.0.before") == sides[0]
     expect closed.json_at("amendments.0.after") == sides[0].replace("null", fall)
+  })
+}
+
+test "one PATCH changes the grid and every term, and the next walk goes by them" with scenarios {
+  with_server(() => {
+    ada = log_in("ada")
+    path = map_two_cell_farm(ada)
+    change = `{"grid": {"cell_meters": 50}, "revisit_days": {"boundary": 30},`
+      + `"sight_meters": {"open": 0}, "closed_season": {"from": "12-01", "to": "12-31"}}`
+    expect ada.patch(path, change).status() == 200
+    listed = ada.get("{path}/amendments")
+    expect listed.int_at("amendments.size") == 1
+    expect listed.json_at("amendments.0.before") == side(365, 10)
+    expect listed.json_at("amendments.0.after")
+      == side(30, 0)
+        .replace("null", season("12-01", "12-31"))
+        .replace(`"cell_meters":100`, `"cell_meters":50`)
+
+    walk = ada.post("{path}/walks", walk_body("2026-11-12", 25, [(25, 75)]))
+    expect credited(ada, walk) == [0, 1] and walk.text_at("next_visit_by") == "2026-11-30"
+    expect of_cells(ada, path, "due") == "2026-12-12 2026-12-12"
+
+    // The walk holds the grid in place, but a bad field's 400 comes before that 409.
+    expect is_refused(ada.patch(path, `{"grid": {"cell_meters": 100}}`), 409, "has_history")
+    both = `{"grid": {"cell_meters": 100}, "revisit_days": {"boundary": 0}}`
+    expect is_bad_field(ada.patch(path, both), "revisit_days.boundary")
+    expect count_amendments(ada, path) == 1
   })
 }
 

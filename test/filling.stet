@@ -154,6 +154,23 @@ pub fn fly_until_full() {
   server.stop()
 }
 
+// Six of the largest maps fill a small server, and deleting one makes room for just one more.
+pub fn delete_to_make_room() {
+  (server, largest) = (Server("deletion", "64M"), map(20_000))
+  ids = List.filled_by(6, _ => server.call(201, "POST", "/properties", largest).at("id").text())
+  full = server.call(507, "POST", "/properties", largest)
+  if full.at("error").text() != "full" { panic("the seventh map's error isn't `full`") }
+
+  // A full server still says what's wrong with a bad map.
+  repeated = server.call(400, "POST", "/properties", largest.replace("{spot(1)},", "{spot(0)},"))
+  if repeated.at("field").text() != "cells" { panic("a repeated cell's field isn't `cells`") }
+
+  if server.send("DELETE", "/properties/{ids[0]}", "").status != 204 { panic("it wasn't deleted") }
+  _ = server.call(201, "POST", "/properties", largest)
+  _ = server.call(507, "POST", "/properties", largest)
+  server.stop()
+}
+
 // ## Every kind of data
 
 // Each is sent over and over, with this many cells, points, photographs or parcels.

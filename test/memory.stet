@@ -1,8 +1,9 @@
 // Fills the built server with each kind of large request. slow/memory.stet has the small ones.
-import ./filling { fill_with, fly_until_full }
+import ./filling { delete_to_make_room, fill_with, fly_until_full }
 
 fn main() {
   fly_until_full()
+  delete_to_make_room()
 
   // Lists and tables are emptiest just past a power of two, so those sizes take the most per item.
   fill_with(:flights, 16_385)
