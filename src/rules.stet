@@ -1,5 +1,4 @@
-// The rules that every change has to pass before it's saved. src/state.tests breaks each on
-// purpose.
+// The rules that every change has to pass before it's saved. src/state.tests breaks each of them.
 part of state
 
 pub State is saved_state.Stored {
@@ -7,143 +6,29 @@ pub State is saved_state.Stored {
 
   // This runs after every change, whichever route made it. If a rule is broken, nothing is saved.
   fn rules(before: State, after: State, edit tx: Tx) {
-    // A new table won't compile until it's listed here.
-    State { properties, visits, revisions, amendments } = after
-
-    only_staff = tx.role >= Role.staff.level
-      or properties.all_changes(before.properties, (_, was, now) => {
-        was is some(earlier) and now is some(later) and is_same_obligation(earlier, later)
-      })
-
-    tx.guard_rule("only staff set or change an obligation", only_staff)
-
-    var changed = List<Visit>()
-    visits_stand = visits.all_changes(before.visits, (_, was, now) => {
-      visit = now else return false
-      changed.push(visit)
-      was is none or was == Visit { ..visit, withdrawal: none }
-    })
-
-    tx.guard_rule("a visit is never lost or rewritten", visits_stand)
-
-    may_report = changed.all(visit => {
-      tx.role >= if visit.withdrawal is none { Role.steward.level } else { Role.staff.level }
-    })
-
-    tx.guard_rule("stewards report visits, and only staff withdraw them", may_report)
-
-    is_within_limit = not changed.any(visit => after.is_over_limit(visit, tx.role))
-    tx.guard_rule("a steward stores only so much in a day", is_within_limit)
-
-    may_be_credited = visits.all_changes(before.visits, (_, was, now) => {
-      was is not none or (now is some(visit) and after.may_credit(visit))
-    })
-
-    tx.guard_rule("a visit is credited only with cells that it can satisfy", may_be_credited)
-
-    has_happened = visits.all_new_values(
-      before.visits,
-      visit => visit.sighting.day,
-      day => days.has_begun(day, tx.now),
-    )
-    tx.guard_rule("a visit isn't dated in the future", has_happened)
-
-    var revised = List<Revision>()
-    revisions_stand = revisions.all_changes(before.revisions, (id, was, now) => {
-      if was is some(earlier) { return now is none and not properties.has(earlier.property) }
-      revision = now else return false
-      revised.push(revision)
-      after.revisions_of(revision.property).limit(1).keys() == [id]
-    })
-
-    tx.guard_rule("revisions are kept in order, and never rewritten", revisions_stand)
-
-    are_true = revised.all(revision => after.has_applied(revision, before))
-    tx.guard_rule("a revision records just what changed on its map", are_true)
-
-    may_be_added = revised.all(revision => after.may_take_in(revision, before))
-    tx.guard_rule("a revised cell is in no other parcel, and starts no later", may_be_added)
-
-    var amended = List<Amendment>()
-    amendments_stand = amendments.all_changes(before.amendments, (id, was, now) => {
-      if was is some(earlier) { return now is none and not properties.has(earlier.property) }
-      amendment = now else return false
-      amended.push(amendment)
-      after.amendments_of(amendment.property).limit(1).keys() == [id]
-    })
-
-    tx.guard_rule("amendments are kept in order, and never rewritten", amendments_stand)
-
-    are_recorded = properties.all_changes(before.properties, (id, was, now) => {
-      (some(:monitored(earlier)), some(:monitored(later))) =
-        (was?.standing, now?.standing) else return true
-      earlier.setup() == later.setup() or amended.any(amendment => amendment.property == id)
-    })
-
-    are_exact = amended.all(amendment => after.has_amended(amendment, before))
+    save = Save(before, after, tx.role, tx.now)
+    tx.guard_rule("only staff set or change an obligation", save.leaves_obligations_to_staff())
+    tx.guard_rule("a visit is never lost or rewritten", save.keeps_visits())
+    tx.guard_rule("stewards report visits, and only staff withdraw them", save.may_change_visits())
+    tx.guard_rule("a steward stores only so much in a day", save.is_within_daily_limit())
+    tx.guard_rule("a visit is credited only with cells that it can satisfy", save.credits_fairly())
+    tx.guard_rule("a visit isn't dated in the future", save.adds_no_future_visit())
+    tx.guard_rule("revisions are kept in order, and never rewritten", save.keeps_revisions())
+    tx.guard_rule("a revision records just what changed on its map", save.has_true_revisions())
+    tx.guard_rule("a revised cell is in no other parcel, and starts no later", save.may_add_cells())
+    tx.guard_rule("amendments are kept in order, and never rewritten", save.keeps_amendments())
     tx.guard_rule(
       "a grid and terms change just as an amendment records",
-      are_recorded and are_exact,
+      save.records_new_setups() and save.has_true_amendments(),
     )
 
-    may_have_moved = properties.all_changes(before.properties, (_, was, now) => {
-      property = now else return true
-      (some(:monitored(earlier)), :monitored(later)) =
-        (was?.standing, property.standing) else return true
-      earlier.grid == later.grid or after.may_move(property)
-    })
-
-    tx.guard_rule("no parcel moves, and no map with a standing visit", may_have_moved)
-
-    only_covered = properties.all_changes(before.properties, (id, was, now) => {
-      (some(:monitored(earlier)), some(:monitored(later))) =
-        (was?.standing, now?.standing) else return true
-      later.cells.all((spot, cell) => {
-        last_seen = earlier.cells.get(spot)?.last_seen
-        cell.last_seen == last_seen
-          or revised.any(revision => revision.property == id and revision.changes.has(spot))
-          or changed.any(
-            visit => visit.root == now?.root and explains(visit, spot, last_seen, cell.last_seen)
-          )
-      })
-    })
-
-    tx.guard_rule("a visit refreshes only the cells that it covers", only_covered)
-
-    dates_follow = changed.all(visit => {
-      if visit.withdrawal is none {
-        after.has_counted(visit)
-      } else {
-        after.has_redated(visit.root, visit.sighting.spots)
-      }
-    })
-
-    are_redated =
-      revised.all(revision => after.has_redated(revision.root, Set.of(revision.changes.keys())))
-    tx.guard_rule("a cell has the date of its latest standing visit", dates_follow and are_redated)
-
-    cells_stay = properties.all_changes(before.properties, (id, was, now) => {
-      match (was?.standing, now?.standing) {
-        (none, _) => true  // The next rule is for these.
-        (some(:monitored(earlier)), some(:monitored(later))) =>
-          revised.any(revision => revision.property == id) or earlier.has_same_cells(later)
-        (some(:monitored(whole)), some(:divided(division))) => after.shares_out(id, whole, division)
-        (some(:monitored(_)), none) => was?.root == id and not after.has_visits(id)
-        (some(:divided(_)), _) => false
-      }
-    })
-
-    tx.guard_rule("each cell is in exactly one property, with its history", cells_stay)
-
-    has_origin = properties.all_changes(before.properties, (id, was, now) => {
-      property = now else return true
-      earlier = was else return after.may_add(id, property)
-      earlier.root == property.root and earlier.parent == property.parent
-    })
-
+    tx.guard_rule("no parcel moves, and no map with a standing visit", save.moves_no_history())
+    tx.guard_rule("a visit refreshes only the cells that it covers", save.explains_new_dates())
+    tx.guard_rule("a cell has the date of its latest standing visit", save.keeps_dates_latest())
+    tx.guard_rule("each cell is in exactly one property, with its history", save.keeps_cells())
     tx.guard_rule(
       "a property starts as an unvisited map or a parcel, and keeps that origin",
-      has_origin,
+      save.keeps_origins(),
     )
 
     // These are proved of every route. Only the tests that break a rule on purpose skip them.
@@ -164,10 +49,100 @@ pub State is saved_state.Stored {
   }
 }
 
+// One change that's about to be saved, with the role of whoever made it.
+type Save {
+  before: read State,
+  after: read State,
+  role: Int,
+  at: Moment,
+
+  // The rows that it has added or edited, as they are now.
+  visits: List<Visit>,
+  revisions: List<Revision>,
+  amendments: List<Amendment>,
+}
+
+fn Save.new(before: State, after: State, role: Int, at: Moment) -> Save {
+  // A new table won't compile until it's listed here.
+  State { properties: _, visits, revisions, amendments } = after
+  Save {
+    before,
+    after,
+    role,
+    at,
+    visits: written_rows(before.visits, visits),
+    revisions: written_rows(before.revisions, revisions),
+    amendments: written_rows(before.amendments, amendments),
+  }
+}
+
+fn written_rows<V: Copy + Equal + Owned, By: store.Indexes<Text, V>>(
+  before: store.Table<Text, V, store.InMemory, By>,
+  after: store.Table<Text, V, store.InMemory, By>,
+) -> List<V> {
+  var rows = List<V>()
+  _ = after.all_changes(before, (_, _, now) => {
+    if now is some(row) { rows.push(row) }
+    true
+  })
+
+  rows
+}
+
+// A property's land before and after a change, if it's monitored both times.
+fn both_lands(was: Property?, now: Property?) -> (read Land, read Land)? {
+  some(Property { standing: :monitored(earlier), .. }) = was else return none
+  some(Property { standing: :monitored(later), .. }) = now else return none
+  (earlier, later)
+}
+
+// ## Who may change what
+
+fn Save.leaves_obligations_to_staff(self) -> Bool {
+  if @role >= Role.staff.level { return true }
+  @after.properties.all_changes(@before.properties, (_, was, now) => is_same_obligation(was, now))
+}
+
 // Whether two versions of a property differ only in when their cells were seen.
-fn is_same_obligation(a: Property, b: Property) -> Bool {
-  (:monitored(earlier), :monitored(later)) = (a.standing, b.standing) else return false
-  a == Property { ..b, standing: a.standing } and earlier.unvisited() == later.unvisited()
+fn is_same_obligation(was: Property?, now: Property?) -> Bool {
+  was is some(a)
+    and now is some(b)
+    and both_lands(was, now) is some((earlier, later))
+    and a == Property { ..b, standing: a.standing }
+    and earlier.unvisited() == later.unvisited()
+}
+
+fn Save.may_change_visits(self) -> Bool {
+  @visits.all(visit => {
+    @role >= if visit.withdrawal is none { Role.steward.level } else { Role.staff.level }
+  })
+}
+
+fn Save.is_within_daily_limit(self) -> Bool {
+  not @visits.any(visit => @after.is_over_limit(visit, @role))
+}
+
+// ## Visits
+
+fn Save.keeps_visits(self) -> Bool {
+  @after.visits.all_changes(@before.visits, (_, was, now) => {
+    visit = now else return false
+    was is none or was == Visit { ..visit, withdrawal: none }
+  })
+}
+
+fn Save.adds_no_future_visit(self) -> Bool {
+  @after.visits.all_new_values(
+    @before.visits,
+    visit => visit.sighting.day,
+    day => days.has_begun(day, @at),
+  )
+}
+
+fn Save.credits_fairly(self) -> Bool {
+  @after.visits.all_changes(@before.visits, (_, was, now) => {
+    was is not none or (now is some(visit) and @after.may_credit(visit))
+  })
 }
 
 // Whether a new visit's cells are all in its own property, and accept that kind of visit. Measuring
@@ -184,6 +159,106 @@ fn State.may_credit(self, visit: Visit) -> Bool {
     })
 }
 
+// ## Revisions and amendments
+
+fn Save.keeps_revisions(self) -> Bool {
+  @after.revisions.all_changes(@before.revisions, (id, was, now) => {
+    @keeps_record(id, was?.property, now?.property, of => @after.revisions_of(of).limit(1).keys())
+  })
+}
+
+fn Save.keeps_amendments(self) -> Bool {
+  @after.amendments.all_changes(@before.amendments, (id, was, now) => {
+    @keeps_record(id, was?.property, now?.property, of => @after.amendments_of(of).limit(1).keys())
+  })
+}
+
+// Whether a record that has changed is new and its property's latest, or has gone along with its
+// property. `was` and `now` name that property, or are none where there's no record.
+fn Save.keeps_record(
+  self,
+  id: Str,
+  was: Text?,
+  now: Text?,
+  latest_of: fn(Str) -> List<Text>,
+) -> Bool {
+  if was is some(property) { return now is none and not @after.properties.has(property) }
+  now is some(property) and latest_of(property) == [id]
+}
+
+// Whether each new revision's changes are all that's different about its property's map.
+fn Save.has_true_revisions(self) -> Bool {
+  @revisions.all(revision => {
+    id = revision.property
+    (was, now) = (@before.properties.get(id), @after.properties.get(id))
+    (earlier, later) = both_lands(was, now) else return false
+    revision.root == now?.root
+      and later.grid == earlier.grid
+      and later.monitored_from == earlier.monitored_from
+      and not revision.changes.is_empty()
+      and revision.changes.value == later.changes_since(earlier)
+  })
+}
+
+// Whether the cells that each new revision gives are in no other parcel, and start no later than
+// they ever have.
+fn Save.may_add_cells(self) -> Bool {
+  @revisions.all(revision => {
+    spots = Set.of(revision.changes.filter((_, change) => change.after is not none).keys())
+    starts = @before.released_around(revision.root, spots)
+    @after.taken_around(revision.root, revision.property, spots) is none
+      and revision.changes.all((spot, change) => {
+        now = change.after else return true
+        first = change.before?.monitored_from else starts.get(spot)
+        now.monitored_from <= (first else now.monitored_from)
+      })
+  })
+}
+
+// Whether each property with a new grid or new terms has a new amendment.
+fn Save.records_new_setups(self) -> Bool {
+  @after.properties.all_changes(@before.properties, (id, was, now) => {
+    (earlier, later) = both_lands(was, now) else return true
+    earlier.setup() == later.setup() or @amendments.any(amendment => amendment.property == id)
+  })
+}
+
+// Whether each new amendment has what its property had before and after, and those differ.
+fn Save.has_true_amendments(self) -> Bool {
+  @amendments.all(amendment => {
+    id = amendment.property
+    (was, now) = (@before.properties.get(id), @after.properties.get(id))
+    (earlier, later) = both_lands(was, now) else return false
+    amendment.before == earlier.setup()
+      and amendment.after == later.setup()
+      and earlier.setup() != later.setup()
+  })
+}
+
+fn Save.moves_no_history(self) -> Bool {
+  @after.properties.all_changes(@before.properties, (_, was, now) => {
+    (earlier, later) = both_lands(was, now) else return true
+    earlier.grid == later.grid or (now is some(property) and @after.may_move(property))
+  })
+}
+
+// ## When cells were last seen
+
+// Whether each cell whose date has changed was revised, or is in a visit that explains the change.
+fn Save.explains_new_dates(self) -> Bool {
+  @after.properties.all_changes(@before.properties, (id, was, now) => {
+    (earlier, later) = both_lands(was, now) else return true
+    later.cells.all((spot, cell) => {
+      last_seen = earlier.cells.get(spot)?.last_seen
+      cell.last_seen == last_seen
+        or @revisions.any(revision => revision.property == id and revision.changes.has(spot))
+        or @visits.any(
+          visit => visit.root == now?.root and explains(visit, spot, last_seen, cell.last_seen)
+        )
+    })
+  })
+}
+
 // Whether this visit, which has just been added or withdrawn, can have moved a cell's day.
 fn explains(visit: Visit, spot: Spot, was: Day?, now: Day?) -> Bool {
   day = visit.sighting.day
@@ -193,6 +268,20 @@ fn explains(visit: Visit, spot: Spot, was: Day?, now: Day?) -> Bool {
   } else {
     was == day and (now else day) <= day
   }
+}
+
+fn Save.keeps_dates_latest(self) -> Bool {
+  follow_visits = @visits.all(visit => {
+    if visit.withdrawal is none {
+      @after.has_counted(visit)
+    } else {
+      @after.has_redated(visit.root, visit.sighting.spots)
+    }
+  })
+
+  follow_visits and @revisions.all(revision => {
+    @after.has_redated(revision.root, Set.of(revision.changes.keys()))
+  })
 }
 
 // Whether none of this visit's cells has an earlier date than it does.
@@ -215,10 +304,12 @@ fn State.has_redated(self, root: Str, spots: Set<Spot>) -> Bool {
   })
 }
 
-// The day of the first sighting in the list that has each of these cells.
-fn days_found(spots: Set<Spot>, sightings: [Sighting]) -> Map<Spot, Day> {
+// The latest day that each of these cells was seen. It takes the first sighting that has the cell,
+// so the list has to be newest first, as `standing_around`'s is. The dates that it checks came from
+// `latest_days`, so it mustn't call that: a slip there would then pass its own check.
+fn days_found(spots: Set<Spot>, newest_first: [Sighting]) -> Map<Spot, Day> {
   var dates = Map<Spot, Day>(), undated = copy spots
-  for sighting in sightings {
+  for sighting in newest_first {
     for spot in undated.intersection(sighting.spots) {
       dates[spot] = sighting.day
       _ = undated.swap_remove(spot)
@@ -228,45 +319,19 @@ fn days_found(spots: Set<Spot>, sightings: [Sighting]) -> Map<Spot, Day> {
   dates
 }
 
-// Whether a new revision's changes are all that's different about its property's map.
-fn State.has_applied(self, revision: Revision, before: State) -> Bool {
-  property = @properties.get(revision.property) else return false
-  (some(:monitored(was)), :monitored(now)) =
-    (before.properties.get(revision.property)?.standing, property.standing) else return false
-  revision.root == property.root
-    and now.grid == was.grid
-    and now.monitored_from == was.monitored_from
-    and not revision.changes.is_empty()
-    and revision.changes.value == now.changes_since(was)
-}
+// ## Which property has each cell
 
-// Whether a new amendment has what its property had before and after, and those differ.
-fn State.has_amended(self, amendment: Amendment, before: State) -> Bool {
-  id = amendment.property
-  (some(:monitored(was)), some(:monitored(now))) =
-    (before.properties.get(id)?.standing, @properties.get(id)?.standing) else return false
-  amendment.before == was.setup() and amendment.after == now.setup() and was.setup() != now.setup()
-}
-
-// Whether the cells that a new revision gives are in no other parcel, and start no later than they
-// ever have.
-fn State.may_take_in(self, revision: Revision, before: State) -> Bool {
-  spots = Set.of(revision.changes.filter((_, change) => change.after is not none).keys())
-  starts = before.released_around(revision.root, spots)
-  @taken_around(revision.root, revision.property, spots) is none
-    and revision.changes.all((spot, change) => {
-      now = change.after else return true
-      first = change.before?.monitored_from else starts.get(spot)
-      now.monitored_from <= (first else now.monitored_from)
-    })
-}
-
-// Whether a new property is a map with no dates, or a parcel that its parent's division lists.
-fn State.may_add(self, id: Str, property: Property) -> Bool {
-  :monitored(land) = property.standing else return false
-  parent = property.parent else return property.root == id and land == land.unvisited()
-  whole = @properties.get(parent) else return false
-  whole.standing is :divided(division) and division.parcels.has(id) and property.root == whole.root
+fn Save.keeps_cells(self) -> Bool {
+  @after.properties.all_changes(@before.properties, (id, was, now) => {
+    match (was?.standing, now?.standing) {
+      (none, _) => true  // `keeps_origins` is for these.
+      (some(:monitored(earlier)), some(:monitored(later))) =>
+        @revisions.any(revision => revision.property == id) or earlier.has_same_cells(later)
+      (some(:monitored(whole)), some(:divided(division))) => @after.shares_out(id, whole, division)
+      (some(:monitored(_)), none) => was?.root == id and not @after.has_visits(id)
+      (some(:divided(_)), _) => false
+    }
+  })
 }
 
 // Whether the saved parcels have each of `whole`'s cells once, unchanged and due on the same day.
@@ -283,4 +348,20 @@ fn State.shares_out(self, whole_id: Str, whole: Land, division: Division) -> Boo
   }
 
   placed.size == whole.cells.size
+}
+
+fn Save.keeps_origins(self) -> Bool {
+  @after.properties.all_changes(@before.properties, (id, was, now) => {
+    property = now else return true
+    earlier = was else return @after.may_add(id, property)
+    earlier.root == property.root and earlier.parent == property.parent
+  })
+}
+
+// Whether a new property is a map with no dates, or a parcel that its parent's division lists.
+fn State.may_add(self, id: Str, property: Property) -> Bool {
+  :monitored(land) = property.standing else return false
+  parent = property.parent else return property.root == id and land == land.unvisited()
+  whole = @properties.get(parent) else return false
+  whole.standing is :divided(division) and division.parcels.has(id) and property.root == whole.root
 }
