@@ -63,8 +63,7 @@ pub spec fn is_as_proposed(
     }
 }
 
-// Whether `cells` has one as it was given. It keeps the start that it has, or had when it was
-// released, unless the proposal's is earlier. A new one gets the proposal's, or else today's.
+// Whether `cells` has one as it was given, with the right start.
 spec fn is_placed(
   was: Land,
   cells: Map<Spot, Cell>,
@@ -74,22 +73,28 @@ spec fn is_placed(
 ) -> Bool {
   cells.get(given.spot()) is some(cell)
     and is_as_given(cell, given)
-    and cell.monitored_from
-      == if was.cells.get(given.spot()) is some(earlier) {
-        if moves_back(proposal, first_day(was, earlier)) {
-          proposal.monitored_from
-        } else {
-          earlier.monitored_from
-        }
-      } else if starts.get(given.spot()) is some(start) {
-        if moves_back(proposal, start) { proposal.monitored_from } else { some(start) }
-      } else {
-        some(proposal.monitored_from else max(proposal.today, was.monitored_from))
-      }
+    and cell.monitored_from == proposed_start(was, given.spot(), proposal, starts)
 }
 
-// `starts` has the last `monitored_from` of any cell that's coming back. This leaves the dates as
-// they were, so the cells that it changes still have to go through `redate`.
+// A cell keeps the start that it has, or had when it was released, unless the proposal's is
+// earlier. A new one gets the proposal's, or else today's.
+spec fn proposed_start(was: Land, spot: Spot, proposal: Proposal, starts: Map<Spot, Day>) -> Day? {
+  if was.cells.get(spot) is some(earlier) {
+    if moves_back(proposal, first_day(was, earlier)) {
+      proposal.monitored_from
+    } else {
+      earlier.monitored_from
+    }
+  } else if starts.get(spot) is some(start) {
+    if moves_back(proposal, start) { proposal.monitored_from } else { some(start) }
+  } else {
+    some(proposal.monitored_from else max(proposal.today, was.monitored_from))
+  }
+}
+
+// For any cell that's coming back, `starts` has the earliest `monitored_from` that it was released
+// with. This leaves the dates as they were, so the cells that it changes still have to go through
+// `redate`.
 pub fn Land.revised(self, proposal: Proposal, starts: Map<Spot, Day>) -> Land {
   claim succeeds == is_acceptable(self, proposal)
   claim if succeeds { identical(result, Land { ..self, cells: result.cells }) }
@@ -98,8 +103,7 @@ pub fn Land.revised(self, proposal: Proposal, starts: Map<Spot, Day>) -> Land {
     every spot, cell in result.cells { cell.last_seen == @cells.get(spot)?.last_seen }
   }
 
-  since = proposal.monitored_from
-  if since is some(day) and day < @monitored_from { fail BadRevision.too_early }
+  if proposal.monitored_from is some(day) and day < @monitored_from { fail BadRevision.too_early }
   named = proposal.cells.map(given => given.spot()) + proposal.release
   if first_repeat(named) is some(spot) { fail BadRevision.repeated(spot) }
   for spot in proposal.release {
@@ -119,17 +123,7 @@ pub fn Land.revised(self, proposal: Proposal, starts: Map<Spot, Day>) -> Land {
         or cells.get(spot) == if released.has(spot) { none } else { @cells.get(spot) }
     }
 
-    MappedCell { feature, terrain, needs_foot, .. } = given
-    spot = given.spot()
-    cells[spot] = if @cells.get(spot) is some(was) {
-      is_earlier = since is some(day) and day < @start_of(was)
-      monitored_from = if is_earlier { since } else { was.monitored_from }
-      Cell { ..was, feature, terrain, needs_foot, monitored_from }
-    } else {
-      // A map that was drawn in a time zone ahead of UTC may start tomorrow.
-      start = starts.get(spot) else since else max(proposal.today, @monitored_from)
-      Cell { feature, terrain, needs_foot, monitored_from: min(start, since else start) }
-    }
+    cells[given.spot()] = @cell_as_given(given, proposal, starts)
   }
 
   // The cells are unchanged exactly if none was released and each one given was already so.
@@ -159,6 +153,24 @@ pub fn Land.revised(self, proposal: Proposal, starts: Map<Spot, Day>) -> Land {
   if cells.is_empty() { fail BadRevision.no_cells }
   if cells.size > max_cells { fail BadRevision.too_many_cells }
   Land { ..self, cells }
+}
+
+fn Land.cell_as_given(self, given: MappedCell, proposal: Proposal, starts: Map<Spot, Day>) -> Cell {
+  claim is_as_given(result, given) and result.last_seen == @cells.get(given.spot())?.last_seen
+  claim result.monitored_from == proposed_start(self, given.spot(), proposal, starts)
+
+  MappedCell { feature, terrain, needs_foot, .. } = given
+  var cell = if @cells.get(given.spot()) is some(was) {
+    Cell { ..was, feature, terrain, needs_foot }
+  } else {
+    // A map that was drawn in a time zone ahead of UTC may start tomorrow.
+    if_new = proposal.monitored_from else max(proposal.today, @monitored_from)
+    Cell { feature, terrain, needs_foot, monitored_from: starts.get(given.spot()) else if_new }
+  }
+
+  // A proposal can move any cell's start back, but never forward.
+  if proposal.monitored_from is some(day) and day < @start_of(cell) { cell.monitored_from = day }
+  cell
 }
 
 fn first_repeat(spots: [Spot]) -> Spot? {
