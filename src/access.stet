@@ -2,6 +2,7 @@
 import json { Json }
 import settings
 import server/members { Member }
+import server/saved_state { Tx }
 import server/verbs
 
 const steward_level = 1
@@ -23,6 +24,10 @@ pub fn role_at(level: Int) -> Role {
 
 // A caller who has been let in, as a steward or anything above.
 pub type Steward = verbs.HasRole<Text, steward_level>
+
+pub fn caller_name(tx: Tx) -> Text {
+  tx.members.get(tx.user_id)?.name else panic("a signed-in caller is a member")
+}
 
 // The admin who may change other admins' roles, if there is one. Whoever runs the server chooses
 // them at each start. It isn't saved and can't be edited, so no request can make anyone head admin.

@@ -22,6 +22,22 @@ spec fn State.keeps_terms(self, before: State) -> Bool {
   }
 }
 
+// Who changes which property, and when. `record_id` is for the visit, revision or amendment that
+// the change adds.
+pub type Stamp {
+  pub readonly record_id: Text,
+  pub readonly property_id: Text,
+  pub readonly by: Text,
+  pub readonly at: Moment,
+}
+
+// A route gives only the property's id, so it can't mix that up with the record's.
+pub fn Stamp.new(edit tx: Tx, property_id: Str) -> Stamp {
+  Stamp { record_id: tx.new_id(), property_id, by: caller_name(tx), at: tx.now }
+}
+
+// ## Maps
+
 pub fn State.add_map(edit self, id: Str, name: Name, owner: Name, land: Land) -> Property {
   proved require every _, cell in land.cells { cell.last_seen is none }
   claim @saves_only(old self, id, result) and identical(@land(id), some(land))
@@ -33,26 +49,16 @@ pub fn State.add_map(edit self, id: Str, name: Name, owner: Name, land: Land) ->
   property
 }
 
-// Who amends a property and when, and the id for the amendment if there has to be one.
-pub data Stamp { id: Text, by: Text, at: Moment }
-
 // New intervals and seasons apply at once. New sight distances and a new grid apply only to visits
 // that are saved later.
-pub fn State.amend(
-  edit self,
-  id: Str,
-  name: Name,
-  owner: Name,
-  setup: Setup,
-  stamp: Stamp,
-) -> Property {
+pub fn State.amend(edit self, stamp: Stamp, name: Name, owner: Name, setup: Setup) -> Property {
   claim succeeds
-    == ((old @properties).row(id) is some(property)
+    == ((old @properties).row(stamp.property_id) is some(property)
       and property.standing is :monitored(was)
       and (setup.grid == was.grid or (old self).is_movable(property)))
-  claim if succeeds and (old self).land(id) is some(was) {
-    @saves_only(old self, id, result)
-      and @land(id) is some(now)
+  claim if succeeds and (old self).land(stamp.property_id) is some(was) {
+    @saves_only(old self, stamp.property_id, result)
+      and @land(stamp.property_id) is some(now)
       and now.grid == setup.grid
       and now.terms == setup.terms
       and identical(now.cells, was.cells)
@@ -60,16 +66,16 @@ pub fn State.amend(
       and result.owner == owner
   }
 
-  claim if succeeds and (old self).land(id) is some(was) and was.setup() != setup {
-    @amendments.row(stamp.id) is some(amendment)
-      and amendment.property == id
+  claim if succeeds and (old self).land(stamp.property_id) is some(was) and was.setup() != setup {
+    @amendments.row(stamp.record_id) is some(amendment)
+      and amendment.property == stamp.property_id
       and amendment.by == stamp.by
       and amendment.at == stamp.at
   }
 
   claim if (old self).is_valid() { @is_valid() }
 
-  was = error.found(@properties.get(id))
+  was = error.found(@properties.get(stamp.property_id))
   var land = was.land()
   before = land.setup()
   if setup.grid != before.grid and not @may_move(was) {
@@ -80,14 +86,14 @@ pub fn State.amend(
   }
 
   if setup != before {
-    Stamp { by, at, .. } = stamp
-    @amendments.insert(stamp.id, Amendment { property: id, by, at, before, after: setup })
+    Stamp { record_id, property_id, by, at } = stamp
+    @amendments.insert(record_id, Amendment { property: property_id, by, at, before, after: setup })
   }
 
   land.grid = setup.grid
   land.terms = setup.terms
   property = Property { ..was, name, owner, standing: :monitored(land) }
-  @properties.put(id, property)
+  @properties.put(stamp.property_id, property)
   property
 }
 
@@ -173,28 +179,26 @@ fn State.remove_amendments(edit self, property: Str) {
 
 // ## Visits
 
-pub data Report { property: Text, steward: Text, at: Moment, notes: Text }
-
 // The sight distances or the map have changed since the visit was measured.
 pub data StaleSurvey {}
 
 // Returns the visit as it was saved, and the land with its new dates.
-pub fn State.add_visit(edit self, id: Str, report: Report, survey: Survey) -> (Visit, Land) {
+pub fn State.add_visit(edit self, stamp: Stamp, notes: Str, survey: Survey) -> (Visit, Land) {
   claim succeeds
-    == ((old self).land(report.property) is some(was)
+    == ((old self).land(stamp.property_id) is some(was)
       and survey.sighting.day >= was.monitored_from
       and survey.holds_on(was))
   claim if succeeds {
     (visit, land) = result
-    identical(@visits.row(id), some(visit))
-      and @visits.differs_only_at(old @visits, id)
-      and identical(@land(report.property), some(land))
-      and @properties.differs_only_at(old @properties, report.property)
+    identical(@visits.row(stamp.record_id), some(visit))
+      and @visits.differs_only_at(old @visits, stamp.record_id)
+      and identical(@land(stamp.property_id), some(land))
+      and @properties.differs_only_at(old @properties, stamp.property_id)
       and @keeps_terms(old self)
-      and visit.property == report.property
-      and visit.steward == report.steward
-      and visit.reported_at == report.at
-      and visit.notes == report.notes
+      and visit.property == stamp.property_id
+      and visit.steward == stamp.by
+      and visit.reported_at == stamp.at
+      and visit.notes == notes
       and visit.sighting.day == survey.sighting.day
       and visit.evidence == survey.evidence
       and visit.withdrawal is none
@@ -202,7 +206,7 @@ pub fn State.add_visit(edit self, id: Str, report: Report, survey: Survey) -> (V
 
   claim if (old self).is_valid() { @is_valid() }
 
-  property = error.found(@properties.get(report.property))
+  property = error.found(@properties.get(stamp.property_id))
   var land = property.land()
   sighting = survey.sighting
   if sighting.day < land.monitored_from {
@@ -211,19 +215,22 @@ pub fn State.add_visit(edit self, id: Str, report: Report, survey: Survey) -> (V
 
   if not survey.holds_on(land) { fail StaleSurvey {} }
   visit = Visit {
-    property: report.property,
+    property: stamp.property_id,
     root: property.root,
-    steward: report.steward,
-    reported_at: report.at,
-    notes: report.notes,
+    steward: stamp.by,
+    reported_at: stamp.at,
+    notes,
     evidence: survey.evidence,
     sighting,
   }
 
   land.record(sighting)
-  @properties.put(report.property, Property { ..property, standing: :monitored(land) })
-  @visits.insert(id, visit)
-  prove if (old self).is_valid() { @is_valid() } by { visit_keeps_valid(old self, self, id, visit) }
+  @properties.put(stamp.property_id, Property { ..property, standing: :monitored(land) })
+  @visits.insert(stamp.record_id, visit)
+  prove if (old self).is_valid() { @is_valid() } by {
+    visit_keeps_valid(old self, self, stamp.record_id, visit)
+  }
+
   (visit, land)
 }
 
@@ -279,37 +286,39 @@ pub fn State.withdraw(edit self, id: Str, withdrawal: Withdrawal) -> Visit {
 
 // ## Revision
 
-// Who revises which property, when and why.
-pub data Order { property: Text, by: Text, at: Moment, reason: Text }
-
 // Another parcel of the same map has this cell.
 pub data Taken { spot: Spot }
 
 // Returns the revision and its property, as they were saved.
-pub fn State.revise(edit self, id: Str, order: Order, proposal: Proposal) -> (Revision, Property) {
+pub fn State.revise(
+  edit self,
+  stamp: Stamp,
+  reason: Str,
+  proposal: Proposal,
+) -> (Revision, Property) {
   claim succeeds
-    == ((old self).land(order.property) is some(was)
-      and (old self).root_of(order.property) is some(root)
+    == ((old self).land(stamp.property_id) is some(was)
+      and (old self).root_of(stamp.property_id) is some(root)
       and is_acceptable(was, proposal)
       and every given in proposal.cells {
-        (old self).is_free_for(order.property, root, given.spot())
+        (old self).is_free_for(stamp.property_id, root, given.spot())
       })
 
   claim if succeeds {
     (revision, property) = result
-    identical(@revisions.row(id), some(revision))
-      and @revisions.differs_only_at(old @revisions, id)
-      and identical(@properties.row(order.property), some(property))
-      and @properties.differs_only_at(old @properties, order.property)
+    identical(@revisions.row(stamp.record_id), some(revision))
+      and @revisions.differs_only_at(old @revisions, stamp.record_id)
+      and identical(@properties.row(stamp.property_id), some(property))
+      and @properties.differs_only_at(old @properties, stamp.property_id)
       and @keeps_terms(old self)
-      and revision.property == order.property
-      and revision.by == order.by
-      and revision.at == order.at
-      and revision.reason == order.reason
+      and revision.property == stamp.property_id
+      and revision.by == stamp.by
+      and revision.at == stamp.at
+      and revision.reason == reason
   }
 
-  claim if succeeds and (old self).land(order.property) is some(was) {
-    @land(order.property) is some(now)
+  claim if succeeds and (old self).land(stamp.property_id) is some(was) {
+    @land(stamp.property_id) is some(now)
       and is_as_proposed(
         was,
         now,
@@ -320,10 +329,10 @@ pub fn State.revise(edit self, id: Str, order: Order, proposal: Proposal) -> (Re
 
   claim if (old self).is_valid() { @is_valid() }
 
-  var property = error.found(@properties.get(order.property))
+  var property = error.found(@properties.get(stamp.property_id))
   (was, root, given) = (property.land(), copy property.root, proposal.given_spots())
   var land = was.revised(proposal, @released_around(root, given))
-  if @taken_around(root, order.property, given) is some(spot) { fail Taken { spot } }
+  if @taken_around(root, stamp.property_id, given) is some(spot) { fail Taken { spot } }
 
   changes = land.changes_since(was)
   spots = Set.of(changes.keys())
@@ -342,16 +351,16 @@ pub fn State.revise(edit self, id: Str, order: Order, proposal: Proposal) -> (Re
         prove cell.last_seen == dates.of(spot, cell.needs_foot)
       } else {
         prove mapping_in(was, spot) == mapping_in(now, spot)
-        prove @has_right_date(order.property, spot)
+        prove @has_right_date(stamp.property_id, spot)
       }
     }
   }
 
   property.standing = :monitored(land)
 
-  Order { by, at, reason, .. } = order
+  Stamp { by, at, .. } = stamp
   revision = Revision {
-    property: order.property,
+    property: stamp.property_id,
     root,
     by,
     at,
@@ -359,10 +368,10 @@ pub fn State.revise(edit self, id: Str, order: Order, proposal: Proposal) -> (Re
     changes: Frozen.of(changes),
   }
 
-  @properties.put(order.property, property)
-  @revisions.insert(id, revision)
+  @properties.put(stamp.property_id, property)
+  @revisions.insert(stamp.record_id, revision)
   prove if (old self).is_valid() { @is_valid() } by {
-    revision_keeps_valid(old self, self, id, revision, was, now)
+    revision_keeps_valid(old self, self, stamp.record_id, revision, was, now)
   }
 
   (revision, property)

@@ -12,7 +12,6 @@ import ./land { max_cells, BadMap, Land, MappedCell, RevisitDays, Setup, SightMe
 import ./room
 import ./seasons { Season }
 import ./state { database, Division, Name, Property, Stamp }
-import ./visits { caller_name }
 
 pub fn add_routes(edit router: http.Router<Text>) {
   router.read("GET /properties", list)
@@ -151,8 +150,8 @@ fn amend(caller: Staff<Text>, request: Request, id: Str, patch: http.Patch<Amend
 
     Amendable { revisit_days, sight_meters, closed_season, .. } = new
     setup = Setup { grid: new.grid, terms: Terms { revisit_days, sight_meters, closed_season } }
-    stamp = Stamp { id: tx.new_id(), by: caller_name(tx), at: tx.now }
-    property = state.amend(id, new.name, new.owner, setup, stamp)
+    stamp = Stamp(edit tx, id)
+    property = state.amend(stamp, new.name, new.owner, setup)
     http.json_of(200, view(id, property, days.today(tx.now)))
   })
 }

@@ -11,8 +11,7 @@ import ./land { max_cells, BadRevision, Feature, Mapping, Proposal, Terrain }
 import ./paging { Paging }
 import ./properties { MappedCells, PropertyView }
 import ./room
-import ./state { database, Order, Revision, Taken }
-import ./visits { caller_name, Reason }
+import ./state { database, Reason, Revision, Stamp, Taken }
 
 pub fn add_routes(edit router: http.Router<Text>) {
   router.read("GET /properties/:id/revisions", list)
@@ -112,9 +111,8 @@ fn revise(caller: Staff<Text>, request: Request, id: Str, new: NewRevision) -> R
     }
 
     proposal = Proposal { cells: new.cells, release: new.release, monitored_from, today }
-    order = Order { property: id, by: caller_name(tx), at: tx.now, reason: new.reason }
-    revision_id = tx.new_id()
-    (revision, property) = state.revise(revision_id, order, proposal) catch e {
+    stamp = Stamp(edit tx, id)
+    (revision, property) = state.revise(stamp, new.reason, proposal) catch e {
       fail match e {
         BadRevision(problem) => revision_error(problem)
         Taken(taken) => taken_error(taken.spot)
@@ -123,7 +121,7 @@ fn revise(caller: Staff<Text>, request: Request, id: Str, new: NewRevision) -> R
     }
 
     reply = Revised {
-      revision: view(revision_id, revision),
+      revision: view(stamp.record_id, revision),
       property: properties.view(id, property, today),
     }
 

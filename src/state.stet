@@ -5,7 +5,7 @@ import error
 import time
 import server/saved_state { Tx }
 import server/store
-import ./access { Role }
+import ./access { caller_name, Role }
 import ./days { Day }
 import ./grid { Spot }
 import ./land {
@@ -15,6 +15,8 @@ import ./land {
 }
 
 pub type Name = Text where not it.is_blank() and it.size <= 400, "must have 1 to 400 bytes of text"
+pub type Notes = Text where it.size <= 10_000
+pub type Reason = Notes where not it.is_blank(), "can't be blank"
 
 // A divided property hands all of its cells to its parcels, and stays only as a record.
 pub type Standing = monitored(Land) | divided(Division)

@@ -363,8 +363,12 @@ fn State.put_revision(edit self, id: Str, property: Str, land: Land) {
   _ = @properties.update(property, row => { row.standing = :monitored(land) })
 }
 
+fn stamp_of(record_id: Str, property_id: Str) -> Stamp {
+  Stamp { record_id, property_id, by: "x", at: Moment.epoch() }
+}
+
 fn State.revise_as(edit self, id: Str, property: Str, asked: Proposal) {
-  _ = @revise(id, Order { property, by: "x", at: Moment.epoch(), reason: "y" }, asked)
+  _ = @revise(stamp_of(id, property), "y", asked)
 }
 
 // The visited farm, once it has gained column 1 and released column 0.
@@ -561,7 +565,7 @@ test "each row takes the room that README.md gives, and a withdrawal takes no mo
   state.put_land("new", whole())
   state.revise_as("a", "new", proposal(1, true))
   setup = relaxed(whole(), 99).setup()
-  _ = state.amend("new", "Farm", "Kim", setup, Stamp { id: "a", by: "x", at: Moment.epoch() })
+  _ = state.amend(stamp_of("a", "new"), "Farm", "Kim", setup)
   expect state.room_taken() == 4_600 + visits + 4_800 + (4_000 + 2 + 200) + 4_000
   state.remove_map("new")
   expect state.room_taken() == 4_600 + visits

@@ -3,16 +3,15 @@ import error
 import json { Json }
 import time
 import server/http { Created, Reply, Request, Response, Staff }
-import server/saved_state { Tx }
 import server/verbs { Verbs }
-import ./access { Steward }
+import ./access { caller_name, Steward }
 import ./days { Day }
 import ./grid { Footprint, Spot }
 import ./land { Evidence, Survey }
 import ./paging { Paging }
 import ./room
 import ./sight { Route }
-import ./state { already_divided, database, Report, StaleSurvey, Visit, Withdrawal }
+import ./state { already_divided, database, Notes, Reason, StaleSurvey, Stamp, Visit, Withdrawal }
 
 pub const max_points = 20_000
 pub const max_photographs = 5_000
@@ -106,8 +105,6 @@ fn list(_: Steward, request: Request, id: Str, paging: Paging) -> VisitList {
   })
 }
 
-type Notes = Text where it.size <= 10_000
-
 // Nothing is credited for the way from the end of one route to the start of the next.
 type Routes = List<Route>
   where not it.is_empty() and it.flat_map(route => route).size <= max_points,
@@ -157,9 +154,8 @@ fn save_visit(
 ) -> Response {
   room.write(request, steward.caller, (state, tx) => {
     survey = surveyed else fail already_divided()
-    report = Report { property: id, steward: caller_name(tx), at: tx.now, notes }
-    visit_id = tx.new_id()
-    (visit, land) = state.add_visit(visit_id, report, survey) catch StaleSurvey(_) {
+    stamp = Stamp(edit tx, id)
+    (visit, land) = state.add_visit(stamp, notes, survey) catch StaleSurvey(_) {
       tx.rollback()  // Without this, the request couldn't try another write.
       fail error.conflict(code: "stale_survey")
     }
@@ -173,7 +169,7 @@ fn save_visit(
     }
 
     reply = Recorded {
-      visit: view(visit_id, visit),
+      visit: view(stamp.record_id, visit),
       next_visit_by: days.date_of(land.deadline()),
       overdue_count: land.overdue(days.today(tx.now)).size,
     }
@@ -192,11 +188,6 @@ pub fn measure(request: Request, id: Str, day: Day, evidence: Evidence) -> Surve
   })
 }
 
-pub fn caller_name(tx: Tx) -> Text {
-  tx.members.get(tx.user_id)?.name else panic("a signed-in caller is a member")
-}
-
-pub type Reason = Notes where not it.is_blank(), "can't be blank"
 data NewWithdrawal is Json { reason: Reason }
 
 pub fn withdraw(caller: Staff<Text>, request: Request, id: Str, new: NewWithdrawal) -> Response {
