@@ -26,7 +26,7 @@ pub fn add_routes(edit router: http.Router<Text>) {
 
 // server/members limits the rate of these two itself.
 fn join(_: Anyone<NoLimit>, request: Request) -> Response {
-  if room.is_in_use() { fail room.full() }
+  if room.uses_over_half_of_memory() { fail room.full() }
   members.sign_up_by_name(request, database)
 }
 

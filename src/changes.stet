@@ -179,7 +179,7 @@ fn State.remove_amendments(edit self, property: Str) {
 
 // ## Visits
 
-// The sight distances or the map have changed since the visit was measured.
+// The sight distances, the grid or the cells have changed since the visit was measured.
 pub data StaleSurvey {}
 
 // Returns the visit as it was saved, and the land with its new dates.

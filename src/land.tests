@@ -10,7 +10,7 @@ fn Land.walk_to(self, day: Day, column: Line) -> Sighting {
   @sighting(day, :walk([[Point { x: 10 * Int(column) + 5, y: 5 }]]))
 }
 
-test "a survey holds until the sight distances change" {
+test "on the same grid and cells, a survey holds until the sight distances change" {
   var land = strip()
   survey = Survey(land, 7, :walk([[Point { x: 5, y: 5 }]]))
   expect survey.sighting.spots.keys() == [spot(0)]

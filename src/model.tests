@@ -275,13 +275,12 @@ pub fn Model.first_due(self, lot: Int, squares: [Square]) -> Int {
   squares.map(square => @due(lot, square)).min() else panic("there's always a square")
 }
 
-// The nearest open day, of those that leave no square overdue.
+// The last open day on or before the first that a square is due.
 pub fn Model.deadline(self, lot: Int) -> Int {
   due = @first_due(lot, @lots[lot].squares)
   closure = @lots[lot].closure else return due
-  allowed =
-    List.filled_by(731, i => due - 365 + i).filter(day => not closure.has(day) and day <= due)
-  allowed.min_by(day => (day - due).abs()) else panic("each year has an open day")
+  year_to_due = List.filled_by(366, i => due - i)
+  year_to_due.filter(day => not closure.has(day)).max() else panic("each year has an open day")
 }
 
 pub fn Model.overdue(self, lot: Int, on: Int) -> List<Square> {

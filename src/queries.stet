@@ -23,7 +23,7 @@ fn State.has_visits(self, root: Str) -> Bool {
 pub fn State.is_over_limit(self, visit: Visit, role: Int) -> Bool {
   if role >= Role.staff.level { return false }
   that_day = @visits.all_with_key(it => it.steward_and_date, visit.steward_and_date())
-  that_day.map(row => row.value().size()).sum() > daily_limit
+  that_day.map(row => row.value().daily_cost()).sum() > daily_limit
 }
 
 // The properties that now share the land that was first mapped as `root`.

@@ -9,10 +9,10 @@ import ./state { database, State }
 // Makes a write that may add data, and saves nothing unless there's room for it.
 pub inline fn write(request: Request, by: any Author, change: Edit<State, Response>) -> Response {
   // These are only tested in the change, so that a repeat still gets its first response.
-  (allowed, is_used_up) = (limit(), is_in_use())
+  (allowed, is_over_half) = (limit(), uses_over_half_of_memory())
   database.write(request, by, (state, tx) => {
     response = change(edit state, edit tx)
-    if is_used_up or state.room_taken() > allowed { fail full() }
+    if is_over_half or state.room_taken() > allowed { fail full() }
     response
   })
 }
@@ -27,7 +27,7 @@ fn limit() -> Int { min(memory() / 2, memory() - least_spare) }
 
 // `room_taken` leaves out what the library keeps, which is accounts and the replies to repeat. This
 // goes by the memory that's really in use, so that those can't fill the server either.
-pub fn is_in_use() -> Bool {
+pub fn uses_over_half_of_memory() -> Bool {
   runtime.read(:memory_long_lived) is some(used) and used > memory() / 2
 }
 

@@ -64,11 +64,11 @@ pub data Visit {
 pub data Withdrawal { by: Text, at: Moment, reason: Text }
 
 // A small request can be credited with a whole map, and a visit is kept for good. So this limits
-// the total `size` of what one steward reports in a day, to tens of megabytes.
+// the total `daily_cost` of what one steward reports in a day, to tens of megabytes.
 const daily_limit = 500_000
 
 // Its cells, its points or photographs, and enough for its notes and the rest of its row.
-fn Visit.size(self) -> Int {
+fn Visit.daily_cost(self) -> Int {
   500 + @sighting.spots.size + match @evidence {
     :walk(routes) => routes.sum(route => route.size)
     :aerial(photographs) => photographs.size

@@ -3,7 +3,7 @@
 part of state
 
 spec fn State.is_valid(self) -> Bool {
-  @roots_exist() and @cells_are_unshared() and @dates_are_latest() and @clocks_never_restart()
+  @roots_exist() and @cells_are_unshared() and @dates_are_latest() and @released_starts_hold()
 }
 
 pub proof fn new_state_is_valid() { claim State {}.is_valid() }
@@ -109,7 +109,7 @@ pub proof fn only_walks_date_a_cell_that_needs_foot(state: State, id: Str, spot:
 }
 
 // A cell that was ever released starts no later than it did then, in whichever parcel has it now.
-spec fn State.clocks_never_restart(self) -> Bool {
+spec fn State.released_starts_hold(self) -> Bool {
   every id: Text {
     every spot: Spot {
       if @revisions.row(id) is some(revision)

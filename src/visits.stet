@@ -135,7 +135,7 @@ fn add_visit(
 ) -> Response {
   day = days.past_day("date", date, Clock.now())
 
-  // This goes around again only if staff have just changed the sight distances or the map.
+  // This repeats only if staff have just changed the sight distances, the grid or the cells.
   loop {
     surveyed = measure(request, id, day, evidence)
     return save_visit(steward, request, id, notes, surveyed) catch e {

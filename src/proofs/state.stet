@@ -64,9 +64,9 @@ spec fn only_redates(before: State, after: State) -> Bool {
     }
 }
 
-proof fn redating_keeps_clocks(before: State, after: State) {
-  require before.clocks_never_restart(), only_redates(before, after)
-  claim after.clocks_never_restart()
+proof fn redating_keeps_released_starts(before: State, after: State) {
+  require before.released_starts_hold(), only_redates(before, after)
+  claim after.released_starts_hold()
 }
 
 proof fn visit_keeps_valid(before: State, after: State, id: Str, visit: Visit) {
@@ -93,7 +93,7 @@ proof fn visit_keeps_valid(before: State, after: State, id: Str, visit: Visit) {
 
   claim after.is_valid()
 
-  redating_keeps_clocks(before, after)
+  redating_keeps_released_starts(before, after)
   prove after.cells_are_unshared()
   prove every property: Text {
     every spot: Spot { after.has_right_date(property, spot) }
@@ -130,7 +130,7 @@ proof fn withdrawal_keeps_valid(before: State, after: State, id: Str, visit: Vis
 
   claim after.is_valid()
 
-  redating_keeps_clocks(before, after)
+  redating_keeps_released_starts(before, after)
   prove after.roots_exist()
   prove every property: Text {
     every spot: Spot { after.has_right_date(property, spot) }
@@ -193,7 +193,7 @@ spec fn adds_fairly(before: State, revision: Revision, was: Land, now: Land) -> 
   }
 }
 
-proof fn revision_keeps_clocks(
+proof fn revision_keeps_released_starts(
   before: State,
   after: State,
   id: Str,
@@ -201,10 +201,10 @@ proof fn revision_keeps_clocks(
   was: Land,
   now: Land,
 ) {
-  require before.clocks_never_restart(), before.cells_are_unshared()
+  require before.released_starts_hold(), before.cells_are_unshared()
   require only_revises(before, after, id, revision, was, now),
     adds_fairly(before, revision, was, now)
-  claim after.clocks_never_restart()
+  claim after.released_starts_hold()
 
   prove every other: Text {
     every spot: Spot {
@@ -240,7 +240,7 @@ proof fn revision_keeps_valid(
 
   claim after.is_valid()
 
-  revision_keeps_clocks(before, after, id, revision, was, now)
+  revision_keeps_released_starts(before, after, id, revision, was, now)
   prove after.roots_exist()
   prove after.cells_are_unshared()
   prove every property: Text {
@@ -305,7 +305,7 @@ proof fn division_keeps_valid(before: State, after: State, whole: Str, ids: [Tex
   }
 
   prove after.roots_exist()
-  prove after.clocks_never_restart()
+  prove after.released_starts_hold()
   prove after.cells_are_unshared()
   prove every id: Text {
     every spot: Spot { after.has_right_date(id, spot) }
