@@ -40,24 +40,64 @@ fn let_in(name: Str, role: Str) -> TestClient {
   client
 }
 
-// One row of 100 m cells, with centers at x = 50, 150, 250 and 350. Only the third will accept a
-// photograph.
-const farm = """
-  \{"name": "Hill Farm", "owner": "The Hills", "monitored_from": "2027-01-01",
-   "grid": \{"origin": \{"x": 0, "y": 0}, "cell_meters": 100},
-   "revisit_days": \{"boundary": 30, "building": 90, "interior": 50},
-   "sight_meters": \{"open": 100, "woods": 30, "thicket": 10},
-   "cells": [
-    \{"column": 0, "row": 0, "feature": "boundary", "terrain": "open"},
-    \{"column": 1, "row": 0, "feature": "building", "terrain": "open"},
-    \{"column": 2, "row": 0, "feature": "interior", "terrain": "woods", "needs_foot": false},
-    \{"column": 3, "row": 0, "feature": "boundary", "terrain": "thicket"}]}
-  """
+// A cell in row 0, which leaves out `needs_foot` unless it's false.
+fn square(column: Int, feature: Str, terrain: Str, needs_foot: Bool = true) -> Text {
+  given = json.object()
+    .put("column", column)
+    .put("row", 0)
+    .put("feature", feature)
+    .put("terrain", terrain)
+  if needs_foot { given.finish() } else { given.put("needs_foot", false).finish() }
+}
+
+// A request to map a property. Its parts are JSON text, so that a test can send a bad one. Unless a
+// test says otherwise, it has one row of 100 m cells, with centers at x = 50, 150, 250 and 350, and
+// only the third will accept a photograph.
+data Farm {
+  name: Text = "Hill Farm",
+  monitored_from: Text? = "2027-01-01",
+  grid: Text = `{"origin": {"x": 0, "y": 0}, "cell_meters": 100}`,
+  revisit_days: Text = `{"boundary": 30, "building": 90, "interior": 50}`,
+  sight_meters: Text = `{"open": 100, "woods": 30, "thicket": 10}`,
+  closed_season: Text? = none,
+  cells: List<Text> = [
+    square(0, "boundary", "open"),
+    square(1, "building", "open"),
+    square(2, "interior", "woods", needs_foot: false),
+    square(3, "boundary", "thicket"),
+  ],
+}
+
+// A farm with long intervals and short sight. Its one cell has been overdue for years.
+const old_farm = Farm {
+  monitored_from: "2020-01-01",
+  revisit_days: `{"boundary": 365, "building": 180, "interior": 730}`,
+  sight_meters: `{"open": 10, "woods": 10, "thicket": 10}`,
+  cells: [square(0, "boundary", "open")],
+}
+
+const two_cell_farm = Farm { ..old_farm, cells: old_farm.cells + [square(1, "boundary", "open")] }
+
+fn Farm.body(self) -> Text {
+  var body = json.object()
+    .put("name", @name)
+    .put("owner", "The Hills")
+    .raw("grid", @grid)
+    .raw("revisit_days", @revisit_days)
+    .raw("sight_meters", @sight_meters)
+  if @monitored_from is some(since) { body = body.put("monitored_from", since) }
+  if @closed_season is some(closed) { body = body.raw("closed_season", closed) }
+  body.raw_list("cells", @cells).finish()
+}
+
+fn post_farm(client: TestClient, farm: Farm = Farm {}) -> Reply {
+  client.post("/properties", farm.body())
+}
+
+fn path_of(property: Reply) -> Text { "/properties/" + property.text_at("id") }
 
 // Returns the new property's path.
-fn map_farm(staff: TestClient) -> Text {
-  "/properties/" + staff.post("/properties", farm).text_at("id")
-}
+fn map_farm(staff: TestClient, farm: Farm = Farm {}) -> Text { path_of(post_farm(staff, farm)) }
 
 fn is_bad_field(reply: Reply, field: Str) -> Bool {
   reply.status() == 400 and reply.text_at("field") == field
@@ -78,7 +118,7 @@ test "someone sees a property only while staff let them in" with scenarios {
 
     expect set_role(sue, "zed", "steward").status() == 200
     expect zed.get(path).text_at("name") == "Hill Farm"
-    expect zed.post("/properties", farm).status() == 403
+    expect post_farm(zed).status() == 403
     expect set_role(zed, "zed", "staff").status() == 403
 
     expect set_role(sue, "zed", "waiting").status() == 200
@@ -122,7 +162,7 @@ test "someone who isn't let in can't tell what's been mapped, visited or divided
     expect set_role(ada, "wes", "waiting").status() == 200
     outsiders = [zed, wes, anonymous()]
     _ = worlds.secretly(owner: ada, outsiders, () => {
-      _ = ada.post("/properties", farm.replace("Hill Farm", "Hidden Acres"))
+      _ = post_farm(ada, Farm { name: "Hidden Acres" })
       _ = walk_to(ada, path, "2027-03-01", 3)
       _ = set_season(ada, path, season("11-10", "12-10"))
       _ = revise(ada, path, [square(4, "building", "open")])
@@ -222,9 +262,7 @@ test "someone who is made an admin after the start isn't head until the next" wi
   })
 }
 
-fn is_outranked(reply: Reply) -> Bool {
-  reply.status() == 403 and reply.text_at("error") == "outranked"
-}
+fn is_outranked(reply: Reply) -> Bool { is_refused(reply, 403, "outranked") }
 
 test "a trust shuts out an admin, and its head admin changes from start to start" with scenarios {
   with_server(() => {
@@ -244,7 +282,7 @@ test "a trust shuts out an admin, and its head admin changes from start to start
     expect shut_out.status() == 200
     expect shut_out.body == "\{\"id\":\"{member_id("bo")}\",\"name\":\"bo\",\"role\":\"waiting\"}"
     expect bo.get("/properties").status() == 403 and bo.get("/members").status() == 403
-    expect bo.post("/properties", farm).status() == 403
+    expect post_farm(bo).status() == 403
     expect ada.get("{path}/visits").text_at("visits.0.steward") == "bo"
     expect of_cells(ada, path, "last_seen") == "2027-02-20 null null null"
 
@@ -260,7 +298,7 @@ test "a trust shuts out an admin, and its head admin changes from start to start
     expect anonymous().post("/login", "name=cy&password=CY+password", :form).status() == 401
     expect is_outranked(set_role(ada, "bo", "staff"))
     expect set_role(cy, "ada", "steward").status() == 200
-    expect ada.get("/properties").status() == 200 and ada.post("/properties", farm).status() == 403
+    expect ada.get("/properties").status() == 200 and post_farm(ada).status() == 403
 
     restart_as("dee")
     dee = log_in("dee")
@@ -393,21 +431,20 @@ test "whatever fails, an admin who was reported as shut out stays so" with scena
 test "staff map a property, and a retry after a crash gets the same one" with scenarios {
   with_server(() => {
     ada = log_in("ada").with_header("idempotency-key", "k")
-    created = ada.post("/properties", farm)
+    created = post_farm(ada)
     expect created.status() == 201 and created.int_at("cell_count") == 4
-    expect sign_up("zed").post("/properties", farm).status() == 403
+    expect post_farm(sign_up("zed")).status() == 403
 
     kill()
     start([])
-    expect ada.post("/properties", farm).text_at("id") == created.text_at("id")
+    expect post_farm(ada).text_at("id") == created.text_at("id")
   })
 }
 
 test "a map with no start is monitored from today, in UTC" with scenarios {
   with_server(() => {
     wait(each(0s, 2h))  // After two hours, it's 2 March in the earliest time zone.
-    body = two_cell_farm().replace(`"monitored_from": "2020-01-01",`, "")
-    created = log_in("ada").post("/properties", body)
+    created = post_farm(log_in("ada"), Farm { ..two_cell_farm, monitored_from: none })
     expect created.text_at("monitored_from") == "2027-03-01"
     expect created.text_at("next_visit_by") == "2028-02-29" and created.int_at("overdue_count") == 0
   })
@@ -416,7 +453,7 @@ test "a map with no start is monitored from today, in UTC" with scenarios {
 test "a name's limit is in bytes" with scenarios {
   with_server(() => {
     ada = log_in("ada")
-    (path, longest) = (map_two_cell_farm(ada), "é".repeat(200))
+    (path, longest) = (map_farm(ada, two_cell_farm), "é".repeat(200))
     expect is_bad_field(ada.patch(path, "\{\"name\": \"{longest}é\"}"), "name")
     renamed = ada.patch(path, "\{\"name\": \"{longest}\"}")
     expect renamed.status() == 200 and renamed.text_at("name") == longest
@@ -425,22 +462,22 @@ test "a name's limit is in bytes" with scenarios {
 
 test "a map that makes no sense is refused, with the field at fault" with scenarios {
   with_server(() => {
-    ada = log_in("ada")
+    (ada, usual) = (log_in("ada"), Farm {}.body())
     for (body, field) in [
-      (farm.replace(`"column": 1`, `"column": 0`), "cells"),
-      (farm.cut_text(`"cells"`).0 + `"cells": []}`, "cells"),
-      (farm.replace(`"column": 1`, `"column": -65536`), "cells[1].column"),
-      (farm.replace(`"row": 0`, `"row": 65536`), "cells[0].row"),
-      (farm.replace(`"boundary": 30`, `"boundary": 0`), "revisit_days.boundary"),
-      (farm.replace("2027-01-01", "2027-03-02"), "monitored_from"),
-      (farm.replace("2027-01-01", "1899-12-31"), "monitored_from"),
-      (farm.replace("Hill Farm", " "), "name"),
-      (with_season(farm, season("11-10", "02-29")), "closed_season.to"),
-      (with_season(farm, season("03-01", "02-28")), "closed_season"),
-      (with_season(farm, `{"from": "11-10"}`), "closed_season.to"),
+      (usual.replace(`"column":1`, `"column":0`), "cells"),
+      (Farm { cells: [] }.body(), "cells"),
+      (usual.replace(`"column":1`, `"column":-65536`), "cells[1].column"),
+      (usual.replace(`"row":0`, `"row":65536`), "cells[0].row"),
+      (usual.replace(`"boundary":30`, `"boundary":0`), "revisit_days.boundary"),
+      (Farm { monitored_from: "2027-03-02" }.body(), "monitored_from"),
+      (Farm { monitored_from: "1899-12-31" }.body(), "monitored_from"),
+      (Farm { name: " " }.body(), "name"),
+      (Farm { closed_season: season("11-10", "02-29") }.body(), "closed_season.to"),
+      (Farm { closed_season: season("03-01", "02-28") }.body(), "closed_season"),
+      (Farm { closed_season: `{"from": "11-10"}` }.body(), "closed_season.to"),
     ] {
       reply = ada.post("/properties", body)
-      expect reply.status() == 400 and reply.text_at("field") == field
+      expect is_bad_field(reply, field)
     }
   })
 }
@@ -448,10 +485,10 @@ test "a map that makes no sense is refused, with the field at fault" with scenar
 test "land may be west and south of the origin" with scenarios {
   with_server(() => {
     ada = log_in("ada")
-    body = farm
-      .replace(`"column": 1, "row": 0`, `"column": -65535, "row": -65535`)
-      .replace(`"column": 2, "row": 0`, `"column": -1, "row": -1`)
-    path = "/properties/" + ada.post("/properties", body).text_at("id")
+    body = Farm {}.body()
+      .replace(`"column":1,"row":0`, `"column":-65535,"row":-65535`)
+      .replace(`"column":2,"row":0`, `"column":-1,"row":-1`)
+    path = path_of(ada.post("/properties", body))
     expect ada.get("{path}/overdue").json_at("patches.0.cells")
       == `[{"column":0,"row":0},{"column":-1,"row":-1}]`
 
@@ -489,10 +526,10 @@ test "each cell is due after its own interval, and the first sets the deadline" 
 test "a cell is in time on the day that it's due, and overdue on the next" with scenarios {
   with_server(() => {
     ada = log_in("ada")
-    created = ada.post("/properties", farm.replace("2027-01-01", "2027-01-30"))
+    created = post_farm(ada, Farm { monitored_from: "2027-01-30" })
     expect created.text_at("next_visit_by") == "2027-03-01" and created.int_at("overdue_count") == 0
     wait(day)
-    expect ada.get("/properties/{created.text_at("id")}").int_at("overdue_count") == 2
+    expect ada.get(path_of(created)).int_at("overdue_count") == 2
   })
 }
 
@@ -500,7 +537,7 @@ test "properties are listed by deadline, in pages" with scenarios {
   with_server(() => {
     ada = log_in("ada")
     for date in ["2027-01-10", "2026-01-01", "2027-03-01"] {
-      expect ada.post("/properties", farm.replace("2027-01-01", date)).status() == 201
+      expect post_farm(ada, Farm { monitored_from: date }).status() == 201
     }
 
     first = ada.get("/properties?limit=2")
@@ -671,7 +708,7 @@ test "a photograph has to show the whole of a cell" with scenarios {
 test "a visit with too many points, photographs or bytes of notes isn't saved" with scenarios {
   with_server(() => {
     ada = log_in("ada")
-    path = map_two_cell_farm(ada)
+    path = map_farm(ada, two_cell_farm)
     routes = [10_000, 10_001].map(size => "[" + List.filled(size, `{"x":5,"y":5}`).join(",") + "]")
     photos = List.filled(5_001, `{"west":0,"south":0,"east":100,"north":100}`)
     for (kind, fields, at_fault) in [
@@ -694,9 +731,7 @@ fn map_largest(staff: TestClient) -> Text {
     "\{{spot}, \"feature\": \"interior\", \"terrain\": \"open\", \"needs_foot\": false}"
   })
 
-  terms = farm.cut_text(`"cells"`).0.replace(`"cell_meters": 100`, `"cell_meters": 1`)
-  body = terms + "\"cells\": [{squares.join(", ")}]}"
-  "/properties/" + staff.post("/properties", body).text_at("id")
+  map_farm(staff, Farm { grid: `{"origin": {"x": 0, "y": 0}, "cell_meters": 1}`, cells: squares })
 }
 
 test "one steward's small requests can't fill the server" with scenarios {
@@ -791,7 +826,7 @@ test "a division that drops, doubles or invents a cell changes nothing" with sce
 test "a parcel that lists a cell twice gets it once" with scenarios {
   with_server(() => {
     ada = log_in("ada")
-    division = divide(ada, map_two_cell_farm(ada), [[0, 0], [1]])
+    division = divide(ada, map_farm(ada, two_cell_farm), [[0, 0], [1]])
     expect division.status() == 201
     expect [0, 1].map(i => division.int_at("parcels.{i}.cell_count")) == [1, 1]
   })
@@ -801,7 +836,7 @@ test "a future date is refused after a revision's 404 or 409, but before a walk'
     with scenarios {
   with_server(() => {
     ada = log_in("ada")
-    (path, field) = (map_two_cell_farm(ada), square(2, "boundary", "open"))
+    (path, field) = (map_farm(ada, two_cell_farm), square(2, "boundary", "open"))
     west = parcel_path(divide(ada, path, [[0, 0], [1]]), 0)
     expect is_refused(revise(ada, path, [field], since: "2999-01-01"), 409, "divided")
     expect revise(ada, "/properties/none", [field], since: "2999-01-01").status() == 404
@@ -839,10 +874,7 @@ test "a map and a visit read back as they were sent" with scenarios {
   with_server(() => {
     (sue, wes) = (let_in("sue", "staff"), let_in("wes", "steward"))
     grid = `{"origin":{"x":7,"y":-9},"cell_meters":100}`
-    id = sue.post(
-      "/properties",
-      farm.replace(`{"origin": {"x": 0, "y": 0}, "cell_meters": 100}`, grid),
-    ).text_at("id")
+    id = post_farm(sue, Farm { grid }).text_at("id")
     (kind, field, evidence) = each(
       ("walks", "routes", `[[{"x":1,"y":2}],[{"x":3,"y":4},{"x":5,"y":6}]]`),
       ("flights", "photographs", `[{"west":1,"south":2,"east":3,"north":4}]`),
@@ -991,16 +1023,6 @@ test "a property can be deleted only while it has no history" with scenarios {
 
 // ## Revisions
 
-// A cell in row 0, which leaves out `needs_foot` unless it's false.
-fn square(column: Int, feature: Str, terrain: Str, needs_foot: Bool = true) -> Text {
-  given = json.object()
-    .put("column", column)
-    .put("row", 0)
-    .put("feature", feature)
-    .put("terrain", terrain)
-  if needs_foot { given.finish() } else { given.put("needs_foot", false).finish() }
-}
-
 // Leaves out whichever of `cells`, `release` and `monitored_from` are empty.
 fn revise(
   client: TestClient,
@@ -1036,21 +1058,16 @@ fn credited(client: TestClient, recorded: Reply) -> List<Int> {
   List.filled_by(saved.int_at("credited.size"), i => saved.int_at("credited.{i}.column")).sorted()
 }
 
-const changing_farm = """
-  \{"name": "Farm", "owner": "Kim", "monitored_from": "2025-01-01",
-   "grid": \{"origin": \{"x": 0, "y": 0}, "cell_meters": 100},
-   "revisit_days": \{"boundary": 365, "building": 180, "interior": 730},
-   "sight_meters": \{"open": 100, "woods": 30, "thicket": 10},
-   "cells": [
-    \{"column": 0, "row": 0, "feature": "boundary", "terrain": "open"},
-    \{"column": 1, "row": 0, "feature": "interior", "terrain": "woods", "needs_foot": false},
-    \{"column": 2, "row": 0, "feature": "interior", "terrain": "woods", "needs_foot": false}]}
-  """
-
 test "a farm gains a barn and some land, and then a lot line moves" with scenarios {
   with_server(() => {
     (ada, wes) = (log_in("ada"), let_in("wes", "steward"))
-    path = "/properties/" + ada.post("/properties", changing_farm).text_at("id")
+    woods = [1, 2].map(column => square(column, "interior", "woods", needs_foot: false))
+    path = map_farm(ada, Farm {
+      monitored_from: "2025-01-01",
+      revisit_days: old_farm.revisit_days,
+      cells: old_farm.cells + woods,
+    })
+
     walk = wes.post("{path}/walks", walk_body("2026-03-01", 50, [(-100, 150)]))
     flight = photograph(wes, path, "2026-09-01", 0, 300)
     expect credited(wes, walk) == [0, 1] and credited(wes, flight) == [1, 2]
@@ -1103,8 +1120,8 @@ test "a farm gains a barn and some land, and then a lot line moves" with scenari
     division = divide(ada, path, [[-1, 0], [1, 2]])
     (west, east) = (parcel_path(division, 0), parcel_path(division, 1))
     (too_late, too_soon) = (revise(ada, path, [field]), revise(ada, west, [barn]))
-    expect too_late.status() == 409 and too_late.text_at("error") == "divided"
-    expect too_soon.status() == 409 and too_soon.text_at("error") == "taken"
+    expect is_refused(too_late, 409, "divided")
+    expect is_refused(too_soon, 409, "taken")
     expect visit_dates(wes, "{west}/visits") == "2026-05-31 2026-03-01"
     expect revise(ada, east, [], [1]).status() == 201 and revise(ada, west, [barn]).status() == 201
     expect dates_of(wes, west, 1) == "2025-01-01 2026-03-01 2026-08-28"
@@ -1173,7 +1190,7 @@ test "a revision that makes no sense is refused, with the field at fault" with s
       (revise(ada, path, [], [4]), "release"),
       (revise(ada, path, [], [65_536]), "release[0].column"),
     ] {
-      expect reply.status() == 400 and reply.text_at("field") == at_fault
+      expect is_bad_field(reply, at_fault)
     }
 
     expect revise(ada, path, []).text_at("message") == "this revision changes nothing"
@@ -1189,39 +1206,17 @@ test "an added cell is monitored from today, or from its map's start if that's l
     ada = log_in("ada")
     wait(2h)  // It's now 2 March in the earliest time zone.
     for (mapped, expected) in [("2027-01-01", "2027-03-01"), ("2027-03-02", "2027-03-02")] {
-      path =
-        "/properties/" + ada.post("/properties", farm.replace("2027-01-01", mapped)).text_at("id")
+      path = map_farm(ada, Farm { monitored_from: mapped })
       expect revise(ada, path, [square(4, "interior", "open")]).status() == 201
       expect dates_of(ada, path, 4).starts_with(expected)
     }
   })
 }
 
-// It has one cell, which has been overdue for years.
-const old_farm = """
-  \{"name": "Farm", "owner": "Kim", "monitored_from": "2020-01-01",
-   "grid": \{"origin": \{"x": 0, "y": 0}, "cell_meters": 100},
-   "revisit_days": \{"boundary": 365, "building": 180, "interior": 730},
-   "sight_meters": \{"open": 10, "woods": 10, "thicket": 10},
-   "cells": [\{"column": 0, "row": 0, "feature": "boundary", "terrain": "open"}]}
-  """
-
-fn map_old_farm(staff: TestClient) -> Text {
-  "/properties/" + staff.post("/properties", old_farm).text_at("id")
-}
-
-fn two_cell_farm() -> Text {
-  old_farm.replace("}]}", "}, {square(1, "boundary", "open")}]}")
-}
-
-fn map_two_cell_farm(staff: TestClient) -> Text {
-  "/properties/" + staff.post("/properties", two_cell_farm()).text_at("id")
-}
-
 test "land that was added without its date can be given it later" with scenarios {
   with_server(() => {
     ada = log_in("ada")
-    (path, field) = (map_old_farm(ada), square(1, "interior", "open"))
+    (path, field) = (map_farm(ada, old_farm), square(1, "interior", "open"))
     expect revise(ada, path, [field]).status() == 201
     expect dates_of(ada, path, 1) == "2027-03-01 null 2029-02-28"
     walk = walk_body("2026-06-01", 50, [(150, 150)])
@@ -1245,14 +1240,14 @@ test "land that was added without its date can be given it later" with scenarios
     }
 
     refused = revise(ada, path, [field], since: "2019-12-31")
-    expect refused.status() == 400 and refused.text_at("field") == "monitored_from"
+    expect is_bad_field(refused, "monitored_from")
   })
 }
 
 test "a cell that comes back may start earlier than it did, but never later" with scenarios {
   with_server(() => {
     ada = log_in("ada")
-    (path, field) = (map_old_farm(ada), square(2, "interior", "open"))
+    (path, field) = (map_farm(ada, old_farm), square(2, "interior", "open"))
     expect revise(ada, path, [field], since: "2025-01-01").status() == 201
     for since in ["2023-01-01", "2026-01-01", ""] {
       expect revise(ada, path, [], [2]).status() == 201
@@ -1266,7 +1261,7 @@ test "a revision with no date moves no start, even one that's after today" with 
   with_server(() => {
     ada = log_in("ada")
     wait(2h)  // It's now 2 March in the earliest time zone.
-    (path, field) = (map_old_farm(ada), square(1, "interior", "open"))
+    (path, field) = (map_farm(ada, old_farm), square(1, "interior", "open"))
     expect revise(ada, path, [field], since: "2027-03-02").status() == 201
     expect revise(ada, path, [field]).status() == 400
     expect revise(ada, path, [square(1, "interior", "woods")]).status() == 201
@@ -1346,15 +1341,11 @@ fn set_season(client: TestClient, path: Str, closed: Str) -> Reply {
   client.patch(path, "\{\"closed_season\": {closed}}")
 }
 
-fn with_season(map: Str, closed: Str) -> Text {
-  map.replace(`"cells"`, "\"closed_season\": {closed}, \"cells\"")
-}
-
 test "every reply that shows a property's intervals shows its season, or null" with scenarios {
   with_server(() => {
     (ada, closed) = (log_in("ada"), each(season("12-20", "03-31"), "null"))
-    created = ada.post("/properties", with_season(farm, closed))
-    path = "/properties/" + created.text_at("id")
+    created = post_farm(ada, Farm { closed_season: closed })
+    path = path_of(created)
     expect not created.contains("parent")
     for (reply, at) in [
       (created, ""),
@@ -1387,22 +1378,20 @@ test "a PATCH may give one end of a season, if the whole is then valid" with sce
       (`"11-10"`, "closed_season"),
     ] {
       reply = ada.patch(path, "\{\"name\": \"Other\", \"closed_season\": {closed}}")
-      expect reply.status() == 400 and reply.text_at("field") == field
+      expect is_bad_field(reply, field)
     }
 
     expect ada.get(path).body == before
   })
 }
 
-const hunted_farm = """
-  \{"name": "Farm", "owner": "Kim", "monitored_from": "2025-01-01",
-   "grid": \{"origin": \{"x": 0, "y": 0}, "cell_meters": 100},
-   "revisit_days": \{"boundary": 365, "building": 180, "interior": 730},
-   "sight_meters": \{"open": 10, "woods": 10, "thicket": 10},
-   "cells": [
-    \{"column": 0, "row": 0, "feature": "boundary", "terrain": "open"},
-    \{"column": 1, "row": 0, "feature": "interior", "terrain": "open"}]}
-  """
+// Its two cells come due a year apart.
+const hunted_farm = Farm {
+  ..old_farm,
+  name: "Farm",
+  monitored_from: "2025-01-01",
+  cells: old_farm.cells + [square(1, "interior", "open")],
+}
 
 fn season_and_deadline(reply: Reply) -> (Text, Text) {
   (reply.json_at("closed_season"), reply.text_at("next_visit_by"))
@@ -1426,8 +1415,8 @@ test "a farm's next visit keeps out of its season, as that changes and the farm 
     with scenarios {
   with_server(() => {
     (ada, fall) = (log_in("ada"), season("11-10", "12-10"))
-    created = ada.post("/properties", with_season(hunted_farm, fall))
-    path = "/properties/" + created.text_at("id")
+    created = post_farm(ada, Farm { ..hunted_farm, closed_season: fall })
+    path = path_of(created)
     expect season_and_deadline(created) == (fall, "2026-01-01")
     walk = ada.post("{path}/walks", walk_body("2026-11-12", 50, [(50, 150)]))
     expect credited(ada, walk) == [0, 1] and walk.text_at("next_visit_by") == "2027-11-09"
@@ -1440,8 +1429,7 @@ test "a farm's next visit keeps out of its season, as that changes and the farm 
     expect ada.get("{path}/overdue?on=2027-11-13").json_at("patches")
       == `[{"due":"2027-11-12","days_overdue":1,"needs_foot":true,"cells":[{"column":0,"row":0}]}]`
 
-    orchard =
-      "/properties/" + ada.post("/properties", hunted_farm.replace("Farm", "Orchard")).text_at("id")
+    orchard = map_farm(ada, Farm { ..hunted_farm, name: "Orchard" })
     expect ada.post("{orchard}/walks", walk_body("2026-11-11", 50, [(50, 150)])).status() == 201
     expect season_and_deadline(ada.get(orchard)) == ("null", "2027-11-11")
     expect listed_names(ada) == "Farm Orchard"
@@ -1491,7 +1479,7 @@ test "a farm's next visit keeps out of its season, as that changes and the farm 
 test "a season never puts the next visit after a cell is due" with scenarios {
   with_server(() => {
     ada = log_in("ada")
-    path = "/properties/" + ada.post("/properties", hunted_farm).text_at("id")
+    path = map_farm(ada, hunted_farm)
     expect ada.post("{path}/walks", walk_body("2026-12-08", 50, [(50, 150)])).status() == 201
     for (closed, deadline) in [
       (season("11-10", "12-10"), "2027-11-09"),
@@ -1508,8 +1496,7 @@ test "a season never puts the next visit after a cell is due" with scenarios {
 test "a walk and a change to each end of a season, sent at once, all count" with scenarios {
   with_server(() => {
     ada = log_in("ada")
-    created = ada.post("/properties", with_season(hunted_farm, season("11-10", "11-11")))
-    path = "/properties/" + created.text_at("id")
+    path = map_farm(ada, Farm { ..hunted_farm, closed_season: season("11-10", "11-11") })
     replies = simulate(only: [], () => tasks.map_index(3, i => match i {
       0 => ada.post("{path}/walks", walk_body("2026-11-12", 50, [(50, 150)]))
       1 => set_season(ada, path, `{"from": "11-01"}`)
@@ -1538,7 +1525,7 @@ fn side(boundary: Int, open: Int) -> Text {
 test "each change of terms is on record, for its own property alone" with scenarios {
   with_server(() => {
     (ada, wes) = (log_in("ada"), let_in("wes", "steward"))
-    path = map_old_farm(ada)
+    path = map_farm(ada, old_farm)
     fields = [1, 2].map(column => square(column, "interior", "open"))
     expect revise(ada, path, fields).status() == 201
     far = `{"sight_meters": {"open": 10000}}`
@@ -1582,7 +1569,7 @@ test "each change of terms is on record, for its own property alone" with scenar
 test "one PATCH changes the grid and every term, and the next walk goes by them" with scenarios {
   with_server(() => {
     ada = log_in("ada")
-    path = map_two_cell_farm(ada)
+    path = map_farm(ada, two_cell_farm)
     change = `{"grid": {"cell_meters": 50}, "revisit_days": {"boundary": 30},`
       + `"sight_meters": {"open": 0}, "closed_season": {"from": "12-01", "to": "12-31"}}`
     expect ada.patch(path, change).status() == 200
@@ -1623,7 +1610,7 @@ test "whatever fails, amendments that are sent at once each follow on from the l
     with scenarios {
   with_server(() => {
     ada = log_in("ada")
-    path = map_old_farm(ada)
+    path = map_farm(ada, old_farm)
     changes = [`{"revisit_days": {"boundary": 30}}`, `{"sight_meters": {"open": 50}}`]
     clients = List.filled_by(2, i => ada.with_header("idempotency-key", "key-{i}"))
     _ = simulate(() => tasks.map_index(2, i => clients[i].patch(path, changes[i])))
@@ -1641,14 +1628,12 @@ test "whatever fails, amendments that are sent at once each follow on from the l
 
 // ## Correcting a grid
 
-fn is_kept_for_history(reply: Reply) -> Bool {
-  reply.status() == 409 and reply.text_at("error") == "has_history"
-}
+fn is_kept_for_history(reply: Reply) -> Bool { is_refused(reply, 409, "has_history") }
 
 test "a new map has to say where it is" with scenarios {
   with_server(() => {
-    reply = log_in("ada").post("/properties", old_farm.replace(`"origin": {"x": 0, "y": 0}, `, ""))
-    expect reply.status() == 400 and reply.text_at("field") == "grid.origin"
+    reply = post_farm(log_in("ada"), Farm { ..old_farm, grid: `{"cell_meters": 100}` })
+    expect is_bad_field(reply, "grid.origin")
   })
 }
 
@@ -1668,7 +1653,8 @@ fn field_paths(tree: json.Tree) -> List<List<Text>> {
 test "nothing that a new map leaves out is made up, except as README.md says" with scenarios {
   with_server(() => {
     ada = log_in("ada")
-    whole = json.parse(with_season(old_farm, season("11-10", "12-10"))).root().tree()
+    farm = Farm { ..old_farm, closed_season: season("11-10", "12-10") }
+    whole = json.parse(farm.body()).root().tree()
     paths = field_paths(whole)
     expect paths.size == 20
     for path in paths {
@@ -1684,7 +1670,8 @@ test "nothing that a new map leaves out is made up, except as README.md says" wi
 test "a misplaced map can be moved once its visits are withdrawn" with scenarios {
   with_server(() => {
     ada = log_in("ada")
-    (path, walk) = (map_old_farm(ada), walk_body("2026-11-01", 4_900_050, [(650_050, 650_050)]))
+    (path, walk) =
+      (map_farm(ada, old_farm), walk_body("2026-11-01", 4_900_050, [(650_050, 650_050)]))
     missed = ada.post("{path}/walks", walk)
     expect credited(ada, missed) == []
 
@@ -1715,7 +1702,7 @@ test "a misplaced map can be moved once its visits are withdrawn" with scenarios
 test "a PATCH keeps any part of the grid that it leaves out" with scenarios {
   with_server(() => {
     ada = log_in("ada")
-    path = map_old_farm(ada)
+    path = map_farm(ada, old_farm)
     for (change, grid) in [
       (`{"origin": {"y": -7}}`, `{"origin":{"x":0,"y":-7},"cell_meters":100}`),
       (`{"cell_meters": 5}`, `{"origin":{"x":0,"y":-7},"cell_meters":5}`),
@@ -1740,7 +1727,7 @@ test "a PATCH keeps any part of the grid that it leaves out" with scenarios {
 test "a parcel's grid can't be changed, though it has no visits" with scenarios {
   with_server(() => {
     ada = log_in("ada")
-    path = map_old_farm(ada)
+    path = map_farm(ada, old_farm)
     expect revise(ada, path, [square(1, "interior", "open")]).status() == 201
     west = parcel_path(divide(ada, path, [[0], [1]]), 0)
     moved = `{"grid": {"origin": {"x": 1, "y": 0}}}`
@@ -1784,14 +1771,14 @@ test "a full server refuses new data and saves none of it, but answers a repeat"
     runtime.simulate_memory_shortage(true)
     for reply in [
       anonymous().post("/join", "name=zed&password=zed+password", :form),
-      ada.post("/properties", farm),
+      post_farm(ada),
       ada.patch(path, `{"revisit_days": {"boundary": 365}}`),
       walk_to(ada, path, "2027-03-01", 1),
       photograph(ada, path, "2027-03-01", 0, 400),
       revise(ada, path, [], [3]),
       divide(ada, path, [[0], [1, 2, 3]]),
     ] {
-      expect reply.status() == 507 and reply.text_at("error") == "full"
+      expect is_refused(reply, 507, "full")
     }
 
     expect walk_to(retrying, path, "2027-02-20", 0).body == walk.body
