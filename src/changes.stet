@@ -328,10 +328,12 @@ pub fn State.revise(
   }
 
   claim if (old self).is_valid() { @is_valid() }
+  claim if succeeds and (old self).is_valid() { @delays_no_start(old self) }
 
   var property = error.found(@properties.get(stamp.property_id))
   (was, root, given) = (property.land(), copy property.root, proposal.given_spots())
-  var land = was.revised(proposal, @released_around(root, given))
+  starts = @released_around(root, given)
+  var land = was.revised(proposal, starts)
   if @taken_around(root, stamp.property_id, given) is some(spot) { fail Taken { spot } }
 
   changes = land.changes_since(was)
@@ -370,8 +372,13 @@ pub fn State.revise(
 
   @properties.put(stamp.property_id, property)
   @revisions.insert(stamp.record_id, revision)
-  prove if (old self).is_valid() { @is_valid() } by {
+  prove adds_fairly(old self, revision, was, now) by {
+    proposal_adds_fairly(old self, revision, was, undated, proposal, starts)
+  }
+
+  prove if (old self).is_valid() { @is_valid() and @delays_no_start(old self) } by {
     revision_keeps_valid(old self, self, stamp.record_id, revision, was, now)
+    revision_delays_no_start(old self, self, stamp.record_id, revision, was, now)
   }
 
   (revision, property)

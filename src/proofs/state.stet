@@ -193,6 +193,37 @@ spec fn adds_fairly(before: State, revision: Revision, was: Land, now: Land) -> 
   }
 }
 
+proof fn proposal_adds_fairly(
+  before: State,
+  revision: Revision,
+  was: Land,
+  now: Land,
+  proposal: Proposal,
+  starts: Map<Spot, Day>,
+) {
+  require now.monitored_from == was.monitored_from, is_as_proposed(was, now, proposal, starts)
+  require every given in proposal.cells {
+    before.is_released_start(revision.root, given.spot(), starts.get(given.spot()))
+      and before.is_free_for(revision.property, revision.root, given.spot())
+  }
+
+  claim adds_fairly(before, revision, was, now)
+}
+
+proof fn revision_delays_no_start(
+  before: State,
+  after: State,
+  id: Str,
+  revision: Revision,
+  was: Land,
+  now: Land,
+) {
+  require before.cells_are_unshared()
+  require only_revises(before, after, id, revision, was, now),
+    adds_fairly(before, revision, was, now)
+  claim after.delays_no_start(before)
+}
+
 proof fn revision_keeps_released_starts(
   before: State,
   after: State,
